@@ -1,0 +1,3 @@
+// Locates cracks in a rock cylinder, from the waveforms of the sensors around it.
+
+pub module
