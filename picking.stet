@@ -1,0 +1,117 @@
+// Finds where a trace changes from noise to signal.
+//
+// The start of the trace shows what noise looks like. A trigger then finds the first window that's
+// mostly louder than that, and a search back from there finds where the signal began.
+
+must not panic
+
+import math
+
+pub type Pick = at(Size) | absent(Absence)
+pub type Absence = not_finite | flat | no_arrival
+
+// How to tell signal from noise.
+pub data Picker {
+  // How many samples at the start of every trace come before any arrival.
+  noise_size: Int = 128,
+  // An arrival has to make at least half of this many consecutive samples loud. A period or two
+  // of the signal is about right.
+  window_size: Int = 32,
+  // A sample is loud if it's more than this many of the noise's standard deviations from its mean.
+  threshold: F64 = 3.0,
+}
+
+data Noise { mean: F64, deviation: F64 }
+
+// A sample of noise that's this many deviations from the mean is taken for an electrical spike.
+const spike_deviations = 4.0
+
+// Says whether these settings make sense for traces of this size.
+pub fn Picker.suits(self, trace_size: Size) -> Bool {
+  2 <= @noise_size <= trace_size
+    and 1 <= @window_size <= trace_size - @noise_size
+    and @threshold.is_finite()
+    and @threshold > 1.0
+}
+
+pub fn Picker.pick(self, trace: [F32]) -> Pick {
+  require @suits(trace.size)
+
+  claim if result is :at(index) { index < trace.size }
+
+  if not trace.all(sample => sample.is_finite()) { return :absent(:not_finite) }
+  if trace.all(sample => sample == trace[0]) { return :absent(:flat) }
+
+  noise = measure_noise(trace[..@noise_size])
+  last = @find_trigger(trace, noise) else return :absent(:no_arrival)
+  first = max(last + 1 - @window_size - @noise_size, 0)
+  :at(first + @find_onset(trace[first..last + 1], noise))
+}
+
+// Measures twice, so that a spike doesn't hide the arrivals that follow it.
+fn measure_noise(samples: [F32]) -> Noise {
+  rough = mean_and_deviation(samples)
+  mean_and_deviation(samples.filter(sample => not rough.is_exceeded(sample, spike_deviations)))
+}
+
+fn mean_and_deviation(samples: [F32]) -> Noise {
+  count = F64(samples.size)
+  mean = math.sum_of(samples, sample => F64(sample)) / count
+  variance = math.sum_of(samples, sample => (F64(sample) - mean).powi(2)) / count
+  Noise { mean, deviation: variance.sqrt() }
+}
+
+fn Noise.is_exceeded(self, sample: F32, deviations: F64) -> Bool {
+  (F64(sample) - @mean).abs() > deviations * @deviation
+}
+
+// Returns the end of the first window after the noise in which at least half of the samples are
+// loud. It counts them, and doesn't add up their energy, so that no spike can set it off.
+fn Picker.find_trigger(self, trace: [F32], noise: Noise) -> Size? {
+  require @suits(trace.size)
+
+  claim if result is some(index) { index < trace.size }
+
+  var loud_count = 0
+  for index in @noise_size..trace.size {
+    loud_count += Int(noise.is_exceeded(trace[index], @threshold))
+    leaving = index - @window_size
+    if leaving >= @noise_size {
+      loud_count -= Int(noise.is_exceeded(trace[leaving], @threshold))
+    }
+
+    if loud_count >= @window_size.ceil_div(2) { return index }
+  }
+
+  none
+}
+
+// Returns the likeliest index at which the variance rises above the noise's, in samples that end
+// in signal. This is the usual AIC pick, except that the noise's variance is already known.
+fn Picker.find_onset(self, samples: [F32], noise: Noise) -> Size {
+  require samples.size > 0
+
+  claim result < samples.size
+
+  var onset = samples.size - 1, best_gain = 0.0, energy = 0.0
+  for index, sample in reverse samples {
+    energy += @power(sample, noise)
+    count = F64(samples.size - index)
+    variance = energy / count
+    if variance <= 1.0 { continue }
+
+    // This is twice the log of how much likelier the samples from here on are as signal.
+    gain = count * (variance - 1.0 - variance.ln())
+    if gain > best_gain { (onset, best_gain) = (index, gain) }
+  }
+
+  onset
+}
+
+// Returns a sample's power as a multiple of the noise's. All loud samples count the same, so that
+// neither a spike nor a strong later swing pulls the onset toward itself.
+fn Picker.power(self, sample: F32, noise: Noise) -> F64 {
+  if noise.is_exceeded(sample, @threshold) { return @threshold * @threshold }
+  if noise.deviation == 0.0 { return 0.0 }
+  ((F64(sample) - noise.mean) / noise.deviation).powi(2)
+}
