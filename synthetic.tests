@@ -2,6 +2,7 @@
 
 import math { tau }
 import random
+import vectors { Vec3, vec3 }
 
 pub fn noise(size: Size, seed: u64) -> List<F32> {
   var rng = random.new(seed)
@@ -20,3 +21,28 @@ pub fn add_ringing(edit trace: [F32], onset: F64, amplitude: F64) {
 
 // The seeds for a test that counts how often something goes right.
 pub fn seeds(count: Size) -> List<u64> { List.filled_by(count, index => u64(index)) }
+
+// The tests' sample, in meters, and its speed of sound, in meters per second.
+pub const radius = 0.025
+pub const height = 0.1
+pub const speed = 5000.0
+
+// Spaces sensors evenly around the sample at height `z`, starting `turn` of the way around.
+pub fn ring(count: Size, z: F64, turn: F64 = 0.0) -> List<Vec3<F64>> {
+  List.filled_by(count, index => {
+    angle = tau * (F64(index) / F64(count) + turn)
+    vec3(radius * angle.cos(), radius * angle.sin(), z)
+  })
+}
+
+// Three staggered rings.
+pub fn rings(per_ring: Size) -> List<Vec3<F64>> {
+  ring(per_ring, 0.02) + ring(per_ring, 0.05, 0.5 / F64(per_ring)) + ring(per_ring, 0.08)
+}
+
+// Returns a point that's at least 2 mm inside the sample.
+pub fn point_inside(edit rng: random.Rng) -> Vec3<F64> {
+  distance = (radius - 0.002) * rng.float().sqrt()
+  angle = tau * rng.float()
+  vec3(distance * angle.cos(), distance * angle.sin(), 0.002 + (height - 0.004) * rng.float())
+}
