@@ -28,7 +28,9 @@ const max_halvings = 10
 
 // Returns how much later the arrival came than this source predicts.
 fn Source.residual(self, arrival: Arrival) -> F64 {
-  arrival.time - @time - (arrival.sensor - @position).length()
+  // The prediction comes first. Otherwise rounding would swallow the arrival's time for a very
+  // distant source, and every arrival would seem to agree with it.
+  arrival.time - (@time + (arrival.sensor - @position).length())
 }
 
 // Returns how the predicted arrival changes with the source's x, y, z and time.

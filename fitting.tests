@@ -1,23 +1,11 @@
 import random
 import vectors { vec3, vec4 }
-import ./synthetic { point_inside, ring, rings }
+import ./synthetic { exact_evidence, is_same, point_inside, ring, rings }
 
 const crack = Source { position: vec3(0.005, -0.01, 0.06), time: 0.1 }
 
-fn exact_evidence(sensors: [Vec3<F64>], source: Source) -> Evidence {
-  arrivals = sensors.map(sensor => {
-    Arrival { sensor, time: source.time + (sensor - source.position).length() }
-  })
-
-  Evidence { arrivals, tolerance: 0.005 }
-}
-
 fn refine_from_nearby(evidence: Evidence, source: Source) -> Fit {
   evidence.refine(evidence.score(source.moved(vec4(0.001, -0.001, 0.001, 0.001))))
-}
-
-fn is_same(a: Source, b: Source) -> Bool {
-  (a.position - b.position).length() < 1e-7 and (a.time - b.time).abs() < 1e-7
 }
 
 test "exact arrivals lead back to their source" (seed: u64) {

@@ -3,6 +3,7 @@
 import math { tau }
 import random
 import vectors { Vec3, vec3 }
+import ./fitting { Arrival, Evidence, Source }
 
 pub fn noise(size: Size, seed: u64) -> List<F32> {
   var rng = random.new(seed)
@@ -45,4 +46,16 @@ pub fn point_inside(edit rng: random.Rng) -> Vec3<F64> {
   distance = (radius - 0.002) * rng.float().sqrt()
   angle = tau * rng.float()
   vec3(distance * angle.cos(), distance * angle.sin(), 0.002 + (height - 0.004) * rng.float())
+}
+
+pub fn exact_evidence(sensors: [Vec3<F64>], source: Source) -> Evidence {
+  arrivals = sensors.map(sensor => {
+    Arrival { sensor, time: source.time + (sensor - source.position).length() }
+  })
+
+  Evidence { arrivals, tolerance: 0.005 }
+}
+
+pub fn is_same(a: Source, b: Source) -> Bool {
+  (a.position - b.position).length() < 1e-7 and (a.time - b.time).abs() < 1e-7
 }
