@@ -3,6 +3,8 @@
 import math { tau }
 import random
 import vectors { Vec3, vec3 }
+import ./picking { Picker }
+import ./setup { Setup }
 import ./fitting { Arrival, Evidence, Source }
 
 pub fn noise(size: Size, seed: u64) -> List<F32> {
@@ -58,4 +60,26 @@ pub fn exact_evidence(sensors: [Vec3<F64>], source: Source) -> Evidence {
 
 pub fn is_same(a: Source, b: Source) -> Bool {
   (a.position - b.position).length() < 1e-7 and (a.time - b.time).abs() < 1e-7
+}
+
+// Records at 10 MHz, so that sound goes half a millimeter from one sample to the next.
+pub fn setup_with(sensors: [Vec3<F64>]) -> Setup {
+  Setup {
+    radius,
+    height,
+    speed,
+    sensors,
+    trace_size: 600,
+    sample_interval: 1e-7,
+    max_timing_error: 5e-7,
+    picker: Picker {},
+  }
+}
+
+// When the tests' cracks happen, in seconds from the start of the traces.
+pub const crack_time = 2e-5
+
+// Returns how many samples into its trace a sensor hears a crack.
+pub fn onset(sensor: Vec3<F64>, crack: Vec3<F64>) -> F64 {
+  (crack_time + (sensor - crack).length() / speed) / 1e-7
 }
