@@ -1,0 +1,98 @@
+// Decides where an event's picks put its source, or why they don't.
+
+must not panic
+
+import ./fitting { Arrival, Evidence, Fit, Source }
+import ./picking { Pick }
+import ./searching
+import ./setup { Point, Setup }
+
+pub type Outcome = located(Crack) | refused(Refusal)
+pub type Refusal = too_few_picks | inconsistent | outside_sample | ambiguous
+
+// The time is in seconds from the first sample of the event's traces.
+pub data Crack { position: Point, time: F64 }
+
+// Any four picks give a source, so it takes a fifth to check it.
+const min_sensors = 5
+
+// A fit is a rival to the best one if it costs at most this much more. Dropping a sensor costs 1.
+const rival_margin = 0.5
+
+// Fits that are within this many tolerances of each other count as one place.
+const same_place_tolerances = 2.0
+
+// Beyond this dilution of precision, a pick that's one sample off moves the source as far as sound
+// goes in many samples. Sensors all around a source give 1 to 3.
+const max_dilution = 10.0
+
+pub fn locate(setup: Setup, picks: [Pick]) -> Outcome {
+  require picks.size == setup.sensors.size
+
+  claim if result is :located(crack) {
+    setup.contains(crack.position) and crack.count_used(setup, picks) >= 5
+  }
+
+  evidence = gather_evidence(setup, picks)
+  if evidence.arrivals.size < min_sensors { return :refused(:too_few_picks) }
+
+  found = searching.find_fits(evidence)
+  if found.is_empty() { return :refused(:ambiguous) }  // The sensors are in a line, for instance.
+
+  // Among many wrong picks, a few can agree by chance.
+  quorum = max(min_sensors, evidence.arrivals.size / 2 + 1)
+  fits = found.filter(fit => evidence.count_agreeing(fit.source) >= quorum)
+  best = fits.first() else return :refused(:inconsistent)
+
+  crack = Crack { position: best.source.position, time: best.source.time / setup.speed }
+  if not setup.contains(crack.position) { return :refused(:outside_sample) }
+  if not is_pinned_down(evidence, best.source) { return :refused(:ambiguous) }
+  if fits.any(fit => is_rival(fit, best, evidence.tolerance)) { return :refused(:ambiguous) }
+
+  // The fit worked in lengths. This counts again in seconds, which is what the caller is given.
+  if crack.count_used(setup, picks) < quorum { return :refused(:inconsistent) }
+  :located(crack)
+}
+
+fn gather_evidence(setup: Setup, picks: [Pick]) -> Evidence {
+  require picks.size == setup.sensors.size
+
+  var arrivals = List<Arrival>()
+  for sensor, pick in picks {
+    :at(index) = pick else continue
+    time = F64(index) * setup.sample_interval * setup.speed
+    arrivals.push(Arrival { sensor: setup.sensors[sensor], time })
+  }
+
+  Evidence { arrivals, tolerance: setup.max_timing_error * setup.speed }
+}
+
+fn is_pinned_down(evidence: Evidence, source: Source) -> Bool {
+  evidence.dilution(source) is some(dilution) and dilution <= max_dilution
+}
+
+fn is_rival(fit: Fit, best: Fit, tolerance: F64) -> Bool {
+  distance = (fit.source.position - best.source.position).length()
+  fit.cost <= best.cost + rival_margin and distance > same_place_tolerances * tolerance
+}
+
+// Returns how many seconds later the pick is than this crack's sound would reach the sensor.
+pub fn Crack.timing_error(self, setup: Setup, sensor: Point, pick: Pick) -> F64? {
+  :at(index) = pick else return none
+  F64(index) * setup.sample_interval - (@time + (sensor - @position).length() / setup.speed)
+}
+
+pub fn Crack.uses_sensor(self, setup: Setup, sensor: Point, pick: Pick) -> Bool {
+  @timing_error(setup, sensor, pick) is some(error) and error.abs() <= setup.max_timing_error
+}
+
+pub fn Crack.count_used(self, setup: Setup, picks: [Pick]) -> Size {
+  require picks.size == setup.sensors.size
+
+  var count: Size = 0
+  for sensor, pick in picks {
+    if @uses_sensor(setup, setup.sensors[sensor], pick) { count += 1 }
+  }
+
+  count
+}

@@ -1,0 +1,172 @@
+import random
+import vectors { vec3 }
+import ./synthetic { crack_time, onset, point_inside, ring, rings, seeds, setup_with }
+
+const crack = vec3(0.005, -0.01, 0.06)
+const sensors = rings(4)
+
+// Five of `sensors` that are spread around the sample.
+const spread = [0, 2, 5, 9, 11]
+
+fn pick_at(index: F64) -> Pick {
+  :at(index.round().to_int(0, 599) else panic("it's in the trace"))
+}
+
+fn picks_of(source: Point, layout: [Point]) -> List<Pick> {
+  layout.map(sensor => pick_at(onset(sensor, source)))
+}
+
+fn shift(edit pick: Pick, samples: Int) {
+  if pick is :at(index) { pick = :at(index + samples) }
+}
+
+fn keep_only(picks: [Pick], kept: [Int]) -> List<Pick> {
+  List.filled_by(picks.size, sensor => if kept.has(sensor) {
+    picks[sensor]
+  } else {
+    :absent(:flat)
+  })
+}
+
+fn is_within(outcome: Outcome, meters: F64, source: Point) -> Bool {
+  outcome is :located(found) and (found.position - source).length() <= meters
+}
+
+// Samples a thousand times as often, so that rounding to a sample hardly moves a pick.
+fn locate_finely(source: Point, layout: [Point], max_timing_error: F64) -> Outcome {
+  setup = Setup {
+    ..setup_with(layout),
+    trace_size: 600_000,
+    sample_interval: 1e-10,
+    max_timing_error,
+  }
+
+  picks = layout.map(sensor => {
+    Pick.at(
+      (onset(sensor, source) * 1000.0).round().to_int(0, 599_999) else panic("it's in the trace")
+    )
+  })
+
+  locate(setup, picks)
+}
+
+fn squared_errors(candidate: Crack, picks: [Pick]) -> F64 {
+  var total = 0.0
+  for sensor, pick in picks {
+    error =
+      candidate.timing_error(setup_with(sensors), sensors[sensor], pick) else panic("it's picked")
+    total += error * error
+  }
+
+  total
+}
+
+test "fine picks put a crack anywhere in the sample within 2 micrometers and 0.4 ns" (seed: u64) {
+  var rng = random.new(seed)
+  source = point_inside(edit rng)
+  outcome = locate_finely(source, sensors, 5e-7)
+  expect is_within(outcome, 2e-6, source)
+  expect outcome is :located(found) and found.time.is_near(crack_time, 4e-10)
+}
+
+test "picks at 10 MHz are explained at least as well as the true crack does" (seed: u64) {
+  var rng = random.new(seed)
+  truth = Crack { position: point_inside(edit rng), time: crack_time }
+  picks = picks_of(truth.position, sensors)
+  expect locate(setup_with(sensors), picks) is :located(found)
+    and squared_errors(found, picks) <= squared_errors(truth, picks)
+}
+
+test "five picks give a location, and no four of them do" {
+  picks = picks_of(crack, sensors)
+  expect is_within(locate(setup_with(sensors), keep_only(picks, spread)), 0.001, crack)
+  left_out = spread[each(0..5)]
+  four = keep_only(picks, spread.filter(sensor => sensor != left_out))
+  expect locate(setup_with(sensors), four) == :refused(:too_few_picks)
+}
+
+test "five picks of which one is wrong give no location" {
+  var picks = keep_only(picks_of(crack, sensors), spread)
+  shift(edit picks[spread[each(0..5)]], 200)
+  expect locate(setup_with(sensors), picks) == :refused(:inconsistent)
+}
+
+test "a wrong pick is dropped, and its timing error says how wrong it was" {
+  setup = setup_with(sensors)
+  wrong = each(0..12)
+  samples = each(-60, 12, 250)
+  var picks = picks_of(crack, sensors)
+  shift(edit picks[wrong], samples)
+
+  :located(found) = locate(setup, picks) else panic("eleven sensors agree")
+  expect (found.position - crack).length() < 0.0005
+  expect found.count_used(setup, picks) == 11
+  expect not found.uses_sensor(setup, sensors[wrong], picks[wrong])
+  expect found.timing_error(setup, sensors[wrong], picks[wrong]) is some(error)
+    and error.is_near(F64(samples) * 1e-7, 1e-7)
+}
+
+test "with jitter and a quarter of the picks wrong, nearly every crack is found, and none misplaced" {
+  var found_count = 0
+  for seed in seeds(200) {
+    var rng = random.new(seed)
+    source = point_inside(edit rng)
+    var picks = sensors.map(sensor => pick_at(onset(sensor, source) + rng.normal()))
+    for wrong in rng.sample(List.filled_by(12, sensor => sensor), 3) {
+      shift(edit picks[wrong], rng.between(15, 100) * if rng.chance(0.3) { -1 } else { 1 })
+    }
+
+    outcome = locate(setup_with(sensors), picks)
+    if outcome is :refused(_) { continue }
+    expect is_within(outcome, 0.005, source)
+    found_count += 1
+  }
+
+  expect found_count >= 190
+}
+
+test "more than half of the picks have to agree" {
+  var picks = picks_of(crack, sensors)
+  for wrong in [1, 3, 4, 7, 8] { shift(edit picks[wrong], 100 + 20 * wrong) }
+  expect is_within(locate(setup_with(sensors), picks), 0.001, crack)
+  shift(edit picks[10], -150)
+  expect locate(setup_with(sensors), picks) == :refused(:inconsistent)
+}
+
+test "unrelated picks seldom give a location" {
+  located = seeds(200).count(seed => {
+    var rng = random.new(seed)
+    picks = sensors.map(_ => Pick.at(rng.between(200, 400)))
+    locate(setup_with(sensors), picks) is :located(_)
+  })
+
+  expect located <= 2
+}
+
+test "a sound from the press is refused, and not moved into the sample" {
+  source = each(vec3(0.0, 0.01, 0.11), vec3(0.01, 0.0, -0.005), vec3(0.021, 0.021, 0.04))
+  expect locate(setup_with(sensors), picks_of(source, sensors)) == :refused(:outside_sample)
+}
+
+test "one ring can't tell above from below" {
+  layout = ring(8, 0.05)
+  source = each(vec3(0.01, 0.005, 0.07), vec3(0.0, 0.0, 0.07))
+  expect locate(setup_with(layout), picks_of(source, layout)) == :refused(:ambiguous)
+}
+
+test "one line of sensors can't tell the direction" {
+  layout = List.filled_by(6, index => vec3(0.025, 0.0, 0.01 + 0.015 * F64(index)))
+  expect locate(setup_with(layout), picks_of(crack, layout)) == :refused(:ambiguous)
+}
+
+test "a small patch of sensors can't tell the distance" {
+  layout = ring(36, 0.01)[..3] + ring(36, 0.015)[..3] + ring(36, 0.02)[..2]
+  expect locate_finely(vec3(-0.005, 0.0, 0.04), layout, 1e-8) == :refused(:ambiguous)
+}
+
+test "the order of the sensors doesn't matter" (seed: u64) {
+  var rng = random.new(seed), layout = copy sensors
+  rng.shuffle(edit layout)
+  :located(found) = locate(setup_with(sensors), picks_of(crack, sensors)) else panic("it's clean")
+  expect is_within(locate(setup_with(layout), picks_of(crack, layout)), 1e-7, found.position)
+}
