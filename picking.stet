@@ -86,23 +86,18 @@ fn Picker.find_trigger(self, trace: [F32], noise: Noise) -> Size? {
   none
 }
 
-// Returns the likeliest index at which the variance rises above the noise's, in samples that end
-// in signal. This is the usual AIC pick, except that the noise's variance is already known.
+// Returns where the signal begins, in samples that end in signal. This is Page's cumulative sum:
+// a sample counts for signal by as much as its power is over half of a loud one's, and against it
+// by as much as it's under, and the onset is where the total from there to the end is highest.
 fn Picker.find_onset(self, samples: [F32], noise: Noise) -> Size {
   require samples.size > 0
 
   claim result < samples.size
 
-  var onset = samples.size - 1, best_gain = 0.0, energy = 0.0
+  var onset = samples.size - 1, highest = 0.0, total = 0.0
   for index, sample in reverse samples {
-    energy += @power(sample, noise)
-    count = F64(samples.size - index)
-    variance = energy / count
-    if variance <= 1.0 { continue }
-
-    // This is twice the log of how much likelier the samples from here on are as signal.
-    gain = count * (variance - 1.0 - variance.ln())
-    if gain > best_gain { (onset, best_gain) = (index, gain) }
+    total += @power(sample, noise) - @threshold * @threshold / 2.0
+    if total > highest { (onset, highest) = (index, total) }
   }
 
   onset

@@ -25,6 +25,23 @@ test "in noise, nearly every pick is within three samples of the arrival" {
   expect good >= 190
 }
 
+test "noise seldom pulls a sharp arrival's pick early" {
+  expect seeds(200).count(seed => pick(arrival_at(300, 1000.0, seed)) == :at(301)) >= 185
+}
+
+test "an arrival that swells slowly is picked in its first period" {
+  good = seeds(200).count(seed => {
+    var trace = noise(600, seed)
+    for age in 0..300 {
+      trace[300 + age] += F32(0.5 * F64(age) * (F64(age) * 0.314).sin())
+    }
+
+    pick(trace) is :at(index) and 300 <= index <= 314
+  })
+
+  expect good >= 190
+}
+
 test "the units and the baseline don't matter" {
   trace = arrival_at(300, 30.0, each(1, 2, 3))
   scale = F32(each(1e-30, 1e30))
