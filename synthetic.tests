@@ -83,3 +83,15 @@ pub const crack_time = 2e-5
 pub fn onset(sensor: Vec3<F64>, crack: Vec3<F64>) -> F64 {
   (crack_time + (sensor - crack).length() / speed) / 1e-7
 }
+
+// Returns each sensor's trace of a crack, one after the other.
+pub fn record(sensors: [Vec3<F64>], crack: Vec3<F64>, seed: u64) -> List<F32> {
+  var event = List<F32>()
+  for index, sensor in sensors {
+    var trace = noise(600, seed +% u64(index))
+    add_ringing(edit trace, onset(sensor, crack), 40.0)
+    event.extend(trace)
+  }
+
+  event
+}

@@ -1,0 +1,145 @@
+// Turns one event's waveforms into the records that C is given.
+//
+// The records hold only plain numbers. A variant's tag would be tested as C's array came in, so an
+// array that was fresh from malloc could abort the host.
+
+must not panic
+
+import math
+import vectors { vec3 }
+import ./locating { Crack, Refusal }
+import ./picking
+import ./setup { Point, Setup }
+
+// The values of a pick's status and a location's. Add new ones at the end, since C may have saved
+// their numbers.
+pub table Status | description: Str {
+  ok             | "ok"
+  not_finite     | "the trace has a NaN or an infinity"
+  flat           | "the trace never changes"
+  no_arrival     | "the trace never rises above its noise"
+  too_few_picks  | "fewer than five sensors have a pick"
+  inconsistent   | "too few of the picks agree on a source"
+  outside_sample | "the source is outside the sample"
+  ambiguous      | "the picks fit more than one place"
+}
+
+// Says what a status means, in a few words.
+export fn Status.describe(self) -> Str { @description }
+
+pub fn Status.code(self) -> u8 { u8(Int(self)) }
+
+// Where one trace changes from noise to signal.
+pub data Pick {
+  // A Status: ok, or else not_finite, flat or no_arrival.
+  status: u8,
+  // The first sample of the signal, counting from 0. It's -1 unless the status is ok.
+  index: Int,
+}
+
+// How well one sensor's pick agrees with its event's location.
+pub data TimingError {
+  // The pick's time less the fitted arrival's. It's NaN if there's no pick or no location.
+  seconds: F64,
+  // This is 1 if the location rests on this sensor, and otherwise 0.
+  is_used: u8,
+}
+
+// Where and when one crack occurred. Unless the status is ok, the floats are NaN and the count
+// is 0.
+pub data Location {
+  // A Status: ok, or else too_few_picks, inconsistent, outside_sample or ambiguous.
+  status: u8,
+  position: Point,
+  // In seconds from the first sample of the event's traces.
+  time: F64,
+  // The root mean square of the used sensors' timing errors, in seconds.
+  rms_error: F64,
+  sensors_used: Int,
+}
+
+// One event's results, with a pick and a timing error for each sensor.
+pub data Report { picks: List<Pick>, timing_errors: List<TimingError>, location: Location }
+
+table absence_status(absence: picking.Absence) -> Status {
+  :not_finite => :not_finite
+  :flat       => :flat
+  :no_arrival => :no_arrival
+}
+
+table refusal_status(refusal: Refusal) -> Status {
+  :too_few_picks  => :too_few_picks
+  :inconsistent   => :inconsistent
+  :outside_sample => :outside_sample
+  :ambiguous      => :ambiguous
+}
+
+const no_timing_error = TimingError { seconds: F64.nan(), is_used: 0 }
+
+// An event is each sensor's trace, one after the other.
+pub fn analyze(setup: Setup, event: [F32]) -> Report {
+  require setup.find_error() is none
+  require i128(event.size) == i128(setup.sensors.size) * i128(setup.trace_size)
+
+  claim result.picks.size == setup.sensors.size
+  claim result.timing_errors.size == setup.sensors.size
+
+  onsets = List.filled_by(setup.sensors.size, sensor => {
+    setup.picker.pick(event.chunk(sensor, setup.trace_size))
+  })
+
+  picks = onsets.map(report_pick)
+  match locating.locate(setup, onsets) {
+    :located(crack) => {
+      timing_errors = List.filled_by(onsets.size, sensor => {
+        report_timing_error(setup, crack, setup.sensors[sensor], onsets[sensor])
+      })
+
+      Report { picks, location: report_crack(crack, timing_errors), timing_errors }
+    }
+    :refused(refusal) => {
+      timing_errors = List.filled(onsets.size, no_timing_error)
+      Report { picks, location: report_refusal(refusal), timing_errors }
+    }
+  }
+}
+
+fn report_pick(onset: picking.Pick) -> Pick {
+  match onset {
+    :at(index) => Pick { status: Status.ok.code(), index }
+    :absent(absence) => Pick { status: absence_status(absence).code(), index: -1 }
+  }
+}
+
+fn report_timing_error(
+  setup: Setup,
+  crack: Crack,
+  sensor: Point,
+  onset: picking.Pick,
+) -> TimingError {
+  seconds = crack.timing_error(setup, sensor, onset) else return no_timing_error
+  TimingError { seconds, is_used: if crack.uses_sensor(setup, sensor, onset) { 1 } else { 0 } }
+}
+
+fn report_crack(crack: Crack, timing_errors: [TimingError]) -> Location {
+  used = timing_errors.filter(error => error.is_used == 1)
+  mean_square = math.sum_of(used, error => error.seconds * error.seconds) / F64(used.size)
+  Location {
+    status: Status.ok.code(),
+    position: crack.position,
+    time: crack.time,
+    rms_error: mean_square.sqrt(),
+    sensors_used: used.size,
+  }
+}
+
+fn report_refusal(refusal: Refusal) -> Location {
+  nan = F64.nan()
+  Location {
+    status: refusal_status(refusal).code(),
+    position: vec3(nan, nan, nan),
+    time: nan,
+    rms_error: nan,
+    sensors_used: 0,
+  }
+}
