@@ -1,3 +1,37 @@
 // Locates cracks in a rock cylinder, from the waveforms of the sensors around it.
 
-pub module
+// A panic would abort the program that keeps the recorder.
+must not panic
+
+import ./reporting { Location, Pick, TimingError }
+import ./setup { BadArgument, Setup }
+
+// Picks and locates a batch of events, which has as many events as `locations` has items.
+//
+// Sample i of sensor s in event e is waveforms[(e * sensor count + s) * trace_size + i]. That
+// trace's results go in picks and timing_errors, at e * sensor count + s.
+//
+// It fails, and writes nothing, only if the setup or an array's size is wrong. Otherwise it fills
+// every item of the three arrays, which needn't be initialized, and a bad event just gets a status.
+export fn process(
+  setup: Setup,
+  waveforms: [F32],
+  edit picks: [Pick],
+  edit timing_errors: [TimingError],
+  edit locations: [Location],
+) fails BadArgument {
+  if setup.find_error() is some(error) { fail error }
+
+  sensor_count = setup.sensors.size
+  trace_count = locations.size.checked_mul(sensor_count)
+  if trace_count != picks.size { fail :picks }
+  if trace_count != timing_errors.size { fail :timing_errors }
+  if picks.size.checked_mul(setup.trace_size) != waveforms.size { fail :waveforms }
+
+  for event in 0..locations.size {
+    report = reporting.analyze(setup, waveforms.chunk(event, sensor_count * setup.trace_size))
+    picks.chunk(event, sensor_count).copy_from(report.picks)
+    timing_errors.chunk(event, sensor_count).copy_from(report.timing_errors)
+    locations[event] = report.location
+  }
+}

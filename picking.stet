@@ -12,12 +12,13 @@ pub type Absence = not_finite | flat | no_arrival
 
 // How to tell signal from noise.
 pub data Picker {
-  // How many samples at the start of every trace come before any arrival.
+  // How many samples at the start of every trace come before any arrival. It's at least 2.
   noise_size: Int = 128,
   // An arrival has to make at least half of this many consecutive samples loud. A period or two
-  // of the signal is about right.
+  // of the signal is about right. It's at least 1, and has to fit in a trace after the noise.
   window_size: Int = 32,
   // A sample is loud if it's more than this many of the noise's standard deviations from its mean.
+  // It's finite, and more than 1.
   threshold: F64 = 3.0,
 }
 
@@ -25,6 +26,9 @@ data Noise { mean: F64, deviation: F64 }
 
 // A sample of noise that's this many deviations from the mean is taken for an electrical spike.
 const spike_deviations = 4.0
+
+// Returns settings that suit sensors of about 500 kHz that are sampled at 10 MHz.
+export fn Picker.standard() -> Picker { Picker {} }
 
 // Says whether these settings make sense for traces of this size.
 pub fn Picker.suits(self, trace_size: Size) -> Bool {

@@ -78,7 +78,7 @@ const no_timing_error = TimingError { seconds: F64.nan(), is_used: 0 }
 
 // An event is each sensor's trace, one after the other.
 pub fn analyze(setup: Setup, event: [F32]) -> Report {
-  require setup.find_error() is none
+  proved require setup.find_error() is none
   require i128(event.size) == i128(setup.sensors.size) * i128(setup.trace_size)
 
   claim result.picks.size == setup.sensors.size

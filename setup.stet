@@ -25,18 +25,25 @@ pub data Setup {
   picker: Picker,
 }
 
-// What's wrong with a setup. Each case names the field that's at fault.
-pub type SetupError =
-  | radius
-  | height
-  | speed
-  | sensors
-  | trace_size
-  | sample_interval
-  | max_timing_error
-  | picker
+// Why a whole call is refused. Each case names the argument, or the setup's field, that's at fault.
+pub table BadArgument | description: Str {
+  radius              | "the radius must be finite and positive"
+  height              | "the height must be finite and positive"
+  speed               | "the speed must be finite and positive"
+  sensors             | "each sensor must have a finite position of its own"
+  trace_size          | "the trace size must be from 1 to 2^56"
+  sample_interval     | "the sample interval must be finite and positive"
+  max_timing_error    | "the maximum timing error must be finite and positive"
+  picker              | "the picker's settings must be in range, and fit in a trace"
+  picks               | "picks must have one item for each sensor of each event"
+  timing_errors       | "timing_errors must have one item for each sensor of each event"
+  waveforms           | "waveforms must have one trace for each sensor of each event"
+}
 
-pub fn Setup.find_error(self) -> SetupError? {
+// Says what the argument should have been.
+export fn BadArgument.describe(self) -> Str { @description }
+
+pub fn Setup.find_error(self) -> BadArgument? {
   claim if result is none { Size.of(@trace_size) is some(size) and @picker.suits(size) }
 
   if not is_positive(@radius) { return :radius }
