@@ -11,3 +11,6 @@ compile() {
 compile demo
 dist/demo > dist/demo.txt
 diff hosts/c/demo.expected dist/demo.txt
+
+compile test
+dist/test 1000

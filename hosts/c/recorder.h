@@ -25,7 +25,7 @@ static inline cracks_Setup lab_setup(cracks_Vec3F64 sensors[SENSORS]) {
       .sensors = {sensors, SENSORS},
       .trace_size = TRACE_SIZE,
       .sample_interval = 1e-7,
-      .max_timing_error = 0.5e-6,
+      .max_timing_error = 0.3e-6,
       .picker = cracks_Picker_standard(),
   };
 }

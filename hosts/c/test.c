@@ -1,0 +1,203 @@
+// Tests the built library as the lab's program would use it. The argument is how many events to
+// put in the batch.
+
+#include "cracks.h"
+#include "recorder.h"
+#include <assert.h>
+#include <pthread.h>
+#include <stdio.h>
+#include <stdlib.h>
+#include <string.h>
+#include <time.h>
+
+enum { THREADS = 4 };
+
+static cracks_Vec3F64 sensors[SENSORS];
+static cracks_Setup setup;
+
+typedef struct {
+  size_t events;
+  const float *waveforms;
+  cracks_Pick *picks;
+  cracks_TimingError *errors;
+  cracks_Location *locations;
+} Batch;
+
+// The library has to accept arrays that were never initialized.
+static void *allocate_garbage(size_t size) {
+  void *memory = malloc(size);
+  assert(memory);
+  return memset(memory, 0xA5, size);
+}
+
+static Batch new_batch(const float *waveforms, size_t events) {
+  return (Batch){events, waveforms, allocate_garbage(events * SENSORS * sizeof(cracks_Pick)),
+                 allocate_garbage(events * SENSORS * sizeof(cracks_TimingError)),
+                 allocate_garbage(events * sizeof(cracks_Location))};
+}
+
+static void free_batch(Batch batch) {
+  free(batch.picks);
+  free(batch.errors);
+  free(batch.locations);
+}
+
+static Batch part_of(Batch batch, size_t from, size_t to) {
+  return (Batch){to - from, batch.waveforms + from * EVENT_SIZE, batch.picks + from * SENSORS,
+                 batch.errors + from * SENSORS, batch.locations + from};
+}
+
+static cracks_NothingOrBadArgument process_with(cracks_Setup used, Batch batch) {
+  size_t traces = batch.events * SENSORS;
+  return cracks_process(&used, (cracks_F32Slice){batch.waveforms, traces * TRACE_SIZE},
+                        (cracks_MutablePickSlice){batch.picks, traces},
+                        (cracks_MutableTimingErrorSlice){batch.errors, traces},
+                        (cracks_MutableLocationSlice){batch.locations, batch.events});
+}
+
+static void *process(void *batch) {
+  cracks_NothingOrBadArgument result = process_with(setup, *(Batch *)batch);
+  assert(result.kind == cracks_NothingOrBadArgument_ok);
+  return NULL;
+}
+
+// Compares bit for bit, and a field at a time, since the records have padding.
+#define SAME(a, b, field) (memcmp(&(a).field, &(b).field, sizeof(a).field) == 0)
+
+static void expect_same_event(Batch a, Batch b, size_t event) {
+  cracks_Location p = a.locations[event], q = b.locations[event];
+  assert(SAME(p, q, status) && SAME(p, q, position) && SAME(p, q, time));
+  assert(SAME(p, q, rms_error) && SAME(p, q, sensors_used));
+  for (size_t i = event * SENSORS; i < (event + 1) * SENSORS; i++) {
+    assert(SAME(a.picks[i], b.picks[i], status) && SAME(a.picks[i], b.picks[i], index));
+    assert(SAME(a.errors[i], b.errors[i], seconds) && SAME(a.errors[i], b.errors[i], is_used));
+  }
+}
+
+// Checks the spec's rules about one event, which hold whatever its waveforms are.
+static void expect_rules_kept(Batch batch, size_t event) {
+  cracks_Location location = batch.locations[event];
+  int used = 0;
+  for (int s = 0; s < SENSORS; s++) {
+    cracks_Pick pick = batch.picks[event * SENSORS + s];
+    if (pick.status == cracks_Status_ok) {
+      assert(0 <= pick.index && pick.index < TRACE_SIZE);
+    } else {
+      assert(pick.index == -1 && pick.status <= cracks_Status_no_arrival);
+    }
+
+    if (!batch.errors[event * SENSORS + s].is_used) continue;
+    double arrival = location.time + distance(location.position, sensors[s]) / setup.speed;
+    assert(fabs(pick.index * setup.sample_interval - arrival) <= setup.max_timing_error + 1e-15);
+    used++;
+  }
+
+  assert(location.sensors_used == used);
+  cracks_Vec3F64 at = location.position;
+  if (location.status == cracks_Status_ok) {
+    assert(used >= 5 && hypot(at.x, at.y) <= setup.radius && 0 <= at.z && at.z <= setup.height);
+  } else {
+    assert(used == 0 && isnan(at.x) && isnan(at.y) && isnan(at.z));
+  }
+}
+
+// Records a crack that's at least 2 mm inside the sample. Up to four sensors hear something else.
+static cracks_Vec3F64 record_crack(float *event) {
+  double radius = 0.023 * sqrt(uniform()), angle = 2 * M_PI * uniform();
+  cracks_Vec3F64 crack = {radius * cos(angle), radius * sin(angle), 0.002 + 0.096 * uniform()};
+  record_event(&setup, crack, event);
+  for (int wrong = (int)(5 * uniform()); wrong > 0; wrong--) {
+    float *trace = event + (int)(SENSORS * uniform()) * TRACE_SIZE;
+    record_trace(&setup, 20e-6 + 60e-6 * uniform(), 0.05, trace);
+  }
+
+  return crack;
+}
+
+static void spoil(float *event, size_t kind) {
+  for (int s = 0; s < SENSORS; s++) {
+    float *trace = event + s * TRACE_SIZE;
+    if (kind == 0) {
+      for (size_t i = 0; i < TRACE_SIZE * sizeof(float); i++) {
+        ((unsigned char *)trace)[i] = (unsigned char)(256 * uniform());
+      }
+    } else if (kind == 1) {
+      record_trace(&setup, 20e-6 + 30e-6 * uniform(), 3e38, trace);
+    } else {
+      for (int i = 0; i < TRACE_SIZE; i++) trace[i] = i < 1000 ? 0 : INFINITY;
+    }
+  }
+}
+
+static void test_accuracy(Batch batch, const cracks_Vec3F64 *cracks) {
+  size_t located = 0;
+  double total = 0, worst = 0;
+  for (size_t e = 0; e < batch.events; e++) {
+    expect_rules_kept(batch, e);
+    if (batch.locations[e].status != cracks_Status_ok) continue;
+    double miss = distance(batch.locations[e].position, cracks[e]);
+    located++;
+    total += miss;
+    worst = fmax(worst, miss);
+  }
+
+  printf("located %zu of %zu, off by %.2f mm on average and %.2f mm at worst\n", located,
+         batch.events, total / located * 1e3, worst * 1e3);
+  assert(located >= batch.events * 0.99 && total / located < 0.0005 && worst < 0.005);
+}
+
+static void test_threads(Batch whole) {
+  Batch split = new_batch(whole.waveforms, whole.events), parts[THREADS];
+  pthread_t threads[THREADS];
+  for (size_t t = 0; t < THREADS; t++) {
+    parts[t] = part_of(split, whole.events * t / THREADS, whole.events * (t + 1) / THREADS);
+    int error = pthread_create(&threads[t], NULL, process, &parts[t]);
+    assert(error == 0);
+  }
+
+  for (size_t t = 0; t < THREADS; t++) pthread_join(threads[t], NULL);
+  for (size_t e = 0; e < whole.events; e++) expect_same_event(whole, split, e);
+  free_batch(split);
+}
+
+static void test_bad_setup(Batch batch) {
+  cracks_Setup bad = setup;
+  bad.trace_size = -1;
+  cracks_NothingOrBadArgument result = process_with(bad, batch);
+  assert(result.kind == cracks_NothingOrBadArgument_failed);
+  assert(result.failed == cracks_BadArgument_trace_size);
+}
+
+// Spoils every other event, so this has to be the last test.
+static void test_bad_events(Batch clean, float *waveforms) {
+  for (size_t e = 0; e < clean.events; e += 2) spoil(waveforms + e * EVENT_SIZE, e % 3);
+  Batch spoiled = new_batch(waveforms, clean.events);
+  process(&spoiled);
+  for (size_t e = 0; e < clean.events; e++) expect_rules_kept(spoiled, e);
+  for (size_t e = 1; e < clean.events; e += 2) expect_same_event(clean, spoiled, e);
+  free_batch(spoiled);
+}
+
+int main(int argc, char **argv) {
+  assert(argc == 2);
+  size_t events = strtoul(argv[1], NULL, 10);
+  setup = lab_setup(sensors);
+  float *waveforms = allocate_garbage(events * EVENT_SIZE * sizeof(float));
+  cracks_Vec3F64 *cracks = allocate_garbage(events * sizeof *cracks);
+  for (size_t e = 0; e < events; e++) cracks[e] = record_crack(waveforms + e * EVENT_SIZE);
+
+  Batch batch = new_batch(waveforms, events);
+  clock_t start = clock();
+  process(&batch);
+  printf("%.0f us an event\n", 1e6 * (clock() - start) / CLOCKS_PER_SEC / events);
+
+  test_accuracy(batch, cracks);
+  test_threads(batch);
+  test_bad_setup(batch);
+  test_bad_events(batch, waveforms);
+
+  free_batch(batch);
+  free(cracks);
+  free(waveforms);
+  return 0;
+}
