@@ -20,6 +20,29 @@ export fn process(
   edit timing_errors: [TimingError],
   edit locations: [Location],
 ) fails BadArgument {
+  spec sensors = setup.sensors.size
+
+  claim terminates
+
+  // What's in the waveforms never makes the call fail.
+  claim succeeds
+    == (setup.find_error() is none
+      and picks.size == locations.size * sensors
+      and timing_errors.size == picks.size
+      and waveforms.size == picks.size * setup.trace_size)
+  claim if fails {
+    identical(picks, old picks)
+      and identical(timing_errors, old timing_errors)
+      and identical(locations, old locations)
+  }
+
+  // Each event's results come from the setup and its own waveforms, and from nothing else.
+  claim if succeeds {
+    every event in 0..locations.size {
+      has_report(setup, waveforms, event, picks, timing_errors, locations)
+    }
+  }
+
   if setup.find_error() is some(error) { fail error }
 
   sensor_count = setup.sensors.size
@@ -29,9 +52,28 @@ export fn process(
   if picks.size.checked_mul(setup.trace_size) != waveforms.size { fail :waveforms }
 
   for event in 0..locations.size {
+    invariant every done in 0..event {
+      has_report(setup, waveforms, done, picks, timing_errors, locations)
+    }
+
     report = reporting.analyze(setup, waveforms.chunk(event, sensor_count * setup.trace_size))
     picks.chunk(event, sensor_count).copy_from(report.picks)
     timing_errors.chunk(event, sensor_count).copy_from(report.timing_errors)
     locations[event] = report.location
   }
+}
+
+spec fn has_report(
+  setup: Setup,
+  waveforms: [F32],
+  event: Int,
+  picks: [Pick],
+  timing_errors: [TimingError],
+  locations: [Location],
+) -> Bool {
+  sensors = setup.sensors.size
+  report = reporting.analyze(setup, waveforms.chunk(event, sensors * setup.trace_size))
+  identical(picks.chunk(event, sensors), report.picks)
+    and identical(timing_errors.chunk(event, sensors), report.timing_errors)
+    and identical(locations[event], report.location)
 }

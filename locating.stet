@@ -89,10 +89,7 @@ pub fn Crack.uses_sensor(self, setup: Setup, sensor: Point, pick: Pick) -> Bool 
 pub fn Crack.count_used(self, setup: Setup, picks: [Pick]) -> Size {
   require picks.size == setup.sensors.size
 
-  var count: Size = 0
-  for sensor, pick in picks {
-    if @uses_sensor(setup, setup.sensors[sensor], pick) { count += 1 }
-  }
-
-  count
+  List
+    .filled_by(picks.size, sensor => @uses_sensor(setup, setup.sensors[sensor], picks[sensor]))
+    .count(is_used => is_used)
 }

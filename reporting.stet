@@ -76,6 +76,34 @@ table refusal_status(refusal: Refusal) -> Status {
 
 const no_timing_error = TimingError { seconds: F64.nan(), is_used: 0 }
 
+// The rules below are written from the spec, and share nothing with the code that has to keep them.
+
+spec fn Pick.is_valid(self, trace_size: Int) -> Bool {
+  if @status == Status.ok.code() { return 0 <= @index < trace_size }
+  @index == -1 and [Status.not_finite, :flat, :no_arrival].any(reason => @status == reason.code())
+}
+
+spec fn is_in_sample(setup: Setup, point: Point) -> Bool {
+  point.x.hypot(point.y) <= setup.radius and 0.0 <= point.z <= setup.height
+}
+
+spec fn Location.is_blank(self) -> Bool {
+  @sensors_used == 0
+    and @time.is_nan()
+    and @position.x.is_nan()
+    and @position.y.is_nan()
+    and @position.z.is_nan()
+}
+
+spec fn Report.is_supported_by(self, setup: Setup, sensor: Int) -> Bool {
+  pick = @picks[sensor]
+  travel_time = (setup.sensors[sensor] - @location.position).length() / setup.speed
+  error = F64(pick.index) * setup.sample_interval - (@location.time + travel_time)
+  pick.status == Status.ok.code()
+    and error.abs() <= setup.max_timing_error
+    and identical(@timing_errors[sensor].seconds, error)
+}
+
 // An event is each sensor's trace, one after the other.
 pub fn analyze(setup: Setup, event: [F32]) -> Report {
   proved require setup.find_error() is none
@@ -83,6 +111,22 @@ pub fn analyze(setup: Setup, event: [F32]) -> Report {
 
   claim result.picks.size == setup.sensors.size
   claim result.timing_errors.size == setup.sensors.size
+
+  // Every pick is a valid sample index, or is marked absent with a reason.
+  claim every pick in result.picks { pick.is_valid(setup.trace_size) }
+
+  // No location comes from fewer than five sensors, or lies outside the sample.
+  claim result.location.sensors_used == result.timing_errors.count(error => error.is_used == 1)
+  claim if result.location.status == Status.ok.code() {
+    result.location.sensors_used >= 5 and is_in_sample(setup, result.location.position)
+  } else {
+    result.location.is_blank()
+  }
+
+  // A sensor only counts as used if its pick agrees with the location.
+  claim every sensor, error in result.timing_errors {
+    if error.is_used == 1 { result.is_supported_by(setup, sensor) }
+  }
 
   onsets = List.filled_by(setup.sensors.size, sensor => {
     setup.picker.pick(event.chunk(sensor, setup.trace_size))
