@@ -43,6 +43,7 @@ pub fn locate(setup: Setup, picks: [Pick]) -> Outcome {
   quorum = max(min_sensors, evidence.arrivals.size / 2 + 1)
   fits = found.filter(fit => evidence.count_agreeing(fit.source) >= quorum)
   best = fits.first() else return :refused(:inconsistent)
+  if is_interference(evidence, best.source) { return :refused(:inconsistent) }
 
   crack = Crack { position: best.source.position, time: best.source.time / setup.speed }
   if not setup.contains(crack.position) { return :refused(:outside_sample) }
@@ -65,6 +66,16 @@ fn gather_evidence(setup: Setup, picks: [Pick]) -> Evidence {
   }
 
   Evidence { arrivals, tolerance: setup.max_timing_error * setup.speed }
+}
+
+// Electrical interference reaches every channel at once, and the sensors that are equally far from
+// some point then agree on it. It's told from a crack there by explaining more of the picks.
+fn is_interference(evidence: Evidence, source: Source) -> Bool {
+  agreeing = evidence.count_agreeing(source)
+  evidence.arrivals.any(first => {
+    evidence.arrivals.count(other => 0.0 <= other.time - first.time <= evidence.tolerance)
+      > agreeing
+  })
 }
 
 fn is_pinned_down(evidence: Evidence, source: Source) -> Bool {

@@ -170,3 +170,19 @@ test "the order of the sensors doesn't matter" (seed: u64) {
   :located(found) = locate(setup_with(sensors), picks_of(crack, sensors)) else panic("it's clean")
   expect is_within(locate(setup_with(layout), picks_of(crack, layout)), 1e-7, found.position)
 }
+
+// The two rings are equally far from the center, and could outvote the sensors in the end caps.
+const capped = ring(4, 0.03) + ring(4, 0.07, 0.125) + [vec3(0.0, 0.0, 0.0), vec3(0.0, 0.0, 0.1)]
+
+test "interference on every channel at once isn't taken for a crack at the center" {
+  layout = each(copy capped[..], copy sensors[..])
+  spread_in_samples = each(1, 2)
+  picks = List.filled_by(layout.size, sensor => Pick.at(300 + sensor % spread_in_samples))
+  expect locate(setup_with(layout), picks) == :refused(:inconsistent)
+}
+
+test "a real crack at the center is still located" {
+  center = vec3(0.0, 0.0, 0.05)
+  layout = capped[..each(8, 10)]
+  expect is_within(locate(setup_with(layout), picks_of(center, layout)), 1e-6, center)
+}

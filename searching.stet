@@ -18,7 +18,7 @@ type Quartet = [Arrival; 4]
 const max_exhaustive_arrivals = 10
 
 // With more arrivals, this many quartets are drawn. If over half of the arrivals are good, the
-// chance that each quartet has a bad one is under 1 in 100,000.
+// chance that all of them include a bad one is under 1 in 100,000.
 const drawn_quartets = 250
 
 // How many separate guesses are refined.
