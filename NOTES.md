@@ -5,6 +5,8 @@
   ADC counts alike, with all of an event's traces starting at the same instant.
 - **Are five agreeing sensors always enough?** The spec only says that fewer never are. Among a dozen
   wrong picks, some five will often agree by chance, so more than half of the picks must agree too.
+  Five is still a weak check: with eight picks that were all 1 to 11 µs off and a limit of 0.5 µs, 6%
+  of simulated events got a location, against 0.1% with sixteen. Filter on `sensors_used` for more.
 - **What about a crack on the surface?** Timing noise can put its best fit just outside. It's then
   refused, and not moved onto the surface, so cracks near the surface are undercounted.
 
@@ -15,3 +17,19 @@
 4. One bad event never changes the results for any other.
 5. No waveform, however broken, crashes or hangs the program that keeps the recorder.
 6. A sensor that's counted as used has a pick, and that pick agrees with the reported location.
+
+## Other rules
+- The speed of sound is the same everywhere and in every direction, and sensors have no delay.
+- Sensors may be off the sample, as in the press's end caps, but two in one place fail the call.
+- A setup may have fewer than five sensors. Its events get picks, and no locations.
+- Spikes that are shorter than half of the picker's window aren't arrivals.
+- Traces aren't filtered, so a step or a drift in the baseline can be picked as an arrival.
+- An arrival that comes well inside the first `noise_size` samples is missed, or picked late.
+- A dropped sensor keeps its pick and its timing error. A refused event keeps its picks.
+- A point on the sample's surface counts as inside.
+- An event is `ambiguous` if a source that's more than twice `max_timing_error`'s travel away fits
+  about as well, even one outside the sample, or if the sensors' layout magnifies timing errors more
+  than ten times.
+- An event is `inconsistent` if more of its picks are at one instant than agree with its source,
+  since that's electrical interference. If all sensors are equally far from one point, as in two
+  rings, interference can't be told from a crack there.
