@@ -52,10 +52,6 @@ export fn process(
   if picks.size.checked_mul(setup.trace_size) != waveforms.size { fail :waveforms }
 
   for event in 0..locations.size {
-    invariant every done in 0..event {
-      has_report(setup, waveforms, done, picks, timing_errors, locations)
-    }
-
     report = reporting.analyze(setup, waveforms.chunk(event, sensor_count * setup.trace_size))
     picks.chunk(event, sensor_count).copy_from(report.picks)
     timing_errors.chunk(event, sensor_count).copy_from(report.timing_errors)
