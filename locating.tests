@@ -1,6 +1,6 @@
 import random
 import vectors { vec3 }
-import ./synthetic { crack_time, onset, point_inside, ring, rings, seeds, setup_with }
+import ./synthetic { Lab, crack_time, onset, point_inside, ring, rings, seeds, setup_with }
 
 const crack = vec3(0.005, -0.01, 0.06)
 const sensors = rings(4)
@@ -185,4 +185,84 @@ test "a real crack at the center is still located" {
   center = vec3(0.0, 0.0, 0.05)
   layout = capped[..each(8, 10)]
   expect is_within(locate(setup_with(layout), picks_of(center, layout)), 1e-6, center)
+}
+
+fn Lab.picks_of(self, source: Point) -> List<Pick> {
+  @sensors().map(sensor => pick_at(@onset(sensor, source)))
+}
+
+test "in every lab, a crack is placed within three samples' travel, and timed to two samples" {
+  lab = each(Lab.all)
+  layout = lab.sensors()
+  for seed in seeds(20) {
+    var rng = random.new(seed)
+    source = lab.stretch(point_inside(edit rng))
+    outcome = locate(lab.setup(layout), lab.picks_of(source))
+    expect is_within(outcome, 3.0 * lab.step(), source)
+    expect outcome is :located(found) and (found.time / lab.sample_interval).is_near(200.0, 2.0)
+  }
+}
+
+test "in every lab, its own limit decides whether a pick is kept, and a dropped one has no pull" {
+  lab = each(Lab.all)
+  layout = lab.sensors()
+  setup = lab.setup(layout)
+  sign = each(-1, 1)
+  var picks = lab.picks_of(lab.stretch(crack))
+
+  shift(edit picks[4], sign * lab.slack_samples)
+  :located(pulled) = locate(setup, picks) else panic("all twelve sensors agree")
+  expect pulled.count_used(setup, picks) == 12
+
+  shift(edit picks[4], sign * lab.slack_samples)
+  :located(found) = locate(setup, picks) else panic("eleven sensors agree")
+  expect found.count_used(setup, picks) == 11
+
+  picks[4] = :absent(:flat)
+  expect is_within(locate(setup, picks), 1e-7, found.position)
+  expect not is_within(locate(setup, picks), 0.3 * lab.step(), pulled.position)
+}
+
+test "in every lab, the sample ends at its own wall and its own top" {
+  lab = each(Lab.all)
+  layout = lab.sensors()
+  (inside, outside) = each(
+    (vec3(0.0, 0.024, 0.04), vec3(0.0, 0.026, 0.04)),
+    (vec3(0.0, 0.0, 0.097), vec3(0.0, 0.0, 0.103)),
+  )
+
+  expect locate(lab.setup(layout), lab.picks_of(lab.stretch(inside))) is :located(_)
+  expect locate(lab.setup(layout), lab.picks_of(lab.stretch(outside))) == :refused(:outside_sample)
+}
+
+// Scaling by a power of two doesn't round, so this is exact. A length, a time or a speed that's
+// written into the code breaks it.
+test "a lab that's larger or slower gives the same outcome, to scale" (seed: u64) {
+  var rng = random.new(seed)
+  layout = rng.sample(sensors, rng.between(5, 12))
+  source = point_inside(edit rng).scale(1.1)
+  var picks = layout.map(sensor => pick_at(onset(sensor, source) + 2.0 * rng.normal()))
+  shift(edit picks[0], rng.between(0, 30))
+
+  (longer, later) = each((1.0, 4.0), (16.0, 1.0), (0.125, 0.03125))
+  usual = setup_with(layout)
+  scaled_layout = layout.map(sensor => sensor.scale(longer))
+  scaled = Setup {
+    ..usual,
+    radius: usual.radius * longer,
+    height: usual.height * longer,
+    speed: usual.speed * longer / later,
+    sensors: scaled_layout,
+    sample_interval: usual.sample_interval * later,
+    max_timing_error: usual.max_timing_error * later,
+  }
+
+  expected: Outcome = match locate(usual, picks) {
+    :located(found) => {
+      :located(Crack { position: found.position.scale(longer), time: found.time * later })
+    }
+    :refused(reason) => :refused(reason)
+  }
+
+  expect locate(scaled, picks) == expected
 }

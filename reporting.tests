@@ -1,4 +1,4 @@
-import ./synthetic { add_ringing, crack_time, noise, onset, record, rings, setup_with, speed }
+import ./synthetic { Lab, add_ringing, crack_time, noise, onset, record, rings, setup_with, speed }
 
 const crack = vec3(0.005, -0.01, 0.06)
 const sensors = rings(4)
@@ -71,4 +71,14 @@ test "an event whose picks disagree is inconsistent" {
   var event = record(layout, crack, 1)
   add_ringing(edit event.chunk(0, 600), 130.0, 40.0)
   expect analyze(setup_with(layout), event).location.status == Status.inconsistent.code()
+}
+
+test "in every lab, a recording gives its crack's place and time" {
+  lab = each(Lab.all)
+  layout = lab.sensors()
+  location = analyze(lab.setup(layout), lab.record(lab.stretch(crack))).location
+  expect location.status == Status.ok.code() and location.sensors_used == 12
+  expect (location.position - lab.stretch(crack)).length() < 2.0 * lab.step()
+  expect (location.time / lab.sample_interval).is_near(200.0, 2.0)
+  expect location.rms_error < lab.sample_interval
 }

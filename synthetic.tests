@@ -95,3 +95,50 @@ pub fn record(sensors: [Vec3<F64>], crack: Vec3<F64>, seed: u64) -> List<F32> {
 
   event
 }
+
+// Labs that differ from `setup_with`'s in the sample, the recorder and the limit on timing errors.
+pub table Lab | radius: F64 | height: F64 | speed: F64 | sample_interval: F64 | slack_samples: Int {
+  basalt_plug | 0.0125      | 0.04        | 6400.0     | 2e-8                 | 10
+  sandstone   | 0.025       | 0.1         | 2200.0     | 2e-7                 | 4
+  weak_chalk  | 0.05        | 0.25        | 1200.0     | 1e-6                 | 4
+  large_core  | 0.15        | 0.6         | 4300.0     | 4e-7                 | 6
+}
+
+// Returns the point that has the same place in this lab's sample as `point` has in the usual one.
+pub fn Lab.stretch(self, point: Vec3<F64>) -> Vec3<F64> {
+  vec3(point.x * @radius / radius, point.y * @radius / radius, point.z * @height / height)
+}
+
+pub fn Lab.sensors(self) -> List<Vec3<F64>> { rings(4).map(sensor => @stretch(sensor)) }
+
+pub fn Lab.setup(self, sensors: [Vec3<F64>]) -> Setup {
+  Setup {
+    radius: @radius,
+    height: @height,
+    speed: @speed,
+    sensors,
+    trace_size: 800,
+    sample_interval: @sample_interval,
+    max_timing_error: F64(@slack_samples) * @sample_interval,
+    picker: Picker {},
+  }
+}
+
+// Returns how far sound goes from one sample to the next.
+pub fn Lab.step(self) -> F64 { @speed * @sample_interval }
+
+// Returns how many samples into its trace a sensor hears a crack that happens at sample 200.
+pub fn Lab.onset(self, sensor: Vec3<F64>, crack: Vec3<F64>) -> F64 {
+  200.0 + (sensor - crack).length() / @step()
+}
+
+pub fn Lab.record(self, crack: Vec3<F64>) -> List<F32> {
+  var event = List<F32>()
+  for index, sensor in @sensors() {
+    var trace = noise(800, u64(index))
+    add_ringing(edit trace, @onset(sensor, crack), 40.0)
+    event.extend(trace)
+  }
+
+  event
+}
