@@ -38,10 +38,44 @@ pub fn Picker.suits(self, trace_size: Size) -> Bool {
     and @threshold > 1.0
 }
 
+pub spec fn is_corrupt(trace: [F32]) -> Bool {
+  any sample in trace { not sample.is_finite() }
+}
+
+pub spec fn is_flat(trace: [F32]) -> Bool {
+  not is_corrupt(trace) and every sample in trace { sample == trace[0] }
+}
+
+spec fn Picker.count_loud(self, samples: [F32], noise: Noise) -> Int {
+  samples.count(sample => (F64(sample) - noise.mean).abs() > @threshold * noise.deviation)
+}
+
+// Says whether half of the window that ends at `last` is loud. The noise's samples don't count.
+spec fn Picker.is_loud_at(self, trace: [F32], noise: Noise, last: Int) -> Bool {
+  first = max(last + 1 - @window_size, @noise_size)
+  2 * @count_loud(trace[first..last + 1], noise) >= @window_size
+}
+
+spec fn Picker.is_quiet_before(self, trace: [F32], noise: Noise, end: Int) -> Bool {
+  every last in @noise_size..end { not @is_loud_at(trace, noise, last) }
+}
+
 pub fn Picker.pick(self, trace: [F32]) -> Pick {
   require @suits(trace.size)
+  spec background = measure_noise(trace[..@noise_size])
 
-  claim if result is :at(index) { index < trace.size }
+  // Each reason is given exactly when it's true, so every other trace gets a pick.
+  claim (result is :absent(:not_finite)) == is_corrupt(trace)
+  claim (result is :absent(:flat)) == is_flat(trace)
+  claim (result is :absent(:no_arrival))
+    == (not is_corrupt(trace)
+      and not is_flat(trace)
+      and @is_quiet_before(trace, background, trace.size))
+
+  // A pick never passes over an earlier arrival, however strong the later one is.
+  claim if result is :at(index) {
+    index < trace.size and @is_quiet_before(trace, background, index)
+  }
 
   if not trace.all(sample => sample.is_finite()) { return :absent(:not_finite) }
   if trace.all(sample => sample == trace[0]) { return :absent(:flat) }
@@ -74,10 +108,17 @@ fn Noise.is_exceeded(self, sample: F32, deviations: F64) -> Bool {
 fn Picker.find_trigger(self, trace: [F32], noise: Noise) -> Size? {
   require @suits(trace.size)
 
-  claim if result is some(index) { index < trace.size }
+  claim if result is some(last) {
+    @noise_size <= last < trace.size and @is_loud_at(trace, noise, last)
+  }
+
+  claim @is_quiet_before(trace, noise, result else trace.size)
 
   var loud_count = 0
   for index in @noise_size..trace.size {
+    invariant loud_count == @count_loud(trace[max(index - @window_size, @noise_size)..index], noise)
+    invariant @is_quiet_before(trace, noise, index)
+
     loud_count += Int(noise.is_exceeded(trace[index], @threshold))
     leaving = index - @window_size
     if leaving >= @noise_size {

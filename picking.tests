@@ -112,3 +112,71 @@ test "settings have to leave room for the noise and one window" {
   expect not Picker { window_size: each(0, Int.max_value()) }.suits(600)
   expect not Picker { threshold: each(1.0, F64.nan(), F64.infinity()) }.suits(600)
 }
+
+// Joins stretches of a size and a level, whose samples alternate in sign. So the noise's deviation
+// is exactly its level, and a test can stand on either side of a limit.
+fn stretches(parts: [(Size, F64)]) -> List<F32> {
+  parts.flat_map(((size, level)) => {
+    List.filled_by(size, index => F32(if index % 2 == 0 { level } else { -level }))
+  })
+}
+
+test "the standard settings are the documented ones" {
+  expect Picker.standard() == Picker { noise_size: 128, window_size: 32, threshold: 3.0 }
+}
+
+test "the least settings are allowed, and work" {
+  picker = Picker { noise_size: 2, window_size: 1, threshold: 1.01 }
+  expect picker.suits(3)
+  expect picker.pick([1.0, -1.0, 0.0, 0.0, 1.1]) == :at(4)
+}
+
+test "a short pre-trigger is enough if noise_size says so" {
+  picker = Picker { noise_size: 40 }
+  expect picker.pick(arrival_at(60, 50.0, 1)) is :at(index) and (index - 60).abs() <= 3
+}
+
+test "all of a long noise_size is measured, so noise that swells isn't an arrival" {
+  picker = Picker { noise_size: 400 }
+  expect picker.pick(stretches([(128, 1.0), (472, 4.0)])) == :absent(:no_arrival)
+  expect picker.pick(stretches([(128, 1.0), (372, 4.0), (100, 20.0)])) == :at(500)
+}
+
+test "an arrival has to be over the threshold" {
+  threshold = each(1.5, 3.0, 8.0)
+  picker = Picker { threshold }
+  expect picker.pick(stretches([(300, 1.0), (300, threshold)])) == :absent(:no_arrival)
+  expect picker.pick(stretches([(300, 1.0), (300, threshold * 1.01)])) == :at(300)
+}
+
+test "a faint start belongs to the arrival if it has over half of a loud sample's power" {
+  threshold = each(2.0, 3.0, 8.0)
+  (fraction, onset) = each((0.7, 400), (0.72, 300))
+  trace = stretches([(300, 1.0), (100, fraction * threshold), (200, 100.0)])
+  expect Picker { threshold }.pick(trace) == :at(onset)
+}
+
+test "a burst is an arrival if it lasts half of the window, and a spike if it's shorter" {
+  (window_size, half) = each((1, 1), (7, 4), (32, 16), (101, 51))
+  picker = Picker { window_size }
+  start = each(128, 300)
+  expect picker.pick(stretches([(start, 1.0), (half, 1e4), (200, 1.0)])) == :at(start)
+  expect picker.pick(stretches([(start, 1.0), (half - 1, 1e4), (200, 1.0)])) == :absent(:no_arrival)
+}
+
+test "two spikes only add up to an arrival if one window holds both" {
+  window_size = each(8, 32, 100)
+  picker = Picker { window_size }
+  spike = (window_size / 4, 1e4)
+  gap = window_size / 2
+  expect picker.pick(stretches([(128, 1.0), spike, (gap, 1.0), spike, (200, 1.0)])) is :at(_)
+  expect picker.pick(stretches([(128, 1.0), spike, (gap + 1, 1.0), spike, (200, 1.0)]))
+    == :absent(:no_arrival)
+}
+
+test "a spike in a twentieth of the noise doesn't hide the arrival" {
+  (noise_size, spike_size) = each((40, 2), (128, 7), (280, 14))
+  var trace = arrival_at(300, 20.0, 1)
+  trace[10..10 + spike_size].fill(5000.0)
+  expect Picker { noise_size }.pick(trace) is :at(index) and (index - 300).abs() <= 3
+}

@@ -82,3 +82,9 @@ test "in every lab, a recording gives its crack's place and time" {
   expect (location.time / lab.sample_interval).is_near(200.0, 2.0)
   expect location.rms_error < lab.sample_interval
 }
+
+test "an event is picked with its setup's settings" {
+  setup = Setup { ..setup_with(sensors), picker: picking.Picker { threshold: 100.0 } }
+  picks = analyze(setup, record(sensors, crack, 1)).picks
+  expect picks.all(pick => pick.status == Status.no_arrival.code())
+}
