@@ -29,7 +29,8 @@
 - A point on the sample's surface counts as inside.
 - An event is `ambiguous` if a source that's more than twice `max_timing_error`'s travel away fits
   about as well, even one outside the sample, or if the sensors' layout magnifies timing errors more
-  than ten times.
+  than ten times. But if the best source and all that fit about as well are outside the sample, the
+  event is `outside_sample`.
 - An event is `inconsistent` if more of its picks are at one instant than agree with its source,
   since that's electrical interference. If all sensors are equally far from one point, as in two
   rings, interference can't be told from a crack there.

@@ -45,7 +45,7 @@ status other than `cracks_Status_ok`:
 | `no_arrival` | a pick | The trace never stays above its noise for long enough |
 | `too_few_picks` | a location | Fewer than five sensors have a pick |
 | `inconsistent` | a location | No source agrees with at least five of the picks, and with more than half |
-| `outside_sample` | a location | The best source is outside the cylinder |
+| `outside_sample` | a location | The best source is outside the cylinder, and none inside fits about as well |
 | `ambiguous` | a location | Another place fits about as well, as when the sensors are in one ring |
 
 Two settings matter most:

@@ -45,10 +45,14 @@ pub fn locate(setup: Setup, picks: [Pick]) -> Outcome {
   best = fits.first() else return :refused(:inconsistent)
   if is_interference(evidence, best.source) { return :refused(:inconsistent) }
 
+  // With a rival inside the sample, the source can't be said to be outside it.
+  rivals = fits.filter(fit => is_rival(fit, best, evidence.tolerance))
+  if rivals.any(rival => setup.contains(rival.source.position)) { return :refused(:ambiguous) }
+
   crack = Crack { position: best.source.position, time: best.source.time / setup.speed }
   if not setup.contains(crack.position) { return :refused(:outside_sample) }
+  if not rivals.is_empty() { return :refused(:ambiguous) }
   if not is_pinned_down(evidence, best.source) { return :refused(:ambiguous) }
-  if fits.any(fit => is_rival(fit, best, evidence.tolerance)) { return :refused(:ambiguous) }
 
   // The fit worked in lengths. This counts again in seconds, which is what the caller is given.
   if crack.count_used(setup, picks) < quorum { return :refused(:inconsistent) }

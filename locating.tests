@@ -266,3 +266,15 @@ test "a lab that's larger or slower gives the same outcome, to scale" (seed: u64
 
   expect locate(scaled, picks) == expected
 }
+
+// The two fit equally well, so only rounding says which is best.
+test "a crack whose mirror image is outside the sample is ambiguous, and isn't said to be outside" {
+  layout = ring(8, 0.08)
+  source = vec3(0.001 * F64(each(10..20)), 0.005, each(0.05, 0.055))
+  expect locate(setup_with(layout), picks_of(source, layout)) == :refused(:ambiguous)
+}
+
+test "a sound is outside the sample if its mirror image is too" {
+  layout = ring(8, 0.05)
+  expect locate_finely(vec3(0.03, 0.005, 0.07), layout, 5e-7) == :refused(:outside_sample)
+}
