@@ -278,3 +278,70 @@ test "a sound is outside the sample if its mirror image is too" {
   layout = ring(8, 0.05)
   expect locate_finely(vec3(0.03, 0.005, 0.07), layout, 5e-7) == :refused(:outside_sample)
 }
+
+// The tests below stand on either side of each limit that NOTES.md gives.
+
+test "a mirror image is another place once it's more than twice the timing limit's travel away" {
+  layout = ring(8, 0.05)
+  (source, mirrored) = (vec3(0.022, 0.0, 0.054), vec3(0.022, 0.0, 0.046))
+  half_gap_time = 0.004 / synthetic.speed
+  expect locate_finely(source, layout, 0.99 * half_gap_time) == :refused(:ambiguous)
+
+  outcome = locate_finely(source, layout, 1.01 * half_gap_time)
+  expect is_within(outcome, 1e-5, source) or is_within(outcome, 1e-5, mirrored)
+}
+
+test "another place fits about as well if it costs up to half of a dropped sensor more" {
+  // A ring that isn't quite flat leaves a second-best place near the mirror image.
+  layout = ring(4, 0.04975) + ring(4, 0.05025, 0.125)
+  source = vec3(0.022, 0.0, 0.06)
+  evidence = synthetic.exact_evidence(layout, Source { position: source, time: 0.0 })
+  mirror = evidence.refine(evidence.score(Source { position: vec3(0.022, 0.0, 0.04), time: 0.0 }))
+
+  // A cost goes as one over the square of the limit, so this limit makes the mirror's cost 1.
+  limit = evidence.tolerance * mirror.cost.sqrt() / synthetic.speed
+  expect locate_finely(source, layout, limit / (0.49).sqrt()) == :refused(:ambiguous)
+  expect is_within(locate_finely(source, layout, limit / (0.51).sqrt()), 1e-5, source)
+}
+
+// Works out from the geometry how many times two rings of four, at these heights, magnify timing
+// errors for a source on the axis. There, x and y are independent of each other, and of z and time.
+fn magnification_on_axis(z: F64, low: F64, high: F64) -> F64 {
+  a = synthetic.radius.atan2(z - low)
+  b = synthetic.radius.atan2(z - high)
+  (1.0 / (a.sin().powi(2) + b.sin().powi(2)) + 0.5 / (a.cos() - b.cos()).powi(2)).sqrt()
+}
+
+test "a layout may magnify timing errors up to ten times" {
+  layout = ring(4, 0.01) + ring(4, 0.04, 0.125)
+  (near, far) = (vec3(0.0, 0.0, 0.0857), vec3(0.0, 0.0, 0.086))
+  expect 9.9 < magnification_on_axis(near.z, 0.01, 0.04) < 10.0
+  expect is_within(locate_finely(near, layout, 1e-8), 1e-5, near)
+  expect 10.0 < magnification_on_axis(far.z, 0.01, 0.04) < 10.1
+  expect locate_finely(far, layout, 1e-8) == :refused(:ambiguous)
+}
+
+test "it's interference if one more pick is within the timing limit of an instant than agrees" {
+  layout = capped[..9]
+  sign = each(-1, 1)
+  ring_picks = List.filled(8, Pick.at(300))
+  expect locate(setup_with(layout), ring_picks + [Pick.at(300 + 4 * sign)])
+    == :refused(:inconsistent)
+
+  outcome = locate(setup_with(layout), ring_picks + [Pick.at(300 + 6 * sign)])
+  expect is_within(outcome, 1e-6, vec3(0.0, 0.0, 0.05))
+}
+
+// These came from simulated cracks with a sample of jitter. The most promising guesses all lead to
+// one place, and only the seventh or the eighth start leads to the other.
+test "a rival is found although several better guesses lead elsewhere" {
+  (layout, indexes) = each(
+    (ring(4, 0.048) + ring(4, 0.052, 0.125), copy [302, 287, 237, 266, 302, 267, 252, 290][..]),
+    (
+      ring(8, 0.05) + [vec3(0.025, 0.0, 0.08)],
+      copy [265, 280, 290, 298, 295, 283, 268, 260, 320][..],
+    ),
+  )
+
+  expect locate(setup_with(layout), indexes.map(index => Pick.at(index))) == :refused(:ambiguous)
+}
