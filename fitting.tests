@@ -51,3 +51,23 @@ test "a ring can't tell how high a source on its axis is" {
   source = Source { position: vec3(0.0, 0.0, 0.07), time: 0.1 }
   expect (exact_evidence(ring(8, 0.05), source).dilution(source) else F64.infinity()) > 1e4
 }
+
+test "an arrival agrees if it's up to the tolerance early or late" {
+  var evidence = exact_evidence(rings(4), crack)
+  (fraction, agreeing) = each((0.99, 12), (1.01, 11))
+  evidence.arrivals[3].time += each(-1.0, 1.0) * fraction * evidence.tolerance
+  expect evidence.count_agreeing(crack) == agreeing
+}
+
+test "refining never makes a fit worse" (seed: u64) {
+  var rng = random.new(seed), evidence = exact_evidence(rings(2), crack)
+  for edit arrival in evidence.arrivals { arrival.time += 0.003 * rng.normal() }
+  start = evidence.score(crack)
+  expect evidence.refine(start).cost <= start.cost
+}
+
+test "a start far outside the sample leads back to the source, though whole steps overshoot" {
+  evidence = Evidence { ..exact_evidence(rings(4), crack), tolerance: 1.0 }
+  start = Source { position: each(vec3(0.0, 0.0, 0.3), vec3(0.15, 0.1, 0.0)), time: 0.0 }
+  expect is_same(evidence.refine(evidence.score(start)).source, crack)
+}

@@ -55,3 +55,27 @@ test "a quartet never repeats an arrival" {
   expect quartets.size == count
   expect every quartet in quartets { quartet.all(a => quartet.count(b => a == b) == 1) }
 }
+
+test "fits come best first, whatever the order of the guesses that led to them" (seed: u64) {
+  var rng = random.new(seed)
+  var evidence = exact_evidence(rings(2), source_inside(edit rng))
+  for edit arrival in evidence.arrivals { arrival.time += 0.003 * rng.normal() }
+  expect find_fits(evidence).map(fit => fit.cost).is_sorted()
+}
+
+test "among many sensors, it doesn't matter where the wrong ones are" {
+  source = Source { position: vec3(0.005, -0.01, 0.06), time: 0.1 }
+  var rng = random.new(1), evidence = exact_evidence(rings(16), source)
+  first = each(0, 13, 25)
+  for index in first..first + 23 { evidence.arrivals[index].time += 0.2 + rng.float() }
+  expect is_same(find_fits(evidence)[0].source, source)
+}
+
+test "four arrivals that just miss having a source still give a guess near it" {
+  // The source is in the sensors' plane, where it meets its mirror image.
+  source = Source { position: vec3(0.01, 0.005, 0.05), time: 0.1 }
+  var arrivals = exact_evidence(ring(3, 0.05) + [vec3(0.0, 0.0, 0.05)], source).arrivals
+  arrivals[3].time += each(-1e-6, 1e-6)
+  found = exact_sources([arrivals[0], arrivals[1], arrivals[2], arrivals[3]])
+  expect found.any(candidate => (candidate.position - source.position).length() < 1e-3)
+}
