@@ -26,11 +26,17 @@ const same_place_tolerances = 2.0
 // goes in many samples. Sensors all around a source give 1 to 3.
 const max_dilution = 10.0
 
+pub spec fn is_quorum(agreeing: Int, picked: Int) -> Bool {
+  agreeing >= 5 and 2 * agreeing > picked
+}
+
 pub fn locate(setup: Setup, picks: [Pick]) -> Outcome {
   require picks.size == setup.sensors.size
+  spec picked = picks.count(pick => pick is :at(_))
 
+  claim (result is :refused(:too_few_picks)) == (picked < 5)
   claim if result is :located(crack) {
-    setup.contains(crack.position) and crack.count_used(setup, picks) >= 5
+    setup.contains(crack.position) and is_quorum(crack.count_used(setup, picks), picked)
   }
 
   evidence = gather_evidence(setup, picks)
@@ -61,6 +67,8 @@ pub fn locate(setup: Setup, picks: [Pick]) -> Outcome {
 
 fn gather_evidence(setup: Setup, picks: [Pick]) -> Evidence {
   require picks.size == setup.sensors.size
+
+  claim result.arrivals.size == picks.count(pick => pick is :at(_))
 
   var arrivals = List<Arrival>()
   for sensor, pick in picks {

@@ -60,22 +60,22 @@ spec fn Picker.is_quiet_before(self, trace: [F32], noise: Noise, end: Int) -> Bo
   every last in @noise_size..end { not @is_loud_at(trace, noise, last) }
 }
 
+// Says whether no window that ends before `end` is loud, by the noise at the start of this trace.
+pub spec fn Picker.hears_nothing_before(self, trace: [F32], end: Int) -> Bool {
+  @is_quiet_before(trace, measure_noise(trace[..@noise_size]), end)
+}
+
 pub fn Picker.pick(self, trace: [F32]) -> Pick {
   require @suits(trace.size)
-  spec background = measure_noise(trace[..@noise_size])
 
   // Each reason is given exactly when it's true, so every other trace gets a pick.
   claim (result is :absent(:not_finite)) == is_corrupt(trace)
   claim (result is :absent(:flat)) == is_flat(trace)
   claim (result is :absent(:no_arrival))
-    == (not is_corrupt(trace)
-      and not is_flat(trace)
-      and @is_quiet_before(trace, background, trace.size))
+    == (not is_corrupt(trace) and not is_flat(trace) and @hears_nothing_before(trace, trace.size))
 
   // A pick never passes over an earlier arrival, however strong the later one is.
-  claim if result is :at(index) {
-    index < trace.size and @is_quiet_before(trace, background, index)
-  }
+  claim if result is :at(index) { index < trace.size and @hears_nothing_before(trace, index) }
 
   if not trace.all(sample => sample.is_finite()) { return :absent(:not_finite) }
   if trace.all(sample => sample == trace[0]) { return :absent(:flat) }

@@ -83,6 +83,15 @@ spec fn Pick.is_valid(self, trace_size: Int) -> Bool {
   @index == -1 and [Status.not_finite, :flat, :no_arrival].any(reason => @status == reason.code())
 }
 
+spec fn Pick.is_true_of(self, picker: picking.Picker, trace: [F32]) -> Bool {
+  opaque
+
+  if picking.is_corrupt(trace) { return @status == Status.not_finite.code() }
+  if picking.is_flat(trace) { return @status == Status.flat.code() }
+  if picker.hears_nothing_before(trace, trace.size) { return @status == Status.no_arrival.code() }
+  @status == Status.ok.code() and picker.hears_nothing_before(trace, @index)
+}
+
 spec fn is_in_sample(setup: Setup, point: Point) -> Bool {
   point.x.hypot(point.y) <= setup.radius and 0.0 <= point.z <= setup.height
 }
@@ -90,30 +99,41 @@ spec fn is_in_sample(setup: Setup, point: Point) -> Bool {
 spec fn Location.is_blank(self) -> Bool {
   @sensors_used == 0
     and @time.is_nan()
+    and @rms_error.is_nan()
     and @position.x.is_nan()
     and @position.y.is_nan()
     and @position.z.is_nan()
 }
 
-spec fn Report.is_supported_by(self, setup: Setup, sensor: Int) -> Bool {
+spec fn Report.has_right_timing_error(self, setup: Setup, sensor: Int) -> Bool {
   pick = @picks[sensor]
+  reported = @timing_errors[sensor]
+  if pick.status != Status.ok.code() or @location.status != Status.ok.code() {
+    return reported.seconds.is_nan() and reported.is_used == 0
+  }
+
   travel_time = (setup.sensors[sensor] - @location.position).length() / setup.speed
   error = F64(pick.index) * setup.sample_interval - (@location.time + travel_time)
-  pick.status == Status.ok.code()
-    and error.abs() <= setup.max_timing_error
-    and identical(@timing_errors[sensor].seconds, error)
+  identical(reported.seconds, error)
+    and reported.is_used == if error.abs() <= setup.max_timing_error { 1 } else { 0 }
 }
 
 // An event is each sensor's trace, one after the other.
 pub fn analyze(setup: Setup, event: [F32]) -> Report {
   proved require setup.find_error() is none
   require i128(event.size) == i128(setup.sensors.size) * i128(setup.trace_size)
+  spec picked = result.picks.count(pick => pick.status == Status.ok.code())
 
   claim result.picks.size == setup.sensors.size
   claim result.timing_errors.size == setup.sensors.size
 
   // Every pick is a valid sample index, or is marked absent with a reason.
   claim every pick in result.picks { pick.is_valid(setup.trace_size) }
+
+  // Each pick's status is true of that sensor's own trace.
+  claim every sensor, pick in result.picks {
+    pick.is_true_of(setup.picker, event.chunk(sensor, setup.trace_size))
+  }
 
   // No location comes from fewer than five sensors, or lies outside the sample.
   claim result.location.sensors_used == result.timing_errors.count(error => error.is_used == 1)
@@ -123,22 +143,28 @@ pub fn analyze(setup: Setup, event: [F32]) -> Report {
     result.location.is_blank()
   }
 
-  // A sensor only counts as used if its pick agrees with the location.
-  claim every sensor, error in result.timing_errors {
-    if error.is_used == 1 { result.is_supported_by(setup, sensor) }
-  }
+  // Five picks are enough to try for a location, and more than half have to agree with it.
+  claim (result.location.status == Status.too_few_picks.code()) == (picked < 5)
+  claim if result.location.status == Status.ok.code() { 2 * result.location.sensors_used > picked }
+
+  // A sensor counts as used exactly when its pick agrees with the location.
+  claim every sensor in 0..setup.sensors.size { result.has_right_timing_error(setup, sensor) }
 
   onsets = List.filled_by(setup.sensors.size, sensor => {
     setup.picker.pick(event.chunk(sensor, setup.trace_size))
   })
 
   picks = onsets.map(report_pick)
+  prove picks.count(pick => pick.status == Status.ok.code())
+    == onsets.count(onset => onset is :at(_))
+
   match locating.locate(setup, onsets) {
     :located(crack) => {
       timing_errors = List.filled_by(onsets.size, sensor => {
         report_timing_error(setup, crack, setup.sensors[sensor], onsets[sensor])
       })
 
+      prove timing_errors.count(error => error.is_used == 1) == crack.count_used(setup, onsets)
       Report { picks, location: report_crack(crack, timing_errors), timing_errors }
     }
     :refused(refusal) => {
