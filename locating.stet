@@ -30,6 +30,43 @@ pub spec fn is_quorum(agreeing: Int, picked: Int) -> Bool {
   agreeing >= 5 and 2 * agreeing > picked
 }
 
+spec fn is_close_second(fit: Fit, best: Fit, tolerance: F64) -> Bool {
+  fit.cost <= best.cost + 0.5
+    and (fit.source.position - best.source.position).length() > 2.0 * tolerance
+}
+
+// Says whether an outcome is the one that NOTES.md's rules give for the fits that the search finds.
+// Its limits are written out, so that a change to one of the constants above is caught.
+spec fn Outcome.is_due(self, setup: Setup, picks: [Pick]) -> Bool {
+  opaque
+
+  picked = picks.count(pick => pick is :at(_))
+  if picked < 5 { return self is :refused(:too_few_picks) }
+
+  evidence = gather_evidence(setup, picks)
+  found = searching.find_fits(evidence)
+  if found.size == 0 { return self is :refused(:ambiguous) }
+
+  supported = found.filter(fit => is_quorum(evidence.count_agreeing(fit.source), picked))
+  best = supported.first() else return self is :refused(:inconsistent)
+  if is_interference(evidence, best.source) { return self is :refused(:inconsistent) }
+
+  others = supported.filter(fit => is_close_second(fit, best, evidence.tolerance))
+  could_be_inside =
+    setup.contains(best.source.position) or others.any(fit => setup.contains(fit.source.position))
+  if not could_be_inside { return self is :refused(:outside_sample) }
+
+  is_sharp = evidence.dilution(best.source) is some(dilution) and dilution <= 10.0
+  if others.size > 0 or not is_sharp { return self is :refused(:ambiguous) }
+
+  crack = Crack { position: best.source.position, time: best.source.time / setup.speed }
+  if not is_quorum(crack.count_used(setup, picks), picked) {
+    return self is :refused(:inconsistent)
+  }
+
+  self is :located(reported) and identical(reported, crack)
+}
+
 pub fn locate(setup: Setup, picks: [Pick]) -> Outcome {
   require picks.size == setup.sensors.size
   spec picked = picks.count(pick => pick is :at(_))
@@ -38,6 +75,9 @@ pub fn locate(setup: Setup, picks: [Pick]) -> Outcome {
   claim if result is :located(crack) {
     setup.contains(crack.position) and is_quorum(crack.count_used(setup, picks), picked)
   }
+
+  // No event is refused without its cause, and none is located despite one.
+  claim result.is_due(setup, picks)
 
   evidence = gather_evidence(setup, picks)
   if evidence.arrivals.size < min_sensors { return :refused(:too_few_picks) }
@@ -48,11 +88,13 @@ pub fn locate(setup: Setup, picks: [Pick]) -> Outcome {
   // Among many wrong picks, a few can agree by chance.
   quorum = max(min_sensors, evidence.arrivals.size / 2 + 1)
   fits = found.filter(fit => evidence.count_agreeing(fit.source) >= quorum)
+  prove identical(fits, found.filter(fit => is_quorum(evidence.count_agreeing(fit.source), picked)))
   best = fits.first() else return :refused(:inconsistent)
   if is_interference(evidence, best.source) { return :refused(:inconsistent) }
 
   // With a rival inside the sample, the source can't be said to be outside it.
   rivals = fits.filter(fit => is_rival(fit, best, evidence.tolerance))
+  prove identical(rivals, fits.filter(fit => is_close_second(fit, best, evidence.tolerance)))
   if rivals.any(rival => setup.contains(rival.source.position)) { return :refused(:ambiguous) }
 
   crack = Crack { position: best.source.position, time: best.source.time / setup.speed }

@@ -105,6 +105,20 @@ spec fn Location.is_blank(self) -> Bool {
     and @position.z.is_nan()
 }
 
+spec fn Location.tells(self, outcome: locating.Outcome) -> Bool {
+  match outcome {
+    :located(crack) => {
+      @status == Status.ok.code()
+        and identical(@position, crack.position)
+        and identical(@time, crack.time)
+    }
+    :refused(:too_few_picks) => @status == Status.too_few_picks.code()
+    :refused(:inconsistent) => @status == Status.inconsistent.code()
+    :refused(:outside_sample) => @status == Status.outside_sample.code()
+    :refused(:ambiguous) => @status == Status.ambiguous.code()
+  }
+}
+
 spec fn Report.has_right_timing_error(self, setup: Setup, sensor: Int) -> Bool {
   pick = @picks[sensor]
   reported = @timing_errors[sensor]
@@ -150,10 +164,10 @@ pub fn analyze(setup: Setup, event: [F32]) -> Report {
   // A sensor counts as used exactly when its pick agrees with the location.
   claim every sensor in 0..setup.sensors.size { result.has_right_timing_error(setup, sensor) }
 
-  onsets = List.filled_by(setup.sensors.size, sensor => {
-    setup.picker.pick(event.chunk(sensor, setup.trace_size))
-  })
+  // The location, or the reason for having none, is the one that `locate` gives for these picks.
+  claim result.location.tells(locating.locate(setup, pick_each_trace(setup, event)))
 
+  onsets = pick_each_trace(setup, event)
   picks = onsets.map(report_pick)
   prove picks.count(pick => pick.status == Status.ok.code())
     == onsets.count(onset => onset is :at(_))
@@ -172,6 +186,15 @@ pub fn analyze(setup: Setup, event: [F32]) -> Report {
       Report { picks, location: report_refusal(refusal), timing_errors }
     }
   }
+}
+
+fn pick_each_trace(setup: Setup, event: [F32]) -> List<picking.Pick> {
+  proved require setup.find_error() is none
+  require i128(event.size) == i128(setup.sensors.size) * i128(setup.trace_size)
+
+  List.filled_by(setup.sensors.size, sensor => {
+    setup.picker.pick(event.chunk(sensor, setup.trace_size))
+  })
 }
 
 fn report_pick(onset: picking.Pick) -> Pick {
