@@ -9,7 +9,7 @@ import math
 import vectors { vec3 }
 import ./locating { Crack, Refusal }
 import ./picking
-import ./setup { Point, Setup }
+import ./setup { Point, Setup, is_in_sample }
 
 // The values of a pick's status and a location's. Add new ones at the end, since C may have saved
 // their numbers.
@@ -76,7 +76,8 @@ table refusal_status(refusal: Refusal) -> Status {
 
 const no_timing_error = TimingError { seconds: F64.nan(), is_used: 0 }
 
-// The rules below are written from the spec, and share nothing with the code that has to keep them.
+// The rules below are written from the spec, and are kept apart from the code that has to keep
+// them.
 
 spec fn Pick.is_valid(self, trace_size: Int) -> Bool {
   if @status == Status.ok.code() { return 0 <= @index < trace_size }
@@ -90,10 +91,6 @@ spec fn Pick.is_true_of(self, picker: picking.Picker, trace: [F32]) -> Bool {
   if picking.is_flat(trace) { return @status == Status.flat.code() }
   if picker.hears_nothing_before(trace, trace.size) { return @status == Status.no_arrival.code() }
   @status == Status.ok.code() and picker.hears_nothing_before(trace, @index)
-}
-
-spec fn is_in_sample(setup: Setup, point: Point) -> Bool {
-  point.x.hypot(point.y) <= setup.radius and 0.0 <= point.z <= setup.height
 }
 
 spec fn Location.is_blank(self) -> Bool {

@@ -88,3 +88,17 @@ test "an event is picked with its setup's settings" {
   picks = analyze(setup, record(sensors, crack, 1)).picks
   expect picks.all(pick => pick.status == Status.no_arrival.code())
 }
+
+test "a status keeps its number, which C may have saved" {
+  saved = [
+    Status.ok,
+    :not_finite,
+    :flat,
+    :no_arrival,
+    :too_few_picks,
+    :inconsistent,
+    :outside_sample,
+    :ambiguous,
+  ]
+  expect every number, status in saved { Int(status.code()) == number }
+}

@@ -43,8 +43,39 @@ pub table BadArgument | description: Str {
 // Says what the argument should have been.
 export fn BadArgument.describe(self) -> Str { @description }
 
+spec fn is_measurement(number: F64) -> Bool { 0.0 < number < F64.infinity() }
+
+// Says whether the field that a BadArgument names is wrong, by that case's description.
+pub spec fn Setup.has_fault(self, fault: BadArgument) -> Bool {
+  match fault {
+    :radius => not is_measurement(@radius)
+    :height => not is_measurement(@height)
+    :speed => not is_measurement(@speed)
+    :sensors => any index, sensor in @sensors {
+      not sensor.is_finite() or any earlier in @sensors[..index] { earlier == sensor }
+    }
+    :trace_size => not (1 <= @trace_size <= 1 << 56)
+    :sample_interval => not is_measurement(@sample_interval)
+    :max_timing_error => not is_measurement(@max_timing_error)
+    :picker => {
+      Picker { noise_size, window_size, threshold } = @picker
+      noise_size < 2
+        or window_size < 1
+        or noise_size + window_size > @trace_size
+        or not (1.0 < threshold < F64.infinity())
+    }
+    :picks | :timing_errors | :waveforms => false
+  }
+}
+
 pub fn Setup.find_error(self) -> BadArgument? {
   claim if result is none { Size.of(@trace_size) is some(size) and @picker.suits(size) }
+
+  // A sound setup is never refused, and an error names a field that really is wrong.
+  claim match result {
+    some(fault) => @has_fault(fault)
+    none => every fault: BadArgument { not @has_fault(fault) }
+  }
 
   if not is_positive(@radius) { return :radius }
   if not is_positive(@height) { return :height }
@@ -65,7 +96,13 @@ fn are_distinct_points(points: [Point]) -> Bool {
   every index, point in points { point.is_finite() and not points[..index].has(point) }
 }
 
+pub spec fn is_in_sample(setup: Setup, point: Point) -> Bool {
+  point.x.hypot(point.y) <= setup.radius and 0.0 <= point.z <= setup.height
+}
+
 // Says whether a point is in the sample or on its surface.
 pub fn Setup.contains(self, point: Point) -> Bool {
+  claim result == is_in_sample(self, point)
+
   point.x.hypot(point.y) <= @radius and 0.0 <= point.z <= @height
 }
