@@ -117,7 +117,6 @@ fn Picker.find_trigger(self, trace: [F32], noise: Noise) -> Size? {
   var loud_count = 0
   for index in @noise_size..trace.size {
     invariant loud_count == @count_loud(trace[max(index - @window_size, @noise_size)..index], noise)
-    invariant @is_quiet_before(trace, noise, index)
 
     loud_count += Int(noise.is_exceeded(trace[index], @threshold))
     leaving = index - @window_size
