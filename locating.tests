@@ -339,7 +339,7 @@ test "a rival is found although several better guesses lead elsewhere" {
     (ring(4, 0.048) + ring(4, 0.052, 0.125), copy [302, 287, 237, 266, 302, 267, 252, 290][..]),
     (
       ring(8, 0.05) + [vec3(0.025, 0.0, 0.08)],
-      copy [265, 280, 290, 298, 295, 283, 268, 260, 320][..],
+      copy [294, 291, 300, 312, 325, 326, 319, 307, 241][..],
     ),
   )
 
