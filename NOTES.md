@@ -9,6 +9,9 @@
   of simulated events got a location, against 0.1% with sixteen. Filter on `sensors_used` for more.
 - **What about a crack on the surface?** Timing noise can put its best fit just outside. It's then
   refused, and not moved onto the surface, so cracks near the surface are undercounted.
+- **Should a location be refused if it hangs on one sensor?** With a ring of eight and one sensor off
+  its plane, nothing checks that sensor's pick. With one of the nine picks wrong, 3 to 5% of simulated
+  locations were over 15 mm off, and they kept every rule below. Spread the sensors over several rings.
 
 ## What must always hold
 1. No location is reported from fewer than five usable sensors.
@@ -16,13 +19,18 @@
 3. Every pick is a valid sample index, or is marked absent with a reason.
 4. One bad event never changes the results for any other.
 5. No waveform, however broken, crashes or hangs the program that keeps the recorder.
-6. A sensor that's counted as used has a pick, and that pick agrees with the reported location.
+6. A sensor is counted as used exactly when it has a pick that agrees with the reported location.
+7. More than half of an event's picks agree with its location.
+8. A pick is `not_finite` or `flat`, and an event is `too_few_picks`, exactly when that's true.
 
 ## Other rules
 - The speed of sound is the same everywhere and in every direction, and sensors have no delay.
 - Sensors may be off the sample, as in the press's end caps, but two in one place fail the call.
 - A setup may have fewer than five sensors. Its events get picks, and no locations.
-- Spikes that are shorter than half of the picker's window aren't arrivals.
+- Spikes that are shorter than half of the picker's window aren't arrivals. But one that's nearly
+  that long can be picked if loud noise shares its window, or the arrival is close behind it.
+- A spike that fills more than about a seventeenth of the first `noise_size` samples is measured as
+  noise, and can hide the arrival.
 - Traces aren't filtered, so a step or a drift in the baseline can be picked as an arrival.
 - An arrival that comes well inside the first `noise_size` samples is missed, or picked late.
 - A dropped sensor keeps its pick and its timing error. A refused event keeps its picks.
@@ -31,6 +39,10 @@
   about as well, even one outside the sample, or if the sensors' layout magnifies timing errors more
   than ten times. But if the best source and all that fit about as well are outside the sample, the
   event is `outside_sample`.
+- A source fits about as well if enough picks agree with it for a location, and it costs at most 0.5
+  more. A pick costs the square of its timing error over `max_timing_error`, and at most 1.
+- With all of the sensors in one ring, a real crack is usually `ambiguous`, but can also come out as
+  `inconsistent` or `outside_sample`, since the search has little to go on.
 - An event is `inconsistent` if more of its picks are at one instant than agree with its source,
   since that's electrical interference. If all sensors are equally far from one point, as in two
   rings, interference can't be told from a crack there.

@@ -44,7 +44,7 @@ status other than `cracks_Status_ok`:
 | `flat` | a pick | The trace never changes |
 | `no_arrival` | a pick | The trace never stays above its noise for long enough |
 | `too_few_picks` | a location | Fewer than five sensors have a pick |
-| `inconsistent` | a location | No source agrees with at least five of the picks, and with more than half |
+| `inconsistent` | a location | No source was found that agrees with at least five of the picks and with more than half, or they look like interference |
 | `outside_sample` | a location | The best source is outside the cylinder, and none inside fits about as well |
 | `ambiguous` | a location | Another place fits about as well, as when the sensors are in one ring |
 
@@ -60,23 +60,38 @@ The library keeps no state, so threads may process separate batches at once. An 
 
 ## What's proved, and what's tested
 
-Proved, for all waveforms and setups:
-- Every pick is a valid sample index, or is -1 with one of the three reasons.
-- An event's results depend only on the setup and its own waveforms, and no waveform fails the call.
-- `cracks_process` ends, and never panics. It does allocate a little memory for each event, and
-  aborts if there's none.
-- A refused event's position and time are NaN, and none of its sensors is marked as used.
-- A location is inside the sample, and has at least five sensors marked as used. Each of those has a
-  pick that's within `max_timing_error` of the arrival that the location predicts. The fit itself
-  isn't proved to give this. It's checked on every call, and the proof is that no location gets past
-  the check.
+Proved, for all waveforms and setups, of the arrays that C is given:
+- **The call** fails exactly when the setup or an array's size is wrong, and then writes nothing. It
+  ends, and never panics. It does allocate a little memory for each event, and aborts if there's none.
+- **An event's results** depend only on the setup and its own waveforms.
+- **A pick** is a valid sample index, or is -1 with one of the three reasons. It's `not_finite` or
+  `flat` exactly when that's true of its trace. Any other trace is `no_arrival` exactly when no window
+  after the noise is at least half loud, by the setup's picker, and otherwise its pick is no later
+  than the end of the first such window. Measuring the noise, and how close the pick is to the true
+  onset, are only tested.
+- **`too_few_picks`** is given exactly when fewer than five sensors have a pick.
+- **A location** is inside the sample. The sensors marked as used are exactly those whose picks are
+  within `max_timing_error` of the arrival that it predicts, and they're at least five, and more than
+  half of the picks. The fit itself isn't proved to be inside or to have that many. That's checked on
+  every call, and the proof is that no location gets past the check.
+- **A timing error** is the pick's time less that predicted arrival, or NaN if either is missing.
+- **A refused event's** position, time and RMS error are NaN, and none of its sensors is marked as used.
+- **Given the sources that the search finds,** an event is located, or refused with the reason, as the
+  rules in NOTES.md say. The proof stops at the search: one that found nothing would meet it, and
+  refuse every event. It also takes as given the picks' conversion to lengths, the sources' costs and
+  order, how many picks agree with each, how much the layout magnifies errors, and the test for
+  interference. Those are only tested.
 
 Only tested, on synthetic recordings and never on real ones:
-- That picks and locations are accurate, that good events aren't refused, that the right sensors are
-  dropped, and that a status gives the right reason. With 16 sensors at 10 MHz, of which up to four
-  heard something else, 29,995 of 30,000 cracks were located, to 0.23 mm on average and 3.4 mm at
-  worst.
-- The checks on the setup, and the C interface (hosts/c/test.c, which test/hosts.sh runs).
+- That picks and locations are accurate, that the search finds good events, and that the sensors it
+  drops are the wrong ones. With 16 sensors at 10 MHz, of which up to four heard something else,
+  29,995 of 30,000 cracks were located, to 0.23 mm on average and 3.4 mm at worst. Smaller tests cover
+  samples from 25 to 300 mm across, 1,200 to 6,400 m/s, 1 to 50 MHz, and other picker settings.
+- That the search finds a second place that fits about as well. It refines eight guesses, and can miss
+  one: in a one-off comparison with refining every guess, it did for up to 0.3% of located events with
+  twelve sensors in three rings, and about 4% with two rings that were only 2 mm apart.
+- The RMS error's value, which array a failed call names, the statuses' numbers, and the C interface,
+  threads included (hosts/c/test.c, which test/hosts.sh runs).
 
 ## The code
 
