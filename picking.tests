@@ -180,3 +180,18 @@ test "a spike in a twentieth of the noise doesn't hide the arrival" {
   trace[10..10 + spike_size].fill(5000.0)
   expect Picker { noise_size }.pick(trace) is :at(index) and (index - 300).abs() <= 3
 }
+
+test "two spikes in the noise don't make a later wave the first arrival" {
+  var trace = arrival_at(300, 20.0, 1)
+  add_ringing(edit trace, 400.0, 500.0)
+  trace[20] = 5000.0
+  trace[70] = 500.0
+  expect is_picked_near(trace, 300, 3)
+}
+
+test "a spike in the noise doesn't hide the arrival by being wide, or by having a tail" {
+  (size, decay) = each((8, 1.0), (5, 0.2))
+  var trace = arrival_at(300, 20.0, 1)
+  for age in 0..size { trace[20 + age] += F32(1000.0 * decay.pow(F64(age))) }
+  expect is_picked_near(trace, 300, 3)
+}
