@@ -1,3 +1,4 @@
+import random
 import ./synthetic { add_ringing, noise, seeds }
 
 fn pick(trace: [F32]) -> Pick { Picker {}.pick(trace) }
@@ -194,4 +195,17 @@ test "a spike in the noise doesn't hide the arrival by being wide, or by having 
   var trace = arrival_at(300, 20.0, 1)
   for age in 0..size { trace[20 + age] += F32(1000.0 * decay.pow(F64(age))) }
   expect is_picked_near(trace, 300, 3)
+}
+
+test "spikes of any heights in up to an eighth of the noise leave the pick in place" (seed: u64) {
+  var rng = random.new(seed), trace = arrival_at(300, 20.0, 1)
+  add_ringing(edit trace, 400.0, 500.0)
+  noise_size = rng.between(40, 280)
+  decades = each(1.0, 4.0, 38.0)
+  for _ in 0..rng.between(1, noise_size / 8) {
+    sign = if rng.chance(0.3) { -1.0 } else { 1.0 }
+    trace[rng.below(noise_size)] = F32(sign * (10.0).pow(decades * rng.float()))
+  }
+
+  expect Picker { noise_size }.pick(trace) is :at(index) and (index - 300).abs() <= 3
 }
