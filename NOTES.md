@@ -29,8 +29,8 @@
 - A setup may have fewer than five sensors. Its events get picks, and no locations.
 - Spikes that are shorter than half of the picker's window aren't arrivals. But one that's nearly
   that long can be picked if loud noise shares its window, or the arrival is close behind it.
-- A spike that fills more than about a seventeenth of the first `noise_size` samples is measured as
-  noise, and can hide the arrival.
+- Spikes that fill more than an eighth of the first `noise_size` samples are measured as noise, and
+  can hide the arrival, or leave a later wave to be picked.
 - Traces aren't filtered, so a step or a drift in the baseline can be picked as an arrival.
 - An arrival that comes well inside the first `noise_size` samples is missed, or picked late.
 - A dropped sensor keeps its pick and its timing error. A refused event keeps its picks.

@@ -6,6 +6,7 @@
 must not panic
 
 import math
+import sorted
 
 pub type Pick = at(Size) | absent(Absence)
 pub type Absence = not_finite | flat | no_arrival
@@ -24,8 +25,12 @@ pub data Picker {
 
 data Noise { mean: F64, deviation: F64 }
 
-// A sample of noise that's this many deviations from the mean is taken for an electrical spike.
-const spike_deviations = 4.0
+// Up to one in this many of the noise's samples may be electrical spikes.
+const samples_per_spike = 8
+
+// A sample of noise is taken for a spike if it's this many times as far from the median as the bulk
+// of them reach. For Gaussian noise, that's about 4.6 deviations.
+const spike_reaches = 3.0
 
 // Returns settings that suit sensors of about 500 kHz that are sampled at 10 MHz.
 export fn Picker.standard() -> Picker { Picker {} }
@@ -86,16 +91,30 @@ pub fn Picker.pick(self, trace: [F32]) -> Pick {
   :at(first + @find_onset(trace[first..last + 1], noise))
 }
 
-// Measures twice, so that a spike doesn't hide the arrivals that follow it.
+// Leaves out spikes, which would hide the arrivals that follow them. It finds them by rank, since
+// in a mean or a deviation, a tall spike covers for a shorter one.
 fn measure_noise(samples: [F32]) -> Noise {
-  rough = mean_and_deviation(samples)
-  mean_and_deviation(samples.filter(sample => not rough.is_exceeded(sample, spike_deviations)))
+  require samples.size > 0
+
+  values = samples.map(sample => F64(sample))
+  median = nth_least(values, values.size / 2)
+  distances = values.map(value => (value - median).abs())
+  reach = nth_least(distances, values.size - 1 - values.size / samples_per_spike)
+  mean_and_deviation(values.filter(value => (value - median).abs() <= spike_reaches * reach))
 }
 
-fn mean_and_deviation(samples: [F32]) -> Noise {
-  count = F64(samples.size)
-  mean = math.sum_of(samples, sample => F64(sample)) / count
-  variance = math.sum_of(samples, sample => (F64(sample) - mean).powi(2)) / count
+// Returns the value that a sort would put at this index.
+fn nth_least(take values: List<F64>, index: Int) -> F64 {
+  require 0 <= index < values.size
+
+  sorted.select_nth(edit values, index, (a, b) => a < b)
+  values[index]
+}
+
+fn mean_and_deviation(values: [F64]) -> Noise {
+  count = F64(values.size)
+  mean = math.sum(values) / count
+  variance = math.sum_of(values, value => (value - mean).powi(2)) / count
   Noise { mean, deviation: variance.sqrt() }
 }
 

@@ -209,3 +209,9 @@ test "spikes of any heights in up to an eighth of the noise leave the pick in pl
 
   expect Picker { noise_size }.pick(trace) is :at(index) and (index - 300).abs() <= 3
 }
+
+test "noise that moves by one count in a fifth of its samples isn't taken for spikes" {
+  var trace = List.filled_by(600, index => F32(Int(index % 5 == 0)))
+  trace[300..320].fill(1.0)
+  expect pick(trace) == :absent(:no_arrival)
+}
