@@ -345,3 +345,8 @@ test "a rival is found although several better guesses lead elsewhere" {
 
   expect locate(setup_with(layout), indexes.map(index => Pick.at(index))) == :refused(:ambiguous)
 }
+
+test "interference whose picks fall on both sides of its instant isn't a crack" {
+  picks = [297, 303, 300, 300, 300, 300, 300, 300, 297, 303].map(index => Pick.at(index))
+  expect locate(setup_with(capped), picks) == :refused(:inconsistent)
+}
