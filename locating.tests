@@ -350,3 +350,28 @@ test "interference whose picks fall on both sides of its instant isn't a crack" 
   picks = [297, 303, 300, 300, 300, 300, 300, 300, 297, 303].map(index => Pick.at(index))
   expect locate(setup_with(capped), picks) == :refused(:inconsistent)
 }
+
+test "no crack is reported that explains fewer of the picks than one instant does" (seed: u64) {
+  layout = each(copy capped[..], copy capped[..9], copy sensors[..])
+  setup = setup_with(layout)
+  var rng = random.new(seed)
+  burst_size = layout.size - rng.below(3)
+  var picks = List.filled_by(layout.size, sensor => {
+    Pick.at(if sensor < burst_size { rng.between(296, 304) } else { rng.between(200, 400) })
+  })
+
+  rng.shuffle(edit picks)
+  if locate(setup, picks) is :located(found) { expect found.count_used(setup, picks) >= burst_size }
+}
+
+test "a real crack near the center isn't interference, despite jitter and a wrong pick" (
+  seed: u64,
+) {
+  layout = each(copy capped[..], copy sensors[..])
+  var rng = random.new(seed)
+  source = vec3(0.0, 0.0, 0.045) + point_inside(edit rng).scale(0.1)
+  var picks = picks_of(source, layout)
+  for edit pick in picks { shift(edit pick, rng.between(-1, 1)) }
+  shift(edit picks[rng.below(layout.size)], rng.between(50, 100))
+  expect is_within(locate(setup_with(layout), picks), 0.002, source)
+}
