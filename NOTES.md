@@ -43,6 +43,6 @@
   more. A pick costs the square of its timing error over `max_timing_error`, and at most 1.
 - With all of the sensors in one ring, a real crack is usually `ambiguous`, but can also come out as
   `inconsistent` or `outside_sample`, since the search has little to go on.
-- An event is `inconsistent` if more of its picks are at one instant than agree with its source,
-  since that's electrical interference. If all sensors are equally far from one point, as in two
-  rings, interference can't be told from a crack there.
+- An event is `inconsistent` if more of its picks are within `max_timing_error` of one instant than
+  agree with its source, since that's electrical interference. If all sensors are equally far from
+  one point, as in two rings, interference can't be told from a crack there.

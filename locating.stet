@@ -126,9 +126,11 @@ fn gather_evidence(setup: Setup, picks: [Pick]) -> Evidence {
 // some point then agree on it. It's told from a crack there by explaining more of the picks.
 fn is_interference(evidence: Evidence, source: Source) -> Bool {
   agreeing = evidence.count_agreeing(source)
+
+  // A pick may be early or late for an instant, just as it may for a source.
+  span = 2.0 * evidence.tolerance
   evidence.arrivals.any(first => {
-    evidence.arrivals.count(other => 0.0 <= other.time - first.time <= evidence.tolerance)
-      > agreeing
+    evidence.arrivals.count(other => 0.0 <= other.time - first.time <= span) > agreeing
   })
 }
 

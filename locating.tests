@@ -325,10 +325,10 @@ test "it's interference if one more pick is within the timing limit of an instan
   layout = capped[..9]
   sign = each(-1, 1)
   ring_picks = List.filled(8, Pick.at(300))
-  expect locate(setup_with(layout), ring_picks + [Pick.at(300 + 4 * sign)])
+  expect locate(setup_with(layout), ring_picks + [Pick.at(300 + 9 * sign)])
     == :refused(:inconsistent)
 
-  outcome = locate(setup_with(layout), ring_picks + [Pick.at(300 + 6 * sign)])
+  outcome = locate(setup_with(layout), ring_picks + [Pick.at(300 + 11 * sign)])
   expect is_within(outcome, 1e-6, vec3(0.0, 0.0, 0.05))
 }
 
