@@ -1,6 +1,6 @@
 import vectors { vec3 }
 import ./reporting { Status }
-import ./synthetic { noise, record, rings, setup_with }
+import ./synthetic { noise, record, ring, rings, setup_with }
 
 const sensors = rings(3)
 const event_size = 9 * 600
@@ -78,4 +78,9 @@ test "a wrong size or setup is named, and nothing is written" {
   expect results == garbage(27, 3)
   _ = results.timing_errors.pop()
   expect results.fill(good, batch()) fails :timing_errors
+}
+
+test "four sensors don't become five if one is listed at both 0 and 360 degrees" {
+  layout = ring(2, 0.03) + ring(2, 0.07, 0.25) + ring(1, 0.03, 1.0)
+  expect run(setup_with(layout), record(layout, sources[0], 1), 1) fails :sensors
 }
