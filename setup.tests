@@ -1,5 +1,6 @@
+import random
 import vectors { vec3 }
-import ./synthetic { rings, setup_with }
+import ./synthetic { ring, rings, setup_with }
 
 const sensors = rings(4)
 
@@ -20,6 +21,21 @@ test "each measurement has to be a positive number" {
 test "each sensor needs a position of its own" {
   with_extra = sensors + [each(sensors[3], vec3(0.0, F64.nan(), 0.0))]
   expect setup_with(with_extra).find_error() == :sensors
+}
+
+test "a place is the same however it was rounded, and differs from one 10 um away" (seed: u64) {
+  var rng = random.new(seed)
+  (z, turn) = (0.1 * rng.float(), rng.float())
+  sensor = ring(1, z, turn)[0]
+  again = each(
+    ring(1, z, turn - 1.0)[0],
+    sensor.scale(1000.0).scale(0.001),
+    vec3(F64(F32(sensor.x)), F64(F32(sensor.y)), F64(F32(sensor.z))),
+  )
+
+  expect setup_with([sensor, again]).find_error() == :sensors
+  step = each(vec3(1e-5, 0.0, 0.0), vec3(0.0, 1e-5, 0.0), vec3(0.0, 0.0, 1e-5))
+  expect setup_with([sensor, again + step]).find_error() is none
 }
 
 test "a trace has to be long enough for the picker" {
