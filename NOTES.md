@@ -26,6 +26,7 @@
 ## Other rules
 - The speed of sound is the same everywhere and in every direction, and sensors have no delay.
 - Sensors may be off the sample, as in the press's end caps, but two in one place fail the call.
+  Positions that differ by up to a millionth of their largest coordinate are one place.
 - A setup may have fewer than five sensors. Its events get picks, and no locations.
 - Spikes that are shorter than half of the picker's window aren't arrivals. But one that's nearly
   that long can be picked if loud noise shares its window, or the arrival is close behind it.

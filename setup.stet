@@ -52,7 +52,9 @@ pub spec fn Setup.has_fault(self, fault: BadArgument) -> Bool {
     :height => not is_measurement(@height)
     :speed => not is_measurement(@speed)
     :sensors => any index, sensor in @sensors {
-      not sensor.is_finite() or any earlier in @sensors[..index] { earlier == sensor }
+      not sensor.is_finite() or any earlier in @sensors[..index] {
+        (earlier - sensor).max_abs_component() <= 1e-6 * sensor.max_abs_component()
+      }
     }
     :trace_size => not (1 <= @trace_size <= 1 << 56)
     :sample_interval => not is_measurement(@sample_interval)
@@ -93,7 +95,17 @@ fn is_positive(number: F64) -> Bool { number.is_finite() and number > 0.0 }
 
 // Two sensors in one place would count twice toward the five that a location needs.
 fn are_distinct_points(points: [Point]) -> Bool {
-  every index, point in points { point.is_finite() and not points[..index].has(point) }
+  every index, point in points {
+    point.is_finite() and not points[..index].any(earlier => is_same_place(earlier, point))
+  }
+}
+
+// Positions that differ by this fraction of their largest coordinate may only have been rounded
+// differently, even in single precision.
+const position_rounding = 1e-6
+
+fn is_same_place(a: Point, b: Point) -> Bool {
+  (a - b).max_abs_component() <= position_rounding * b.max_abs_component()
 }
 
 pub spec fn is_in_sample(setup: Setup, point: Point) -> Bool {
