@@ -215,3 +215,7 @@ test "noise that moves by one count in a fifth of its samples isn't taken for sp
   trace[300..320].fill(1.0)
   expect pick(trace) == :absent(:no_arrival)
 }
+
+test "a threshold whose square overflows doesn't make the pick late" {
+  expect Picker { threshold: 1e200 }.pick(stretches([(300, 0.0), (300, 1.0)])) == :at(300)
+}
