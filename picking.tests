@@ -219,3 +219,14 @@ test "noise that moves by one count in a fifth of its samples isn't taken for sp
 test "a threshold whose square overflows doesn't make the pick late" {
   expect Picker { threshold: 1e200 }.pick(stretches([(300, 0.0), (300, 1.0)])) == :at(300)
 }
+
+test "without noise, every picker that's allowed picks the first sample that moves" (seed: u64) {
+  var rng = random.new(seed)
+  picker = Picker {
+    noise_size: rng.between(2, 300),
+    window_size: rng.between(1, 300),
+    threshold: 1.01 * (10.0).pow(each(1.0, 308.0) * rng.float()),
+  }
+
+  expect picker.pick(stretches([(300, 0.0), (300, each(1e-40, 1.0, 3e38))])) == :at(300)
+}
