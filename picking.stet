@@ -159,17 +159,17 @@ fn Picker.find_onset(self, samples: [F32], noise: Noise) -> Size {
 
   var onset = samples.size - 1, highest = 0.0, total = 0.0
   for index, sample in reverse samples {
-    total += @power(sample, noise) - @threshold * @threshold / 2.0
+    total += @power(sample, noise) - 0.5
     if total > highest { (onset, highest) = (index, total) }
   }
 
   onset
 }
 
-// Returns a sample's power as a multiple of the noise's. All loud samples count the same, so that
+// Returns a sample's power as a fraction of a loud one's. All loud samples count the same, so that
 // neither a spike nor a strong later swing pulls the onset toward itself.
 fn Picker.power(self, sample: F32, noise: Noise) -> F64 {
-  if noise.is_exceeded(sample, @threshold) { return @threshold * @threshold }
+  if noise.is_exceeded(sample, @threshold) { return 1.0 }
   if noise.deviation == 0.0 { return 0.0 }
-  ((F64(sample) - noise.mean) / noise.deviation).powi(2)
+  ((F64(sample) - noise.mean) / (@threshold * noise.deviation)).powi(2)
 }
