@@ -210,6 +210,12 @@ test "spikes of any heights in up to an eighth of the noise leave the pick in pl
   expect Picker { noise_size }.pick(trace) is :at(index) and (index - 300).abs() <= 3
 }
 
+test "a wide spike of only ten deviations doesn't hide a faint arrival" {
+  var trace = arrival_at(300, 8.0, 1)
+  trace[20..36].fill(10.0)
+  expect is_picked_near(trace, 300, 3)
+}
+
 test "noise that moves by one count in a fifth of its samples isn't taken for spikes" {
   var trace = List.filled_by(600, index => F32(Int(index % 5 == 0)))
   trace[300..320].fill(1.0)
