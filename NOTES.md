@@ -6,12 +6,31 @@
 - **Are five agreeing sensors always enough?** The spec only says that fewer never are. Among a dozen
   wrong picks, some five will often agree by chance, so more than half of the picks must agree too.
   Five is still a weak check: with eight picks that were all 1 to 11 µs off and a limit of 0.5 µs, 6%
-  of simulated events got a location, against 0.1% with sixteen. Filter on `sensors_used` for more.
+  of simulated events got a location, against 0.1% with sixteen. Unrelated picks within one span of
+  10 µs got one about 15% of the time with eight to twelve sensors, and 4% with sixteen. Filter on
+  `sensors_used` for more.
+- **Should the fit try harder to keep a sensor?** It stops once it can't improve on the picks that
+  already agree. With five good picks and a limit of three times their scatter, that loses 4% of
+  cracks as `inconsistent`. Refitting with the nearest dropped pick recovers nearly all of them, but
+  with one of the five wrong, it locates 8% of events where this locates 4%.
 - **What about a crack on the surface?** Timing noise can put its best fit just outside. It's then
   refused, and not moved onto the surface, so cracks near the surface are undercounted.
 - **Should a location be refused if it hangs on one sensor?** With a ring of eight and one sensor off
   its plane, nothing checks that sensor's pick. With one of the nine picks wrong, 3 to 5% of simulated
   locations were over 15 mm off, and they kept every rule below. Spread the sensors over several rings.
+- **Should picks at one instant always be refused?** If all sensors are equally far from one point, as
+  in two rings, electrical interference can't be told from a crack there, and over 80% of bursts are
+  reported as one. Refusing them would also lose the real cracks near that point.
+- **Does the reason for a refusal matter when the sensors are nearly in one plane?** With one ring and
+  a sample of scatter, 22% of real cracks are `outside_sample` and 1% are `inconsistent`, where
+  `ambiguous` would be true. Telling them apart takes a second search that's confined to the sample.
+- **Should a location say how uncertain it is?** It has only timing errors, which a layout may magnify
+  ten times. With two rings 2 mm apart and 0.3 µs of scatter, 42% of locations were over 15 mm off.
+- **Is a fuller search for a second place worth five times the time?** It refines eight guesses.
+  Refining them all refused up to 1% more of the located events, and hardly any that were far off.
+- **Does the recorder filter its traces?** The library doesn't. With noise that's mostly below the
+  signal's frequency, 11% of picks were early, and with a baseline that drifts by eight of the noise's
+  deviations over a trace, 76% were. The alternative is a high-pass filter, with a setting for it.
 
 ## What must always hold
 1. No location is reported from fewer than five usable sensors.
@@ -29,7 +48,8 @@
   Positions that differ by up to a millionth of their largest coordinate are one place.
 - A setup may have fewer than five sensors. Its events get picks, and no locations.
 - Spikes that are shorter than half of the picker's window aren't arrivals. But one that's nearly
-  that long can be picked if loud noise shares its window, or the arrival is close behind it.
+  that long can be picked if loud noise shares its window, and any spike is taken for the start of an
+  arrival that follows it within about its own length.
 - Spikes that fill more than an eighth of the first `noise_size` samples are measured as noise, and
   can hide the arrival, or leave a later wave to be picked.
 - Traces aren't filtered, so a step or a drift in the baseline can be picked as an arrival.
@@ -39,11 +59,9 @@
 - An event is `ambiguous` if a source that's more than twice `max_timing_error`'s travel away fits
   about as well, even one outside the sample, or if the sensors' layout magnifies timing errors more
   than ten times. But if the best source and all that fit about as well are outside the sample, the
-  event is `outside_sample`.
+  event is `outside_sample`. Only places where the search settles count as sources, and not the points
+  around them, however well those fit.
 - A source fits about as well if enough picks agree with it for a location, and it costs at most 0.5
   more. A pick costs the square of its timing error over `max_timing_error`, and at most 1.
-- With all of the sensors in one ring, a real crack is usually `ambiguous`, but can also come out as
-  `inconsistent` or `outside_sample`, since the search has little to go on.
 - An event is `inconsistent` if more of its picks are within `max_timing_error` of one instant than
-  agree with its source, since that's electrical interference. If all sensors are equally far from
-  one point, as in two rings, interference can't be told from a crack there.
+  agree with its source, since that's electrical interference.

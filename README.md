@@ -45,15 +45,19 @@ status other than `cracks_Status_ok`:
 | `no_arrival` | a pick | The trace never stays above its noise for long enough |
 | `too_few_picks` | a location | Fewer than five sensors have a pick |
 | `inconsistent` | a location | No source was found that agrees with at least five of the picks and with more than half, or they look like interference |
-| `outside_sample` | a location | The best source is outside the cylinder, and none inside fits about as well |
+| `outside_sample` | a location | The best source is outside the cylinder, and the search found none inside that fits about as well |
 | `ambiguous` | a location | Another place fits about as well, as when the sensors are in one ring |
 
 Two settings matter most:
 - **`max_timing_error`** decides which sensors are dropped. Set it to several times the scatter of a
   good pick, including any that comes from an uneven speed of sound. A pick that's wrong by up to
-  about twice this can be kept, and moves the location.
+  about twice this can be kept, and moves the location. Where few other sensors check it, as when
+  only five have picks, so can one that's much further off.
 - **`picker.noise_size`** is how many samples at the start of each trace are known to be noise. It's
   128 in `cracks_Picker_standard()`, and the recorder's pre-trigger has to be longer.
+
+The program aborts if memory runs out, or if a `_describe` function is given a number that isn't one
+of its cases. To carry on instead, make the call inside `cracks_TRY` (`stet doc C-API`).
 
 The library keeps no state, so threads may process separate batches at once. An event of 16 traces of
 2,048 samples takes about 0.2 ms on one core.
@@ -67,8 +71,8 @@ Proved, for all waveforms and setups, of the arrays that C is given:
 - **A pick** is a valid sample index, or is -1 with one of the three reasons. It's `not_finite` or
   `flat` exactly when that's true of its trace. Any other trace is `no_arrival` exactly when no window
   after the noise is at least half loud, by the setup's picker, and otherwise its pick is no later
-  than the end of the first such window. Measuring the noise, and how close the pick is to the true
-  onset, are only tested.
+  than the end of the first such window. The proof allows any earlier sample: measuring the noise, and
+  how close the pick is to the true onset, are only tested.
 - **`too_few_picks`** is given exactly when fewer than five sensors have a pick.
 - **A location** is inside the sample. The sensors marked as used are exactly those whose picks are
   within `max_timing_error` of the arrival that it predicts, and they're at least five, and more than
