@@ -27,7 +27,7 @@
 - **Should a location say how uncertain it is?** It has only timing errors, which a layout may magnify
   ten times. With two rings 2 mm apart and 0.3 µs of scatter, 42% of locations were over 15 mm off.
 - **Is a fuller search for a second place worth five times the time?** It refines eight guesses.
-  Refining them all refused up to 1% more of the located events, and hardly any that were far off.
+  Refining them all refused at most a few percent of located events, and hardly any that were far off.
 - **Does the recorder filter its traces?** The library doesn't. With noise that's mostly below the
   signal's frequency, 11% of picks were early, and with a baseline that drifts by eight of the noise's
   deviations over a trace, 76% were. The alternative is a high-pass filter, with a setting for it.
