@@ -1,6 +1,6 @@
 import vectors { vec3 }
 import ./reporting { Status }
-import ./synthetic { noise, record, ring, rings, setup_with }
+import ./synthetic { add_ringing, noise, record, ring, rings, setup_with, two_rings }
 
 const sensors = rings(3)
 const event_size = 9 * 600
@@ -83,4 +83,16 @@ test "a wrong size or setup is named, and nothing is written" {
 test "four sensors don't become five if one is listed at both 0 and 360 degrees" {
   layout = ring(2, 0.03) + ring(2, 0.07, 0.25) + ring(1, 0.03, 1.0)
   expect run(setup_with(layout), record(layout, sources[0], 1), 1) fails :sensors
+}
+
+test "a burst on every channel of two rings keeps its picks, and gets no location" {
+  waveforms = [299, 301, 300, 300, 301, 299, 300, 300].flat_map(start => {
+    var trace = List.filled(600, F32(0.0))
+    add_ringing(edit trace, F64(start) - 0.5, 60.0)
+    trace
+  })
+
+  results = run(setup_with(two_rings), waveforms, 1)
+  expect results.picks.map(pick => pick.index) == [299, 301, 300, 300, 301, 299, 300, 300]
+  expect results.locations[0].status == Status.inconsistent.code()
 }

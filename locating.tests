@@ -1,6 +1,8 @@
 import random
 import vectors { vec3 }
-import ./synthetic { Lab, crack_time, onset, point_inside, ring, rings, seeds, setup_with }
+import ./synthetic {
+  Lab, crack_time, onset, point_inside, ring, rings, seeds, setup_with, two_rings,
+}
 
 const crack = vec3(0.005, -0.01, 0.06)
 const sensors = rings(4)
@@ -172,7 +174,7 @@ test "the order of the sensors doesn't matter" (seed: u64) {
 }
 
 // The two rings are equally far from the center, and could outvote the sensors in the end caps.
-const capped = ring(4, 0.03) + ring(4, 0.07, 0.125) + [vec3(0.0, 0.0, 0.0), vec3(0.0, 0.0, 0.1)]
+const capped = two_rings + [vec3(0.0, 0.0, 0.0), vec3(0.0, 0.0, 0.1)]
 
 test "interference on every channel at once isn't taken for a crack at the center" {
   layout = each(copy capped[..], copy sensors[..])
@@ -374,4 +376,33 @@ test "a real crack near the center isn't interference, despite jitter and a wron
   for edit pick in picks { shift(edit pick, rng.between(-1, 1)) }
   shift(edit picks[rng.below(layout.size)], rng.between(50, 100))
   expect is_within(locate(setup_with(layout), picks), 0.002, source)
+}
+
+fn locate_indexes(layout: [Point], indexes: [Int]) -> Outcome {
+  locate(setup_with(layout), indexes.map(index => Pick.at(index)))
+}
+
+test "with two rings, a burst isn't a crack at the center, even beside a stray pick" {
+  indexes = each([299, 301, 300, 300, 301, 299, 300, 300], [300, 300, 300, 300, 300, 300, 300, 420])
+  expect locate_indexes(two_rings, indexes) == :refused(:inconsistent)
+}
+
+test "with two rings, a crack on the axis is located only if they hear it at different instants" {
+  setup = setup_with(two_rings)
+  picks = List.filled(4, Pick.at(272)) + List.filled(4, Pick.at(257))
+  outcome = locate(setup, picks)
+  expect is_within(outcome, 5e-5, vec3(0.0, 0.0, 0.0561))
+  expect outcome is :located(found) and found.count_used(setup, picks) == 8
+  expect locate_indexes(two_rings, List.filled(4, 268) + List.filled(4, 260))
+    == :refused(:inconsistent)
+}
+
+test "a sensor in an end cap tells a crack at the center from a burst, unless it's dead" {
+  setup = setup_with(capped[..9])
+  var picks = List.filled(8, Pick.at(264)) + [Pick.at(300)]
+  outcome = locate(setup, picks)
+  expect is_within(outcome, 5e-5, vec3(0.0, 0.0, 0.05))
+  expect outcome is :located(found) and found.count_used(setup, picks) == 9
+  picks[8] = :absent(:flat)
+  expect locate(setup, picks) == :refused(:inconsistent)
 }

@@ -38,6 +38,9 @@ pub fn ring(count: Size, z: F64, turn: F64 = 0.0) -> List<Vec3<F64>> {
   })
 }
 
+// These are all equally far from the sample's center.
+pub const two_rings = ring(4, 0.03) + ring(4, 0.07, 0.125)
+
 // Three staggered rings.
 pub fn rings(per_ring: Size) -> List<Vec3<F64>> {
   ring(per_ring, 0.02) + ring(per_ring, 0.05, 0.5 / F64(per_ring)) + ring(per_ring, 0.08)
