@@ -353,17 +353,17 @@ test "interference whose picks fall on both sides of its instant isn't a crack" 
   expect locate(setup_with(capped), picks) == :refused(:inconsistent)
 }
 
-test "no crack is reported that explains fewer of the picks than one instant does" (seed: u64) {
-  layout = each(copy capped[..], copy capped[..9], copy sensors[..])
+test "a reported crack explains more of the picks than one instant does" (seed: u64) {
+  layout = each(copy capped[..], copy capped[..9], copy two_rings[..], copy sensors[..])
   setup = setup_with(layout)
   var rng = random.new(seed)
   burst_size = layout.size - rng.below(3)
   var picks = List.filled_by(layout.size, sensor => {
-    Pick.at(if sensor < burst_size { rng.between(296, 304) } else { rng.between(200, 400) })
+    Pick.at(if sensor < burst_size { rng.between(295, 305) } else { rng.between(200, 400) })
   })
 
   rng.shuffle(edit picks)
-  if locate(setup, picks) is :located(found) { expect found.count_used(setup, picks) >= burst_size }
+  if locate(setup, picks) is :located(found) { expect found.count_used(setup, picks) > burst_size }
 }
 
 test "a real crack near the center isn't interference, despite jitter and a wrong pick" (
@@ -405,4 +405,12 @@ test "a sensor in an end cap tells a crack at the center from a burst, unless it
   expect outcome is :located(found) and found.count_used(setup, picks) == 9
   picks[8] = :absent(:flat)
   expect locate(setup, picks) == :refused(:inconsistent)
+}
+
+test "picks that are just the timing limit from an instant are a burst, wherever in the trace" {
+  instant = each(280..320)
+  expect locate_indexes(two_rings, List.filled(4, instant + 5) + List.filled(4, instant - 5))
+    == :refused(:inconsistent)
+  expect locate_indexes(two_rings, List.filled(4, instant + 6) + List.filled(4, instant - 5))
+    is :located(_)
 }

@@ -93,6 +93,14 @@ spec fn Pick.is_true_of(self, picker: picking.Picker, trace: [F32]) -> Bool {
   @status == Status.ok.code() and picker.hears_nothing_before(trace, @index)
 }
 
+// Says whether this pick is within the timing limit of the instant that comes one limit after
+// `first`. Any other instant can move later, and lose no pick, until it's one of those.
+spec fn Pick.shares_instant(self, setup: Setup, first: Pick) -> Bool {
+  @status == Status.ok.code()
+    and 0 <= first.index <= @index
+    and F64(@index - first.index) * setup.sample_interval <= 2.0 * setup.max_timing_error
+}
+
 spec fn Location.is_blank(self) -> Bool {
   @sensors_used == 0
     and @time.is_nan()
@@ -157,6 +165,13 @@ pub fn analyze(setup: Setup, event: [F32]) -> Report {
   // Five picks are enough to try for a location, and more than half have to agree with it.
   claim (result.location.status == Status.too_few_picks.code()) == (picked < 5)
   claim if result.location.status == Status.ok.code() { 2 * result.location.sensors_used > picked }
+
+  // A reported crack explains more of the picks than any one instant does.
+  claim if result.location.status == Status.ok.code() {
+    every first in result.picks {
+      result.picks.count(pick => pick.shares_instant(setup, first)) < result.location.sensors_used
+    }
+  }
 
   // A sensor counts as used exactly when its pick agrees with the location.
   claim every sensor in 0..setup.sensors.size { result.has_right_timing_error(setup, sensor) }
