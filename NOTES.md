@@ -18,9 +18,6 @@
 - **Should a location be refused if it hangs on one sensor?** With a ring of eight and one sensor off
   its plane, nothing checks that sensor's pick. With one of the nine picks wrong, 3 to 5% of simulated
   locations were over 15 mm off, and they kept every rule below. Spread the sensors over several rings.
-- **Should picks at one instant always be refused?** If all sensors are equally far from one point, as
-  in two rings, electrical interference can't be told from a crack there, and over 80% of bursts are
-  reported as one. Refusing them would also lose the real cracks near that point.
 - **Does the reason for a refusal matter when the sensors are nearly in one plane?** With one ring and
   a sample of scatter, 22% of real cracks are `outside_sample` and 1% are `inconsistent`, where
   `ambiguous` would be true. Telling them apart takes a second search that's confined to the sample.
@@ -41,6 +38,7 @@
 6. A sensor is counted as used exactly when it has a pick that agrees with the reported location.
 7. More than half of an event's picks agree with its location.
 8. A pick is `not_finite` or `flat`, and an event is `too_few_picks`, exactly when that's true.
+9. A reported crack explains more of its event's picks than any one instant does.
 
 ## Other rules
 - The speed of sound is the same everywhere and in every direction, and sensors have no delay.
@@ -63,5 +61,6 @@
   around them, however well those fit.
 - A source fits about as well if enough picks agree with it for a location, and it costs at most 0.5
   more. A pick costs the square of its timing error over `max_timing_error`, and at most 1.
-- An event is `inconsistent` if more of its picks are within `max_timing_error` of one instant than
-  agree with its source, since that's electrical interference.
+- An event is `inconsistent` if at least as many of its picks are within `max_timing_error` of one
+  instant as agree with its source, since that may be electrical interference. That reason comes before
+  `outside_sample` and `ambiguous`, unless the search finds no source at all, which is `ambiguous`.

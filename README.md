@@ -56,6 +56,14 @@ Two settings matter most:
 - **`picker.noise_size`** is how many samples at the start of each trace are known to be noise. It's
   128 in `cracks_Picker_standard()`, and the recorder's pre-trigger has to be longer.
 
+**Two rings have a blind spot.** Electrical interference reaches every channel at once, and so does
+the sound of a crack that's equally far from every sensor. The picks can't tell them apart, so both are
+`inconsistent`. The blind spot grows with `max_timing_error`. With two rings 40 mm apart on a sample of
+50 by 100 mm, a limit of 0.5 µs loses cracks up to about 4 mm from the center, or about one in a
+thousand. At 1 µs that's 7 mm and 0.4%, and at 2 µs it's 16 mm and 4%. A working sensor in an end cap
+removes the blind spot, so long as the sound reaches it more than twice the limit after the rings. On
+that sample, it's 3.6 µs after.
+
 The program aborts if memory runs out, or if a `_describe` function is given a number that isn't one
 of its cases. To carry on instead, make the call inside `cracks_TRY` (`stet doc C-API`).
 
@@ -76,15 +84,16 @@ Proved, for all waveforms and setups, of the arrays that C is given:
 - **`too_few_picks`** is given exactly when fewer than five sensors have a pick.
 - **A location** is inside the sample. The sensors marked as used are exactly those whose picks are
   within `max_timing_error` of the arrival that it predicts, and they're at least five, and more than
-  half of the picks. The fit itself isn't proved to be inside or to have that many. That's checked on
-  every call, and the proof is that no location gets past the check.
+  half of the picks. They also outnumber the picks in any span of twice `max_timing_error`, which are
+  those that one instant could explain. The fit itself isn't proved to be inside or to have that many.
+  That's checked on every call, and the proof is that no location gets past the check.
 - **A timing error** is the pick's time less that predicted arrival, or NaN if either is missing.
 - **A refused event's** position, time and RMS error are NaN, and none of its sensors is marked as used.
 - **Given the sources that the search finds,** an event is located, or refused with the reason, as the
   rules in NOTES.md say. The proof stops at the search: one that found nothing would meet it, and
   refuse every event. It also takes as given the picks' conversion to lengths, the sources' costs and
-  order, how many picks agree with each, how much the layout magnifies errors, and the test for
-  interference. Those are only tested.
+  order, how many picks agree with each, how much the layout magnifies errors, and that the picks at
+  one instant aren't overcounted. Those are only tested.
 
 Only tested, on synthetic recordings and never on real ones:
 - That picks and locations are accurate, that the search finds good events, and that the sensors it

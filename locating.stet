@@ -49,7 +49,8 @@ spec fn Outcome.is_due(self, setup: Setup, picks: [Pick]) -> Bool {
 
   supported = found.filter(fit => is_quorum(evidence.count_agreeing(fit.source), picked))
   best = supported.first() else return self is :refused(:inconsistent)
-  if is_interference(evidence, best.source) { return self is :refused(:inconsistent) }
+  simultaneous = count_simultaneous(setup, picks)
+  if simultaneous >= evidence.count_agreeing(best.source) { return self is :refused(:inconsistent) }
 
   others = supported.filter(fit => is_close_second(fit, best, evidence.tolerance))
   could_be_inside =
@@ -60,9 +61,8 @@ spec fn Outcome.is_due(self, setup: Setup, picks: [Pick]) -> Bool {
   if others.size > 0 or not is_sharp { return self is :refused(:ambiguous) }
 
   crack = Crack { position: best.source.position, time: best.source.time / setup.speed }
-  if not is_quorum(crack.count_used(setup, picks), picked) {
-    return self is :refused(:inconsistent)
-  }
+  used = crack.count_used(setup, picks)
+  if not is_quorum(used, picked) or simultaneous >= used { return self is :refused(:inconsistent) }
 
   self is :located(reported) and identical(reported, crack)
 }
@@ -74,6 +74,12 @@ pub fn locate(setup: Setup, picks: [Pick]) -> Outcome {
   claim (result is :refused(:too_few_picks)) == (picked < 5)
   claim if result is :located(crack) {
     setup.contains(crack.position) and is_quorum(crack.count_used(setup, picks), picked)
+  }
+
+  claim if result is :located(crack) {
+    every first in picks {
+      count_burst(setup, picks, first) < crack.count_used(setup, picks)
+    }
   }
 
   // No event is refused without its cause, and none is located despite one.
@@ -90,7 +96,11 @@ pub fn locate(setup: Setup, picks: [Pick]) -> Outcome {
   fits = found.filter(fit => evidence.count_agreeing(fit.source) >= quorum)
   prove identical(fits, found.filter(fit => is_quorum(evidence.count_agreeing(fit.source), picked)))
   best = fits.first() else return :refused(:inconsistent)
-  if is_interference(evidence, best.source) { return :refused(:inconsistent) }
+
+  // Electrical interference reaches every channel at once, and the sensors that are equally far
+  // from some point then agree on it. A crack there is told from it by explaining more picks.
+  simultaneous = count_simultaneous(setup, picks)
+  if evidence.count_agreeing(best.source) <= simultaneous { return :refused(:inconsistent) }
 
   // With a rival inside the sample, the source can't be said to be outside it.
   rivals = fits.filter(fit => is_rival(fit, best, evidence.tolerance))
@@ -103,7 +113,8 @@ pub fn locate(setup: Setup, picks: [Pick]) -> Outcome {
   if not is_pinned_down(evidence, best.source) { return :refused(:ambiguous) }
 
   // The fit worked in lengths. This counts again in seconds, which is what the caller is given.
-  if crack.count_used(setup, picks) < quorum { return :refused(:inconsistent) }
+  used = crack.count_used(setup, picks)
+  if used < quorum or used <= simultaneous { return :refused(:inconsistent) }
   :located(crack)
 }
 
@@ -122,15 +133,23 @@ fn gather_evidence(setup: Setup, picks: [Pick]) -> Evidence {
   Evidence { arrivals, tolerance: setup.max_timing_error * setup.speed }
 }
 
-// Electrical interference reaches every channel at once, and the sensors that are equally far from
-// some point then agree on it. It's told from a crack there by explaining more of the picks.
-fn is_interference(evidence: Evidence, source: Source) -> Bool {
-  agreeing = evidence.count_agreeing(source)
+// Returns the most picks that are within the timing limit of one instant.
+fn count_simultaneous(setup: Setup, picks: [Pick]) -> Size {
+  claim every first in picks { count_burst(setup, picks, first) <= result }
+
+  picks.map(first => count_burst(setup, picks, first)).max() else 0
+}
+
+// Counts the picks that could share an instant with `first`, if that's the earliest of them.
+pub fn count_burst(setup: Setup, picks: [Pick], first: Pick) -> Size {
+  :at(start) = first else return 0
 
   // A pick may be early or late for an instant, just as it may for a source.
-  span = 2.0 * evidence.tolerance
-  evidence.arrivals.any(first => {
-    evidence.arrivals.count(other => 0.0 <= other.time - first.time <= span) > agreeing
+  span = 2.0 * setup.max_timing_error
+
+  // The indexes are subtracted first, so that rounding is the same all along the trace.
+  picks.count(pick => {
+    pick is :at(index) and start <= index and F64(index - start) * setup.sample_interval <= span
   })
 }
 

@@ -183,10 +183,10 @@ test "interference on every channel at once isn't taken for a crack at the cente
   expect locate(setup_with(layout), picks) == :refused(:inconsistent)
 }
 
-test "a real crack at the center is still located" {
+test "a real crack at the center is located only if the end caps hear it" {
   center = vec3(0.0, 0.0, 0.05)
-  layout = capped[..each(8, 10)]
-  expect is_within(locate(setup_with(layout), picks_of(center, layout)), 1e-6, center)
+  expect is_within(locate(setup_with(capped), picks_of(center, capped)), 1e-6, center)
+  expect locate(setup_with(two_rings), picks_of(center, two_rings)) == :refused(:inconsistent)
 }
 
 fn Lab.picks_of(self, source: Point) -> List<Pick> {
@@ -323,15 +323,14 @@ test "a layout may magnify timing errors up to ten times" {
   expect locate_finely(far, layout, 1e-8) == :refused(:ambiguous)
 }
 
-test "it's interference if one more pick is within the timing limit of an instant than agrees" {
+test "it's interference if as many picks are within the timing limit of an instant as agree" {
   layout = capped[..9]
-  sign = each(-1, 1)
   ring_picks = List.filled(8, Pick.at(300))
-  expect locate(setup_with(layout), ring_picks + [Pick.at(300 + 9 * sign)])
-    == :refused(:inconsistent)
+  stray = Pick.at(300 + each(9, 11) * each(-1, 1))
+  expect locate(setup_with(layout), ring_picks + [stray]) == :refused(:inconsistent)
 
-  outcome = locate(setup_with(layout), ring_picks + [Pick.at(300 + 11 * sign)])
-  expect is_within(outcome, 1e-6, vec3(0.0, 0.0, 0.05))
+  outcome = locate(setup_with(layout), ring_picks + [Pick.at(336)])
+  expect is_within(outcome, 5e-5, vec3(0.0, 0.0, 0.05))
 }
 
 // These came from simulated cracks with a sample of jitter. The most promising guesses all lead to
@@ -413,4 +412,14 @@ test "picks that are just the timing limit from an instant are a burst, wherever
     == :refused(:inconsistent)
   expect locate_indexes(two_rings, List.filled(4, instant + 6) + List.filled(4, instant - 5))
     is :located(_)
+}
+
+test "with two rings, about one real crack in a thousand is lost as interference" {
+  lost = seeds(2000).count(seed => {
+    var rng = random.new(seed)
+    picks = picks_of(point_inside(edit rng), two_rings)
+    locate(setup_with(two_rings), picks) == :refused(:inconsistent)
+  })
+
+  expect lost <= 6
 }

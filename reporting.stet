@@ -191,6 +191,11 @@ pub fn analyze(setup: Setup, event: [F32]) -> Report {
       })
 
       prove timing_errors.count(error => error.is_used == 1) == crack.count_used(setup, onsets)
+      prove every sensor in 0..picks.size {
+        picks.count(pick => pick.shares_instant(setup, picks[sensor]))
+          == locating.count_burst(setup, onsets, onsets[sensor])
+      }
+
       Report { picks, location: report_crack(crack, timing_errors), timing_errors }
     }
     :refused(refusal) => {
