@@ -1,6 +1,8 @@
 import vectors { vec3 }
 import ./reporting { Status }
-import ./synthetic { add_ringing, noise, record, ring, rings, setup_with, two_rings }
+import ./synthetic {
+  add_drift, add_ringing, alternating, noise, record, ring, rings, setup_with, two_rings,
+}
 
 const sensors = rings(3)
 const event_size = 9 * 600
@@ -95,4 +97,13 @@ test "a burst on every channel of two rings keeps its picks, and gets no locatio
   results = run(setup_with(two_rings), waveforms, 1)
   expect results.picks.map(pick => pick.index) == [299, 301, 300, 300, 301, 299, 300, 300]
   expect results.locations[0].status == Status.inconsistent.code()
+}
+
+test "a drift on every channel gives no picks, and no location" {
+  var trace = alternating(2048)
+  add_drift(edit trace, 30.0)
+  setup = Setup { ..setup_with(two_rings), trace_size: 2048 }
+  results = run(setup, two_rings.flat_map(_ => trace), 1)
+  expect results.picks == List.filled(8, Pick { status: Status.no_arrival.code(), index: -1 })
+  expect results.locations[0].status == Status.too_few_picks.code()
 }

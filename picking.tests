@@ -1,5 +1,5 @@
 import random
-import ./synthetic { add_ringing, noise, seeds }
+import ./synthetic { add_drift, add_hum, add_ringing, alternating, noise, seeds }
 
 fn pick(trace: [F32]) -> Pick { Picker {}.pick(trace) }
 
@@ -235,4 +235,25 @@ test "without noise, every picker that's allowed picks the first sample that mov
   }
 
   expect picker.pick(stretches([(300, 0.0), (300, each(1e-40, 1.0, 3e38))])) == :at(300)
+}
+
+fn expect_only_an_arrival_is_picked(take trace: List<F32>) {
+  expect pick(trace) == :absent(:no_arrival)
+  add_ringing(edit trace, 499.5, 60.0)
+  expect is_picked_near(trace, 500, 3)
+}
+
+test "a drift isn't an arrival, and doesn't hide one" {
+  var trace = alternating(2048)
+  add_drift(edit trace, 30.0)
+  expect_only_an_arrival_is_picked(trace)
+}
+
+test "a hum isn't an arrival, and doesn't hide one, even with spikes on it" {
+  var trace = alternating(2048)
+  add_hum(edit trace, 30.0, 2000.0)
+  expect_only_an_arrival_is_picked(trace)
+  trace[60] = 5000.0
+  trace[300] = 5000.0
+  expect_only_an_arrival_is_picked(trace)
 }

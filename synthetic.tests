@@ -22,6 +22,23 @@ pub fn add_ringing(edit trace: [F32], onset: F64, amplitude: F64) {
   }
 }
 
+// Noise that's +1 and -1 in turn, so that its deviation is exactly 1.
+pub fn alternating(size: Size) -> List<F32> {
+  List.filled_by(size, index => F32(1 - 2 * (index % 2)))
+}
+
+// Adds a straight drift, which rises by `rise` in 2,048 samples.
+pub fn add_drift(edit trace: [F32], rise: F64) {
+  for index in 0..trace.size { trace[index] += F32(rise * F64(index) / 2048.0) }
+}
+
+// Adds a hum, whose period is in samples, and which starts `turn` of the way through one.
+pub fn add_hum(edit trace: [F32], amplitude: F64, period: F64, turn: F64 = 0.0) {
+  for index in 0..trace.size {
+    trace[index] += F32(amplitude * (tau * (F64(index) / period + turn)).sin())
+  }
+}
+
 // The seeds for a test that counts how often something goes right.
 pub fn seeds(count: Size) -> List<u64> { List.filled_by(count, index => u64(index)) }
 
