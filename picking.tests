@@ -257,3 +257,93 @@ test "a hum isn't an arrival, and doesn't hide one, even with spikes on it" {
   trace[300] = 5000.0
   expect_only_an_arrival_is_picked(trace)
 }
+
+// The slowly moving baselines that README.md promises to handle, at their limits and within them.
+type Wander = steepest_drift | any_drift | fastest_hum | any_hum
+
+fn Wander.with_noise(self, edit rng: random.Rng) -> List<F32> {
+  var trace = List.filled_by(2048, _ => F32(rng.normal()))
+  sign = if rng.chance(0.5) { -1.0 } else { 1.0 }
+  match self {
+    :steepest_drift => add_drift(edit trace, sign * 30.0)
+    :any_drift => add_drift(edit trace, sign * 30.0 * rng.float())
+    :fastest_hum => add_hum(edit trace, 30.0, 2000.0, rng.float())
+    :any_hum => add_hum(edit trace, 30.0 * rng.float(), 2000.0 / rng.float(), rng.float())
+  }
+
+  trace
+}
+
+test "on any slow drift or hum, at most 1 trace of noise in 50 gets a pick" {
+  wander = each(Wander.all)
+  false_picks = seeds(200).count(seed => {
+    var rng = random.new(seed)
+    pick(wander.with_noise(edit rng)) != :absent(:no_arrival)
+  })
+
+  expect false_picks <= 4
+}
+
+test "anywhere on any slow drift or hum, 9 arrivals in 10 are picked within three samples" {
+  wander = each(Wander.all)
+  amplitude = each(8.0, -20.0, 1e6)
+  good = seeds(100).count(seed => {
+    var rng = random.new(seed), trace = wander.with_noise(edit rng)
+    onset = if rng.chance(0.3) { rng.between(128, 200) } else { rng.between(200, 2000) }
+    add_ringing(edit trace, F64(onset) - rng.float(), amplitude)
+    is_picked_near(trace, onset, 3)
+  })
+
+  expect good >= 90
+}
+
+test "on any slow drift or hum, spikes in the noise and after it are still passed over" {
+  wander = each(Wander.all)
+  good = seeds(100).count(seed => {
+    var rng = random.new(seed), trace = wander.with_noise(edit rng)
+    add_ringing(edit trace, 999.5, 20.0)
+    for (start, size) in [(rng.between(0, 112), 16), (rng.between(128, 950), 10)] {
+      height = (10.0).pow(4.0 * rng.float()) * if rng.chance(0.5) { -1.0 } else { 1.0 }
+      for index in start..start + size { trace[index] += F32(height) }
+    }
+
+    is_picked_near(trace, 1000, 3)
+  })
+
+  expect good >= 95
+}
+
+test "a drift that begins after a long steady stretch isn't an arrival" {
+  var trace = noise(100_000, 1)
+  add_drift(edit trace[95_000..], 30.0)
+  expect pick(trace) == :absent(:no_arrival)
+}
+
+// The tests below keep the cure for a moving baseline from costing anything on a steady one.
+
+test "on a steady baseline, faint arrivals are picked" {
+  (amplitude, least) = each((5.0, 148), (6.0, 196))
+  good = seeds(200).count(seed => is_picked_near(arrival_at(300, amplitude, seed), 300, 3))
+  expect good >= least
+}
+
+test "a faint arrival that rings slowly isn't taken for a hum, if the window suits it" {
+  period = each(50, 200, 1000)
+  good = seeds(50).count(seed => {
+    var trace = noise(300 + 2 * period, seed)
+    add_hum(edit trace[300..], 6.0, F64(period))
+    Picker { window_size: period }.pick(trace) is :at(index) and 300 <= index <= 300 + period / 8
+  })
+
+  expect good >= 48
+}
+
+test "on a steady baseline, noise below the signal's frequency seldom gives a pick" {
+  false_picks = seeds(200).count(seed => {
+    var trace = noise(2100, seed)
+    for index in 1..trace.size { trace[index] += 0.85 * trace[index - 1] }
+    pick(trace[52..]) is :at(_)
+  })
+
+  expect false_picks <= 8
+}
