@@ -25,9 +25,6 @@
   ten times. With two rings 2 mm apart and 0.3 µs of scatter, 42% of locations were over 15 mm off.
 - **Is a fuller search for a second place worth five times the time?** It refines eight guesses.
   Refining them all refused at most a few percent of located events, and hardly any that were far off.
-- **Does the recorder filter its traces?** The library doesn't. With noise that's mostly below the
-  signal's frequency, 11% of picks were early, and with a baseline that drifts by eight of the noise's
-  deviations over a trace, 76% were. The alternative is a high-pass filter, with a setting for it.
 
 ## What must always hold
 1. No location is reported from fewer than five usable sensors.
@@ -39,6 +36,7 @@
 7. More than half of an event's picks agree with its location.
 8. A pick is `not_finite` or `flat`, and an event is `too_few_picks`, exactly when that's true.
 9. A reported crack explains more of its event's picks than any one instant does.
+10. A slow drift or hum, within README.md's limits, neither makes an arrival nor hides one.
 
 ## Other rules
 - The speed of sound is the same everywhere and in every direction, and sensors have no delay.
@@ -50,7 +48,8 @@
   arrival that follows it within about its own length.
 - Spikes that fill more than an eighth of the first `noise_size` samples are measured as noise, and
   can hide the arrival, or leave a later wave to be picked.
-- Traces aren't filtered, so a step or a drift in the baseline can be picked as an arrival.
+- A sample is loud by its distance from the baseline, which is found from the noise and the samples
+  before it. A pick, `flat` and `not_finite` all refer to the trace as it was given.
 - An arrival that comes well inside the first `noise_size` samples is missed, or picked late.
 - A dropped sensor keeps its pick and its timing error. A refused event keeps its picks.
 - A point on the sample's surface counts as inside.

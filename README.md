@@ -64,6 +64,19 @@ thousand. At 1 µs that's 7 mm and 0.4%, and at 2 µs it's 16 mm and 4%. A worki
 removes the blind spot, so long as the sound reaches it more than twice the limit after the rings. On
 that sample, it's 3.6 µs after.
 
+**The baseline may move slowly,** so the recorder needn't filter. The standard picker handles:
+- a straight drift, up or down, of up to 30 of the noise's deviations in 2,048 samples;
+- a hum of up to 30 deviations, with a period of 2,000 samples or more, which is 5 kHz at 10 MHz.
+
+On either, in white noise, at most 1 trace in 50 of noise alone gets a pick, and at least 9 in 10 sharp
+arrivals of 20 deviations or more are picked within three samples. Beyond those limits, the baseline can
+be picked as an arrival:
+- A sudden step of about three deviations or more can be, and so can a faster hum. At 30 deviations, a
+  period of 1,000 samples gave a sixth of traces a pick, and one of 500 gave nine in ten.
+- The limits are in deviations, so a trace without noise has no room to drift, and where the noise is
+  under half an ADC count, a drift is a series of steps.
+- A `window_size` over 64 is for slower signals, so a hum's period has to be longer in proportion.
+
 The program aborts if memory runs out, or if a `_describe` function is given a number that isn't one
 of its cases. To carry on instead, make the call inside `cracks_TRY` (`stet doc C-API`).
 
@@ -74,13 +87,14 @@ The library keeps no state, so threads may process separate batches at once. An 
 
 Proved, for all waveforms and setups, of the arrays that C is given:
 - **The call** fails exactly when the setup or an array's size is wrong, and then writes nothing. It
-  ends, and never panics. It does allocate a little memory for each event, and aborts if there's none.
+  ends, and never panics. It does allocate memory for each event, about twice a trace's size, and
+  aborts if there's none.
 - **An event's results** depend only on the setup and its own waveforms.
 - **A pick** is a valid sample index, or is -1 with one of the three reasons. It's `not_finite` or
   `flat` exactly when that's true of its trace. Any other trace is `no_arrival` exactly when no window
   after the noise is at least half loud, by the setup's picker, and otherwise its pick is no later
-  than the end of the first such window. The proof allows any earlier sample: measuring the noise, and
-  how close the pick is to the true onset, are only tested.
+  than the end of the first such window. The proof allows any earlier sample: measuring the noise,
+  following the baseline, and how close the pick is to the true onset, are only tested.
 - **`too_few_picks`** is given exactly when fewer than five sensors have a pick.
 - **A location** is inside the sample. The sensors marked as used are exactly those whose picks are
   within `max_timing_error` of the arrival that it predicts, and they're at least five, and more than
@@ -100,6 +114,8 @@ Only tested, on synthetic recordings and never on real ones:
   drops are the wrong ones. With 16 sensors at 10 MHz, of which up to four heard something else,
   29,995 of 30,000 cracks were located, to 0.23 mm on average and 3.4 mm at worst. Smaller tests cover
   samples from 25 to 300 mm across, 1,200 to 6,400 m/s, 1 to 50 MHz, and other picker settings.
+- That a slow drift or hum neither makes an arrival nor hides one. At each limit above, none of 4,000
+  traces of noise got a pick, and over 99% of arrivals of 20 deviations were picked within three samples.
 - That the search finds a second place that fits about as well. It refines eight guesses, and can miss
   one: in a one-off comparison with refining every guess, it did for up to 0.3% of located events with
   twelve sensors in three rings, and about 4% with two rings that were only 2 mm apart.

@@ -1,12 +1,14 @@
 // Finds where a trace changes from noise to signal.
 //
 // The start of the trace shows what noise looks like. A trigger then finds the first window that's
-// mostly louder than that, and a search back from there finds where the signal began.
+// mostly louder than that, and a search back from there finds where the signal began. Both work on
+// offsets, which are how far the samples are above a baseline that may be moving slowly.
 
 must not panic
 
 import math
 import sorted
+import ./baseline { Baseline }
 
 pub type Pick = at(Size) | absent(Absence)
 pub type Absence = not_finite | flat | no_arrival
@@ -18,12 +20,13 @@ pub data Picker {
   // An arrival has to make at least half of this many consecutive samples loud. A period or two
   // of the signal is about right. It's at least 1, and has to fit in a trace after the noise.
   window_size: Int = 32,
-  // A sample is loud if it's more than this many of the noise's standard deviations from its mean.
-  // It's finite, and more than 1.
+  // A sample is loud if it's more than this many of the noise's standard deviations from the
+  // baseline. It's finite, and more than 1.
   threshold: F64 = 3.0,
 }
 
-data Noise { mean: F64, deviation: F64 }
+// The noise scatters around a line, which is at `level` at the trace's first sample.
+data Noise { level: F64, slope: F64, deviation: F64 }
 
 // Up to one in this many of the noise's samples may be electrical spikes.
 const samples_per_spike = 8
@@ -31,6 +34,15 @@ const samples_per_spike = 8
 // A sample of noise is taken for a spike if it's this many times as far from the median as the bulk
 // of them reach. For Gaussian noise, that's about 4.6 deviations.
 const spike_reaches = 3.0
+
+// The noise slopes if it rises or falls by this many standard errors of its mean in half of its
+// length. White noise hardly ever does that by chance, and colored noise seldom does.
+const clear_rise_errors = 12.0
+
+// The baseline is steered this many times in a window, so that it's too slow to follow the signal,
+// but never by fewer samples than it takes to average out the noise.
+const strides_per_window = 4
+const min_stride = 16
 
 // Returns settings that suit sensors of about 500 kHz that are sampled at 10 MHz.
 export fn Picker.standard() -> Picker { Picker {} }
@@ -51,23 +63,35 @@ pub spec fn is_flat(trace: [F32]) -> Bool {
   not is_corrupt(trace) and every sample in trace { sample == trace[0] }
 }
 
-spec fn Picker.count_loud(self, samples: [F32], noise: Noise) -> Int {
-  samples.count(sample => (F64(sample) - noise.mean).abs() > @threshold * noise.deviation)
+// Returns the baseline that all of the samples before `index` lead to.
+spec fn baseline_at(start: Baseline, trace: [F32], index: Int) -> Baseline {
+  if not (0 < index <= trace.size) { return start }
+  baseline_at(start, trace, index - 1).after(trace[index - 1])
+}
+
+spec fn Picker.all_offsets(self, trace: [F32], noise: Noise) -> [F64] {
+  start = @start_baseline(noise)
+  range_list(0, trace.size).map(index => baseline_at(start, trace, index).offset(trace[index]))
+}
+
+spec fn Picker.count_loud(self, offsets: [F64], noise: Noise) -> Int {
+  offsets.count(offset => offset.abs() > @threshold * noise.deviation)
 }
 
 // Says whether half of the window that ends at `last` is loud. The noise's samples don't count.
-spec fn Picker.is_loud_at(self, trace: [F32], noise: Noise, last: Int) -> Bool {
+spec fn Picker.is_loud_at(self, offsets: [F64], noise: Noise, last: Int) -> Bool {
   first = max(last + 1 - @window_size, @noise_size)
-  2 * @count_loud(trace[first..last + 1], noise) >= @window_size
+  2 * @count_loud(offsets[first..last + 1], noise) >= @window_size
 }
 
-spec fn Picker.is_quiet_before(self, trace: [F32], noise: Noise, end: Int) -> Bool {
-  every last in @noise_size..end { not @is_loud_at(trace, noise, last) }
+spec fn Picker.is_quiet_before(self, offsets: [F64], noise: Noise, end: Int) -> Bool {
+  every last in @noise_size..end { not @is_loud_at(offsets, noise, last) }
 }
 
-// Says whether no window that ends before `end` is loud, by the noise at the start of this trace.
+// Says whether no window that ends before `end` is loud, by this trace's noise and baseline.
 pub spec fn Picker.hears_nothing_before(self, trace: [F32], end: Int) -> Bool {
-  @is_quiet_before(trace, measure_noise(trace[..@noise_size]), end)
+  noise = measure_noise(trace[..@noise_size])
+  @is_quiet_before(@all_offsets(trace, noise), noise, end)
 }
 
 pub fn Picker.pick(self, trace: [F32]) -> Pick {
@@ -82,25 +106,50 @@ pub fn Picker.pick(self, trace: [F32]) -> Pick {
   // A pick never passes over an earlier arrival, however strong the later one is.
   claim if result is :at(index) { index < trace.size and @hears_nothing_before(trace, index) }
 
-  if not trace.all(sample => sample.is_finite()) { return :absent(:not_finite) }
+  // Counting is vectorized, and so is faster than stopping at the first one.
+  if trace.count(sample => not sample.is_finite()) > 0 { return :absent(:not_finite) }
   if trace.all(sample => sample == trace[0]) { return :absent(:flat) }
 
   noise = measure_noise(trace[..@noise_size])
-  last = @find_trigger(trace, noise) else return :absent(:no_arrival)
-  first = max(last + 1 - @window_size - @noise_size, 0)
-  :at(first + @find_onset(trace[first..last + 1], noise))
+  offsets = @read_to_trigger(trace, noise) else return :absent(:no_arrival)
+  first = max(offsets.size - @window_size - @noise_size, 0)
+  :at(first + @find_onset(offsets[first..], noise))
+}
+
+// Takes out a clear slope, which would pass for louder noise and so hide a faint arrival.
+fn measure_noise(samples: [F32]) -> Noise {
+  require samples.size >= 2
+
+  values = samples.map(sample => F64(sample))
+  steady = measure_along(values, 0.0)
+  half = values.size / 2
+  rise = median(List.filled_by(half, index => values[half + index] - values[index]))
+  standard_error = steady.deviation / F64(values.size).sqrt()
+  if rise.abs() <= clear_rise_errors * standard_error { return steady }
+
+  // Noise that has only a few levels can give a median rise with no slope at all.
+  sloping = measure_along(values, rise / F64(half))
+  if sloping.deviation < steady.deviation { sloping } else { steady }
 }
 
 // Leaves out spikes, which would hide the arrivals that follow them. It finds them by rank, since
 // in a mean or a deviation, a tall spike covers for a shorter one.
-fn measure_noise(samples: [F32]) -> Noise {
+fn measure_along(samples: [F64], slope: F64) -> Noise {
   require samples.size > 0
 
-  values = samples.map(sample => F64(sample))
-  median = nth_least(values, values.size / 2)
-  distances = values.map(value => (value - median).abs())
+  values = List.filled_by(samples.size, index => samples[index] - slope * F64(index))
+  middle = median(values)
+  distances = values.map(value => (value - middle).abs())
   reach = nth_least(distances, values.size - 1 - values.size / samples_per_spike)
-  mean_and_deviation(values.filter(value => (value - median).abs() <= spike_reaches * reach))
+  kept = values.filter(value => (value - middle).abs() <= spike_reaches * reach)
+  (level, deviation) = mean_and_deviation(kept)
+  Noise { level, slope, deviation }
+}
+
+fn median(values: [F64]) -> F64 {
+  require values.size > 0
+
+  nth_least(values, values.size / 2)
 }
 
 // Returns the value that a sort would put at this index.
@@ -111,55 +160,76 @@ fn nth_least(take values: List<F64>, index: Int) -> F64 {
   values[index]
 }
 
-fn mean_and_deviation(values: [F64]) -> Noise {
+fn mean_and_deviation(values: [F64]) -> (F64, F64) {
   count = F64(values.size)
   mean = math.sum(values) / count
   variance = math.sum_of(values, value => (value - mean).powi(2)) / count
-  Noise { mean, deviation: variance.sqrt() }
+  (mean, variance.sqrt())
 }
 
-fn Noise.is_exceeded(self, sample: F32, deviations: F64) -> Bool {
-  (F64(sample) - @mean).abs() > deviations * @deviation
+fn Noise.is_exceeded(self, offset: F64, deviations: F64) -> Bool {
+  offset.abs() > deviations * @deviation
 }
 
-// Returns the end of the first window after the noise in which at least half of the samples are
-// loud. It counts them, and doesn't add up their energy, so that no spike can set it off.
-fn Picker.find_trigger(self, trace: [F32], noise: Noise) -> Size? {
+fn Picker.start_baseline(self, noise: Noise) -> Baseline {
+  stride = max(@window_size / strides_per_window, min_stride)
+  Baseline.new(noise.level, noise.slope, noise.deviation, stride)
+}
+
+// Returns the offsets up to the end of the first window after the noise in which at least half of
+// them are loud. It counts them, and doesn't add up their energy, so that no spike can set it off.
+fn Picker.read_to_trigger(self, trace: [F32], noise: Noise) -> List<F64>? {
   require @suits(trace.size)
+  spec all = @all_offsets(trace, noise)
 
-  claim if result is some(last) {
-    @noise_size <= last < trace.size and @is_loud_at(trace, noise, last)
+  claim if result is some(found) {
+    @noise_size < found.size <= trace.size
+      and identical(found, all[..found.size])
+      and @is_loud_at(all, noise, found.size - 1)
   }
 
-  claim @is_quiet_before(trace, noise, result else trace.size)
+  claim @is_quiet_before(
+    all,
+    noise,
+    if result is some(found) { found.size - 1 } else { trace.size },
+  )
 
-  var loud_count = 0
-  for index in @noise_size..trace.size {
-    invariant loud_count == @count_loud(trace[max(index - @window_size, @noise_size)..index], noise)
+  var baseline = @start_baseline(noise), offsets = List<F64>(), loud_count = 0
+  offsets.reserve(trace.size)
+  for index, sample in trace {
+    invariant identical(baseline, baseline_at(@start_baseline(noise), trace, index))
+    invariant identical(offsets, all[..index])
+    invariant loud_count
+      == @count_loud(all[min(max(index - @window_size, @noise_size), index)..index], noise)
 
-    loud_count += Int(noise.is_exceeded(trace[index], @threshold))
+    offset = baseline.offset(sample)
+    offsets.push(offset)
+    baseline = baseline.after(sample)
+    if index < @noise_size { continue }
+
+    loud_count += Int(noise.is_exceeded(offset, @threshold))
     leaving = index - @window_size
     if leaving >= @noise_size {
-      loud_count -= Int(noise.is_exceeded(trace[leaving], @threshold))
+      loud_count -= Int(noise.is_exceeded(offsets[leaving], @threshold))
     }
 
-    if loud_count >= @window_size.ceil_div(2) { return index }
+    if loud_count >= @window_size.ceil_div(2) { return offsets }
   }
 
   none
 }
 
-// Returns where the signal begins, in samples that end in signal. This is Page's cumulative sum:
+// Returns where the signal begins, in offsets that end in signal. This is Page's cumulative sum:
 // a sample counts for signal by as much as its power is over half of a loud one's, and against it
 // by as much as it's under, and the onset is where the total from there to the end is highest.
-fn Picker.find_onset(self, samples: [F32], noise: Noise) -> Size {
-  require samples.size > 0
+fn Picker.find_onset(self, offsets: [F64], noise: Noise) -> Size {
+  require offsets.size > 0
 
-  claim result < samples.size
+  claim result < offsets.size
 
-  var onset = samples.size - 1, highest = 0.0, total = 0.0
-  for index, sample in reverse samples {
-    total += @power(sample, noise) - 0.5
+  var onset = offsets.size - 1, highest = 0.0, total = 0.0
+  for index, offset in reverse offsets {
+    total += @power(offset, noise) - 0.5
     if total > highest { (onset, highest) = (index, total) }
   }
 
@@ -168,8 +238,8 @@ fn Picker.find_onset(self, samples: [F32], noise: Noise) -> Size {
 
 // Returns a sample's power as a fraction of a loud one's. All loud samples count the same, so that
 // neither a spike nor a strong later swing pulls the onset toward itself.
-fn Picker.power(self, sample: F32, noise: Noise) -> F64 {
-  if noise.is_exceeded(sample, @threshold) { return 1.0 }
+fn Picker.power(self, offset: F64, noise: Noise) -> F64 {
+  if noise.is_exceeded(offset, @threshold) { return 1.0 }
   if noise.deviation == 0.0 { return 0.0 }
-  ((F64(sample) - noise.mean) / (@threshold * noise.deviation)).powi(2)
+  (offset / (@threshold * noise.deviation)).powi(2)
 }

@@ -319,6 +319,15 @@ test "a drift that begins after a long steady stretch isn't an arrival" {
   expect pick(trace) == :absent(:no_arrival)
 }
 
+test "the slope of the noise isn't measured as noise" {
+  var trace = alternating(128)
+  rise = each(-200.0, 200.0)
+  add_drift(edit trace, rise)
+  Noise { level, slope, deviation } = measure_noise(trace)
+  expect level.is_near(0.0, 1e-5) and slope.is_near(rise / 2048.0, 1e-7)
+  expect deviation.is_near(1.0, 1e-5)
+}
+
 // The tests below keep the cure for a moving baseline from costing anything on a steady one.
 
 test "on a steady baseline, faint arrivals are picked" {
@@ -346,4 +355,8 @@ test "on a steady baseline, noise below the signal's frequency seldom gives a pi
   })
 
   expect false_picks <= 8
+}
+
+test "noise of two levels has no slope, though its halves are out of step" {
+  expect measure_noise(alternating(130)) == Noise { level: 0.0, slope: 0.0, deviation: 1.0 }
 }
