@@ -1,30 +1,7 @@
 # Notes
 
 ## Open questions about the spec
-- **What does the recorder deliver?** The spec gives no format. I chose floats, which hold volts and
-  ADC counts alike, with all of an event's traces starting at the same instant.
-- **Are five agreeing sensors always enough?** The spec only says that fewer never are. Among a dozen
-  wrong picks, some five will often agree by chance, so more than half of the picks must agree too.
-  Five is still a weak check: with eight picks that were all 1 to 11 µs off and a limit of 0.5 µs, 6%
-  of simulated events got a location, against 0.1% with sixteen. Unrelated picks within one span of
-  10 µs got one about 15% of the time with eight to twelve sensors, and 4% with sixteen. Filter on
-  `sensors_used` for more.
-- **Should the fit try harder to keep a sensor?** It stops once it can't improve on the picks that
-  already agree. With five good picks and a limit of three times their scatter, that loses 4% of
-  cracks as `inconsistent`. Refitting with the nearest dropped pick recovers nearly all of them, but
-  with one of the five wrong, it locates 8% of events where this locates 4%.
-- **What about a crack on the surface?** Timing noise can put its best fit just outside. It's then
-  refused, and not moved onto the surface, so cracks near the surface are undercounted.
-- **Should a location be refused if it hangs on one sensor?** With a ring of eight and one sensor off
-  its plane, nothing checks that sensor's pick. With one of the nine picks wrong, 3 to 5% of simulated
-  locations were over 15 mm off, and they kept every rule below. Spread the sensors over several rings.
-- **Does the reason for a refusal matter when the sensors are nearly in one plane?** With one ring and
-  a sample of scatter, 22% of real cracks are `outside_sample` and 1% are `inconsistent`, where
-  `ambiguous` would be true. Telling them apart takes a second search that's confined to the sample.
-- **Should a location say how uncertain it is?** It has only timing errors, which a layout may magnify
-  ten times. With two rings 2 mm apart and 0.3 µs of scatter, 42% of locations were over 15 mm off.
-- **Is a fuller search for a second place worth five times the time?** It refines eight guesses.
-  Refining them all refused at most a few percent of located events, and hardly any that were far off.
+None.
 
 ## What must always hold
 1. No location is reported from fewer than five usable sensors.
@@ -63,3 +40,21 @@
 - An event is `inconsistent` if at least as many of its picks are within `max_timing_error` of one
   instant as agree with its source, since that may be electrical interference. That reason comes before
   `outside_sample` and `ambiguous`, unless the search finds no source at all, which is `ambiguous`.
+- Five agreeing sensors and a majority are enough, though five is a weak check. With eight picks that
+  were all 1 to 11 µs off and a limit of 0.5 µs, 6% of simulated events got a location, against 0.1%
+  with sixteen. Unrelated picks within one span of 10 µs got one about 15% of the time with eight to
+  twelve sensors, and 4% with sixteen. Filter on `sensors_used` for more.
+- The fit stops once it can't improve on the picks that already agree, and tries no harder to keep a
+  sensor. With five good picks and a limit of three times their scatter, 4% of cracks are `inconsistent`.
+- A fit that's just outside the sample is refused, and not moved onto the surface, so cracks near the
+  surface are undercounted.
+- A location that hangs on one sensor is reported. With a ring of eight and one sensor off its plane,
+  nothing checks that sensor's pick, and with one of the nine picks wrong, 3 to 5% of simulated
+  locations were over 15 mm off. Spread the sensors over several rings.
+- A location has no uncertainty figure, only timing errors, which a layout may magnify ten times. With
+  two rings 2 mm apart and 0.3 µs of scatter, 42% of locations were over 15 mm off.
+- With the sensors nearly in one plane, the reason for a refusal may be wrong. With one ring and a
+  sample of scatter, 21% of real cracks are `outside_sample` and 3% are `inconsistent`, where
+  `ambiguous` would be true.
+- The search refines eight guesses. Refining them all took five times as long, and refused at most a
+  few percent of located events, hardly any of which were far off.
