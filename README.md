@@ -130,5 +130,6 @@ Only tested, on synthetic recordings and never on real ones:
 | setup.stet | Describes the sample and the recording |
 | reporting.stet | Turns one event into the records for C, and states the rules about them |
 | picking.stet | Finds a trace's first arrival |
+| baseline.stet | Follows a slowly moving baseline for the picker |
 | locating.stet | Accepts or refuses an event's best source |
 | searching.stet, fitting.stet, linear.stet | Find candidate sources, and refine them by least squares |
