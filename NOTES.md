@@ -14,9 +14,19 @@ None.
 8. A pick is `not_finite` or `flat`, and an event is `too_few_picks`, exactly when that's true.
 9. A reported crack explains more of its event's picks than any one instant does.
 10. A slow drift or hum, within README.md's limits, neither makes an arrival nor hides one.
+11. Every rule about locations holds for those found by surveys too. With one speed throughout, zero
+    delays and finite clock times, the answers are exactly those of `process`.
+12. An event's speeds lie between those of the surveys on either side, ends included, and no other
+    survey affects its results.
+13. Measured speeds are finite and positive, and the paths marked as used are exactly those that agree
+    with them: at least five, more than half, and more than any one time after firing explains.
 
 ## Other rules
-- The speed of sound is the same everywhere and in every direction, and sensors have no delay.
+- The speeds of sound are the same everywhere in the sample. For `process` they're also the same in
+  every direction, and sensors have no delay.
+- Interference and crosstalk bypass the sensors' delays, so they're judged on the picks as recorded.
+- An event at just a survey's time has that survey's speeds, whatever its neighbors hold.
+- An event whose clock time isn't finite has NaN speeds, even if it's `too_few_picks`.
 - Sensors may be off the sample, as in the press's end caps, but two in one place fail the call.
   Positions that differ by up to a millionth of their largest coordinate are one place.
 - A setup may have fewer than five sensors. Its events get picks, and no locations.
@@ -34,7 +44,7 @@ None.
   about as well, even one outside the sample, or if the sensors' layout magnifies timing errors more
   than ten times. But if the best source and all that fit about as well are outside the sample, the
   event is `outside_sample`. Only places where the search settles count as sources, and not the points
-  around them, however well those fit.
+  around them, however well those fit. Distances and errors of position are measured by travel time.
 - A source fits about as well if enough picks agree with it for a location, and it costs at most 0.5
   more. A pick costs the square of its timing error over `max_timing_error`, and at most 1.
 - An event is `inconsistent` if at least as many of its picks are within `max_timing_error` of one
@@ -58,3 +68,9 @@ None.
   `ambiguous` would be true.
 - The search refines eight guesses. Refining them all took five times as long, and refused at most a
   few percent of located events, hardly any of which were far off.
+- A sensor may fire any number of a survey's shots, or none. Each path counts, even if it repeats
+  another, and whether or not the firing sensor has a pick of its own.
+- A path that doesn't agree keeps its timing error. A refused survey's timing errors and RMS error
+  are NaN.
+- If several pairs of speeds agree with enough paths, the one that costs least is measured. A path
+  costs what a pick does.
