@@ -51,8 +51,10 @@ export fn process(
   if trace_count != timing_errors.size { fail :timing_errors }
   if picks.size.checked_mul(setup.trace_size) != waveforms.size { fail :waveforms }
 
+  acoustics = setup.uniform_acoustics()
   for event in 0..locations.size {
-    report = reporting.analyze(setup, waveforms.chunk(event, sensor_count * setup.trace_size))
+    traces = waveforms.chunk(event, sensor_count * setup.trace_size)
+    report = reporting.analyze(setup, acoustics, traces)
     picks.chunk(event, sensor_count).copy_from(report.picks)
     timing_errors.chunk(event, sensor_count).copy_from(report.timing_errors)
     locations[event] = report.location
@@ -68,7 +70,8 @@ spec fn has_report(
   locations: [Location],
 ) -> Bool {
   sensors = setup.sensors.size
-  report = reporting.analyze(setup, waveforms.chunk(event, sensors * setup.trace_size))
+  traces = waveforms.chunk(event, sensors * setup.trace_size)
+  report = reporting.analyze(setup, setup.uniform_acoustics(), traces)
   identical(picks.chunk(event, sensors), report.picks)
     and identical(timing_errors.chunk(event, sensors), report.timing_errors)
     and identical(locations[event], report.location)

@@ -2,6 +2,7 @@
 
 must not panic
 
+import ./acoustics { Acoustics, Speeds }
 import ./fitting { Arrival, Evidence, Fit, Source }
 import ./picking { Pick }
 import ./searching
@@ -37,13 +38,13 @@ spec fn is_close_second(fit: Fit, best: Fit, tolerance: F64) -> Bool {
 
 // Says whether an outcome is the one that NOTES.md's rules give for the fits that the search finds.
 // Its limits are written out, so that a change to one of the constants above is caught.
-spec fn Outcome.is_due(self, setup: Setup, picks: [Pick]) -> Bool {
+spec fn Outcome.is_due(self, setup: Setup, acoustics: Acoustics, picks: [Pick]) -> Bool {
   opaque
 
   picked = picks.count(pick => pick is :at(_))
   if picked < 5 { return self is :refused(:too_few_picks) }
 
-  evidence = gather_evidence(setup, picks)
+  evidence = gather_evidence(setup, acoustics, picks)
   found = searching.find_fits(evidence)
   if found.size == 0 { return self is :refused(:ambiguous) }
 
@@ -53,39 +54,41 @@ spec fn Outcome.is_due(self, setup: Setup, picks: [Pick]) -> Bool {
   if simultaneous >= evidence.count_agreeing(best.source) { return self is :refused(:inconsistent) }
 
   others = supported.filter(fit => is_close_second(fit, best, evidence.tolerance))
-  could_be_inside =
-    setup.contains(best.source.position) or others.any(fit => setup.contains(fit.source.position))
+  speeds = acoustics.speeds
+  position = speeds.unstretch(best.source.position)
+  could_be_inside = setup.contains(position)
+    or others.any(fit => setup.contains(speeds.unstretch(fit.source.position)))
   if not could_be_inside { return self is :refused(:outside_sample) }
 
   is_sharp = evidence.dilution(best.source) is some(dilution) and dilution <= 10.0
   if others.size > 0 or not is_sharp { return self is :refused(:ambiguous) }
 
-  crack = Crack { position: best.source.position, time: best.source.time / setup.speed }
-  used = crack.count_used(setup, picks)
+  crack = Crack { position, time: best.source.time / speeds.across }
+  used = crack.count_used(setup, acoustics, picks)
   if not is_quorum(used, picked) or simultaneous >= used { return self is :refused(:inconsistent) }
 
   self is :located(reported) and identical(reported, crack)
 }
 
-pub fn locate(setup: Setup, picks: [Pick]) -> Outcome {
-  require picks.size == setup.sensors.size
+pub fn locate(setup: Setup, acoustics: Acoustics, picks: [Pick]) -> Outcome {
+  require picks.size == setup.sensors.size, acoustics.delays.size == picks.size
   spec picked = picks.count(pick => pick is :at(_))
 
   claim (result is :refused(:too_few_picks)) == (picked < 5)
   claim if result is :located(crack) {
-    setup.contains(crack.position) and is_quorum(crack.count_used(setup, picks), picked)
+    setup.contains(crack.position) and is_quorum(crack.count_used(setup, acoustics, picks), picked)
   }
 
   claim if result is :located(crack) {
     every first in picks {
-      count_burst(setup, picks, first) < crack.count_used(setup, picks)
+      count_burst(setup, picks, first) < crack.count_used(setup, acoustics, picks)
     }
   }
 
   // No event is refused without its cause, and none is located despite one.
-  claim result.is_due(setup, picks)
+  claim result.is_due(setup, acoustics, picks)
 
-  evidence = gather_evidence(setup, picks)
+  evidence = gather_evidence(setup, acoustics, picks)
   if evidence.arrivals.size < min_sensors { return :refused(:too_few_picks) }
 
   found = searching.find_fits(evidence)
@@ -105,32 +108,39 @@ pub fn locate(setup: Setup, picks: [Pick]) -> Outcome {
   // With a rival inside the sample, the source can't be said to be outside it.
   rivals = fits.filter(fit => is_rival(fit, best, evidence.tolerance))
   prove identical(rivals, fits.filter(fit => is_close_second(fit, best, evidence.tolerance)))
-  if rivals.any(rival => setup.contains(rival.source.position)) { return :refused(:ambiguous) }
+  speeds = acoustics.speeds
+  if rivals.any(rival => setup.contains(speeds.unstretch(rival.source.position))) {
+    return :refused(:ambiguous)
+  }
 
-  crack = Crack { position: best.source.position, time: best.source.time / setup.speed }
+  position = speeds.unstretch(best.source.position)
+  crack = Crack { position, time: best.source.time / speeds.across }
   if not setup.contains(crack.position) { return :refused(:outside_sample) }
   if not rivals.is_empty() { return :refused(:ambiguous) }
   if not is_pinned_down(evidence, best.source) { return :refused(:ambiguous) }
 
   // The fit worked in lengths. This counts again in seconds, which is what the caller is given.
-  used = crack.count_used(setup, picks)
+  used = crack.count_used(setup, acoustics, picks)
   if used < quorum or used <= simultaneous { return :refused(:inconsistent) }
   :located(crack)
 }
 
-fn gather_evidence(setup: Setup, picks: [Pick]) -> Evidence {
-  require picks.size == setup.sensors.size
+// The search knows only one speed and no delays, so it's given the stretched sample, and times
+// without the delays. The rules for rivals and dilution then measure by travel time.
+fn gather_evidence(setup: Setup, acoustics: Acoustics, picks: [Pick]) -> Evidence {
+  require picks.size == setup.sensors.size, acoustics.delays.size == picks.size
 
   claim result.arrivals.size == picks.count(pick => pick is :at(_))
 
+  speeds = acoustics.speeds
   var arrivals = List<Arrival>()
   for sensor, pick in picks {
     :at(index) = pick else continue
-    time = F64(index) * setup.sample_interval * setup.speed
-    arrivals.push(Arrival { sensor: setup.sensors[sensor], time })
+    time = (F64(index) * setup.sample_interval - acoustics.delays[sensor]) * speeds.across
+    arrivals.push(Arrival { sensor: speeds.stretch(setup.sensors[sensor]), time })
   }
 
-  Evidence { arrivals, tolerance: setup.max_timing_error * setup.speed }
+  Evidence { arrivals, tolerance: setup.max_timing_error * speeds.across }
 }
 
 // Returns the most picks that are within the timing limit of one instant.
@@ -162,20 +172,38 @@ fn is_rival(fit: Fit, best: Fit, tolerance: F64) -> Bool {
   fit.cost <= best.cost + rival_margin and distance > same_place_tolerances * tolerance
 }
 
-// Returns how many seconds later the pick is than this crack's sound would reach the sensor.
-pub fn Crack.timing_error(self, setup: Setup, sensor: Point, pick: Pick) -> F64? {
+// Returns how many seconds later the pick is than this crack's sound would get through the sensor.
+pub fn Crack.timing_error(
+  self,
+  setup: Setup,
+  acoustics: Acoustics,
+  sensor: Size,
+  pick: Pick,
+) -> F64? {
+  require sensor < setup.sensors.size, sensor < acoustics.delays.size
+
   :at(index) = pick else return none
-  F64(index) * setup.sample_interval - (@time + (sensor - @position).length() / setup.speed)
+  travel_time = acoustics.speeds.travel_time(setup.sensors[sensor] - @position)
+  F64(index) * setup.sample_interval - acoustics.delays[sensor] - (@time + travel_time)
 }
 
-pub fn Crack.uses_sensor(self, setup: Setup, sensor: Point, pick: Pick) -> Bool {
-  @timing_error(setup, sensor, pick) is some(error) and error.abs() <= setup.max_timing_error
+pub fn Crack.uses_sensor(
+  self,
+  setup: Setup,
+  acoustics: Acoustics,
+  sensor: Size,
+  pick: Pick,
+) -> Bool {
+  require sensor < setup.sensors.size, sensor < acoustics.delays.size
+
+  @timing_error(setup, acoustics, sensor, pick) is some(error)
+    and error.abs() <= setup.max_timing_error
 }
 
-pub fn Crack.count_used(self, setup: Setup, picks: [Pick]) -> Size {
-  require picks.size == setup.sensors.size
+pub fn Crack.count_used(self, setup: Setup, acoustics: Acoustics, picks: [Pick]) -> Size {
+  require picks.size == setup.sensors.size, acoustics.delays.size == picks.size
 
   List
-    .filled_by(picks.size, sensor => @uses_sensor(setup, setup.sensors[sensor], picks[sensor]))
+    .filled_by(picks.size, sensor => @uses_sensor(setup, acoustics, sensor, picks[sensor]))
     .count(is_used => is_used)
 }

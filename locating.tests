@@ -1,7 +1,9 @@
+import math
 import random
 import vectors { vec3 }
 import ./synthetic {
-  Lab, crack_time, onset, point_inside, ring, rings, seeds, setup_with, two_rings,
+  Lab, crack_time, onset, point_inside, random_delays, ring, rings, seeds, setup_with, speeds_apart,
+  true_travel_time, two_rings,
 }
 
 const crack = vec3(0.005, -0.01, 0.06)
@@ -9,6 +11,10 @@ const sensors = rings(4)
 
 // Five of `sensors` that are spread around the sample.
 const spread = [0, 2, 5, 9, 11]
+
+fn locate_uniform(setup: Setup, picks: [Pick]) -> Outcome {
+  locate(setup, setup.uniform_acoustics(), picks)
+}
 
 fn pick_at(index: F64) -> Pick {
   :at(index.round().to_int(0, 599) else panic("it's in the trace"))
@@ -49,14 +55,15 @@ fn locate_finely(source: Point, layout: [Point], max_timing_error: F64) -> Outco
     )
   })
 
-  locate(setup, picks)
+  locate_uniform(setup, picks)
 }
 
 fn squared_errors(candidate: Crack, picks: [Pick]) -> F64 {
+  setup = setup_with(sensors)
+  acoustics = setup.uniform_acoustics()
   var total = 0.0
   for sensor, pick in picks {
-    error =
-      candidate.timing_error(setup_with(sensors), sensors[sensor], pick) else panic("it's picked")
+    error = candidate.timing_error(setup, acoustics, sensor, pick) else panic("it's picked")
     total += error * error
   }
 
@@ -75,22 +82,22 @@ test "picks at 10 MHz are explained at least as well as the true crack does" (se
   var rng = random.new(seed)
   truth = Crack { position: point_inside(edit rng), time: crack_time }
   picks = picks_of(truth.position, sensors)
-  expect locate(setup_with(sensors), picks) is :located(found)
+  expect locate_uniform(setup_with(sensors), picks) is :located(found)
     and squared_errors(found, picks) <= squared_errors(truth, picks)
 }
 
 test "five picks give a location, and no four of them do" {
   picks = picks_of(crack, sensors)
-  expect is_within(locate(setup_with(sensors), keep_only(picks, spread)), 0.001, crack)
+  expect is_within(locate_uniform(setup_with(sensors), keep_only(picks, spread)), 0.001, crack)
   left_out = spread[each(0..5)]
   four = keep_only(picks, spread.filter(sensor => sensor != left_out))
-  expect locate(setup_with(sensors), four) == :refused(:too_few_picks)
+  expect locate_uniform(setup_with(sensors), four) == :refused(:too_few_picks)
 }
 
 test "five picks of which one is wrong give no location" {
   var picks = keep_only(picks_of(crack, sensors), spread)
   shift(edit picks[spread[each(0..5)]], 200)
-  expect locate(setup_with(sensors), picks) == :refused(:inconsistent)
+  expect locate_uniform(setup_with(sensors), picks) == :refused(:inconsistent)
 }
 
 test "a wrong pick is dropped, and its timing error says how wrong it was" {
@@ -100,11 +107,11 @@ test "a wrong pick is dropped, and its timing error says how wrong it was" {
   var picks = picks_of(crack, sensors)
   shift(edit picks[wrong], samples)
 
-  :located(found) = locate(setup, picks) else panic("eleven sensors agree")
+  :located(found) = locate_uniform(setup, picks) else panic("eleven sensors agree")
   expect (found.position - crack).length() < 0.0005
-  expect found.count_used(setup, picks) == 11
-  expect not found.uses_sensor(setup, sensors[wrong], picks[wrong])
-  expect found.timing_error(setup, sensors[wrong], picks[wrong]) is some(error)
+  expect found.count_used(setup, setup.uniform_acoustics(), picks) == 11
+  expect not found.uses_sensor(setup, setup.uniform_acoustics(), wrong, picks[wrong])
+  expect found.timing_error(setup, setup.uniform_acoustics(), wrong, picks[wrong]) is some(error)
     and error.is_near(F64(samples) * 1e-7, 1e-7)
 }
 
@@ -118,7 +125,7 @@ test "with jitter and a quarter of the picks wrong, nearly every crack is found,
       shift(edit picks[wrong], rng.between(15, 100) * if rng.chance(0.3) { -1 } else { 1 })
     }
 
-    outcome = locate(setup_with(sensors), picks)
+    outcome = locate_uniform(setup_with(sensors), picks)
     if outcome is :refused(_) { continue }
     expect is_within(outcome, 0.005, source)
     found_count += 1
@@ -130,16 +137,16 @@ test "with jitter and a quarter of the picks wrong, nearly every crack is found,
 test "more than half of the picks have to agree" {
   var picks = picks_of(crack, sensors)
   for wrong in [1, 3, 4, 7, 8] { shift(edit picks[wrong], 100 + 20 * wrong) }
-  expect is_within(locate(setup_with(sensors), picks), 0.001, crack)
+  expect is_within(locate_uniform(setup_with(sensors), picks), 0.001, crack)
   shift(edit picks[10], -150)
-  expect locate(setup_with(sensors), picks) == :refused(:inconsistent)
+  expect locate_uniform(setup_with(sensors), picks) == :refused(:inconsistent)
 }
 
 test "unrelated picks seldom give a location" {
   located = seeds(200).count(seed => {
     var rng = random.new(seed)
     picks = sensors.map(_ => Pick.at(rng.between(200, 400)))
-    locate(setup_with(sensors), picks) is :located(_)
+    locate_uniform(setup_with(sensors), picks) is :located(_)
   })
 
   expect located <= 2
@@ -147,18 +154,18 @@ test "unrelated picks seldom give a location" {
 
 test "a sound from the press is refused, and not moved into the sample" {
   source = each(vec3(0.0, 0.01, 0.11), vec3(0.01, 0.0, -0.005), vec3(0.021, 0.021, 0.04))
-  expect locate(setup_with(sensors), picks_of(source, sensors)) == :refused(:outside_sample)
+  expect locate_uniform(setup_with(sensors), picks_of(source, sensors)) == :refused(:outside_sample)
 }
 
 test "one ring can't tell above from below" {
   layout = ring(8, 0.05)
   source = each(vec3(0.01, 0.005, 0.07), vec3(0.0, 0.0, 0.07))
-  expect locate(setup_with(layout), picks_of(source, layout)) == :refused(:ambiguous)
+  expect locate_uniform(setup_with(layout), picks_of(source, layout)) == :refused(:ambiguous)
 }
 
 test "one line of sensors can't tell the direction" {
   layout = List.filled_by(6, index => vec3(0.025, 0.0, 0.01 + 0.015 * F64(index)))
-  expect locate(setup_with(layout), picks_of(crack, layout)) == :refused(:ambiguous)
+  expect locate_uniform(setup_with(layout), picks_of(crack, layout)) == :refused(:ambiguous)
 }
 
 test "a small patch of sensors can't tell the distance" {
@@ -169,8 +176,13 @@ test "a small patch of sensors can't tell the distance" {
 test "the order of the sensors doesn't matter" (seed: u64) {
   var rng = random.new(seed), layout = copy sensors
   rng.shuffle(edit layout)
-  :located(found) = locate(setup_with(sensors), picks_of(crack, sensors)) else panic("it's clean")
-  expect is_within(locate(setup_with(layout), picks_of(crack, layout)), 1e-7, found.position)
+  :located(found) =
+    locate_uniform(setup_with(sensors), picks_of(crack, sensors)) else panic("it's clean")
+  expect is_within(
+    locate_uniform(setup_with(layout), picks_of(crack, layout)),
+    1e-7,
+    found.position,
+  )
 }
 
 // The two rings are equally far from the center, and could outvote the sensors in the end caps.
@@ -180,13 +192,14 @@ test "interference on every channel at once isn't taken for a crack at the cente
   layout = each(copy capped[..], copy sensors[..])
   spread_in_samples = each(1, 2)
   picks = List.filled_by(layout.size, sensor => Pick.at(300 + sensor % spread_in_samples))
-  expect locate(setup_with(layout), picks) == :refused(:inconsistent)
+  expect locate_uniform(setup_with(layout), picks) == :refused(:inconsistent)
 }
 
 test "a real crack at the center is located only if the end caps hear it" {
   center = vec3(0.0, 0.0, 0.05)
-  expect is_within(locate(setup_with(capped), picks_of(center, capped)), 1e-6, center)
-  expect locate(setup_with(two_rings), picks_of(center, two_rings)) == :refused(:inconsistent)
+  expect is_within(locate_uniform(setup_with(capped), picks_of(center, capped)), 1e-6, center)
+  expect locate_uniform(setup_with(two_rings), picks_of(center, two_rings))
+    == :refused(:inconsistent)
 }
 
 fn Lab.picks_of(self, source: Point) -> List<Pick> {
@@ -199,7 +212,7 @@ test "in every lab, a crack is placed within three samples' travel, and timed to
   for seed in seeds(20) {
     var rng = random.new(seed)
     source = lab.stretch(point_inside(edit rng))
-    outcome = locate(lab.setup(layout), lab.picks_of(source))
+    outcome = locate_uniform(lab.setup(layout), lab.picks_of(source))
     expect is_within(outcome, 3.0 * lab.step(), source)
     expect outcome is :located(found) and (found.time / lab.sample_interval).is_near(200.0, 2.0)
   }
@@ -213,16 +226,16 @@ test "in every lab, its own limit decides whether a pick is kept, and a dropped 
   var picks = lab.picks_of(lab.stretch(crack))
 
   shift(edit picks[4], sign * lab.slack_samples)
-  :located(pulled) = locate(setup, picks) else panic("all twelve sensors agree")
-  expect pulled.count_used(setup, picks) == 12
+  :located(pulled) = locate_uniform(setup, picks) else panic("all twelve sensors agree")
+  expect pulled.count_used(setup, setup.uniform_acoustics(), picks) == 12
 
   shift(edit picks[4], sign * lab.slack_samples)
-  :located(found) = locate(setup, picks) else panic("eleven sensors agree")
-  expect found.count_used(setup, picks) == 11
+  :located(found) = locate_uniform(setup, picks) else panic("eleven sensors agree")
+  expect found.count_used(setup, setup.uniform_acoustics(), picks) == 11
 
   picks[4] = :absent(:flat)
-  expect is_within(locate(setup, picks), 1e-7, found.position)
-  expect not is_within(locate(setup, picks), 0.3 * lab.step(), pulled.position)
+  expect is_within(locate_uniform(setup, picks), 1e-7, found.position)
+  expect not is_within(locate_uniform(setup, picks), 0.3 * lab.step(), pulled.position)
 }
 
 test "in every lab, the sample ends at its own wall and its own top" {
@@ -233,8 +246,9 @@ test "in every lab, the sample ends at its own wall and its own top" {
     (vec3(0.0, 0.0, 0.097), vec3(0.0, 0.0, 0.103)),
   )
 
-  expect locate(lab.setup(layout), lab.picks_of(lab.stretch(inside))) is :located(_)
-  expect locate(lab.setup(layout), lab.picks_of(lab.stretch(outside))) == :refused(:outside_sample)
+  expect locate_uniform(lab.setup(layout), lab.picks_of(lab.stretch(inside))) is :located(_)
+  expect locate_uniform(lab.setup(layout), lab.picks_of(lab.stretch(outside)))
+    == :refused(:outside_sample)
 }
 
 // Scaling by a power of two doesn't round, so this is exact. A length, a time or a speed that's
@@ -259,21 +273,21 @@ test "a lab that's larger or slower gives the same outcome, to scale" (seed: u64
     max_timing_error: usual.max_timing_error * later,
   }
 
-  expected: Outcome = match locate(usual, picks) {
+  expected: Outcome = match locate_uniform(usual, picks) {
     :located(found) => {
       :located(Crack { position: found.position.scale(longer), time: found.time * later })
     }
     :refused(reason) => :refused(reason)
   }
 
-  expect locate(scaled, picks) == expected
+  expect locate_uniform(scaled, picks) == expected
 }
 
 // The two fit equally well, so only rounding says which is best.
 test "a crack whose mirror image is outside the sample is ambiguous, and isn't said to be outside" {
   layout = ring(8, 0.08)
   source = vec3(0.001 * F64(each(10..20)), 0.005, each(0.05, 0.055))
-  expect locate(setup_with(layout), picks_of(source, layout)) == :refused(:ambiguous)
+  expect locate_uniform(setup_with(layout), picks_of(source, layout)) == :refused(:ambiguous)
 }
 
 test "a sound is outside the sample if its mirror image is too" {
@@ -327,9 +341,9 @@ test "it's interference if as many picks are within the timing limit of an insta
   layout = capped[..9]
   ring_picks = List.filled(8, Pick.at(300))
   stray = Pick.at(300 + each(9, 11) * each(-1, 1))
-  expect locate(setup_with(layout), ring_picks + [stray]) == :refused(:inconsistent)
+  expect locate_uniform(setup_with(layout), ring_picks + [stray]) == :refused(:inconsistent)
 
-  outcome = locate(setup_with(layout), ring_picks + [Pick.at(336)])
+  outcome = locate_uniform(setup_with(layout), ring_picks + [Pick.at(336)])
   expect is_within(outcome, 5e-5, vec3(0.0, 0.0, 0.05))
 }
 
@@ -344,12 +358,13 @@ test "a rival is found although several better guesses lead elsewhere" {
     ),
   )
 
-  expect locate(setup_with(layout), indexes.map(index => Pick.at(index))) == :refused(:ambiguous)
+  expect locate_uniform(setup_with(layout), indexes.map(index => Pick.at(index)))
+    == :refused(:ambiguous)
 }
 
 test "interference whose picks fall on both sides of its instant isn't a crack" {
   picks = [297, 303, 300, 300, 300, 300, 300, 300, 297, 303].map(index => Pick.at(index))
-  expect locate(setup_with(capped), picks) == :refused(:inconsistent)
+  expect locate_uniform(setup_with(capped), picks) == :refused(:inconsistent)
 }
 
 test "a reported crack explains more of the picks than one instant does" (seed: u64) {
@@ -362,7 +377,9 @@ test "a reported crack explains more of the picks than one instant does" (seed: 
   })
 
   rng.shuffle(edit picks)
-  if locate(setup, picks) is :located(found) { expect found.count_used(setup, picks) > burst_size }
+  if locate_uniform(setup, picks) is :located(found) {
+    expect found.count_used(setup, setup.uniform_acoustics(), picks) > burst_size
+  }
 }
 
 test "a real crack near the center isn't interference, despite jitter and a wrong pick" (
@@ -374,11 +391,11 @@ test "a real crack near the center isn't interference, despite jitter and a wron
   var picks = picks_of(source, layout)
   for edit pick in picks { shift(edit pick, rng.between(-1, 1)) }
   shift(edit picks[rng.below(layout.size)], rng.between(50, 100))
-  expect is_within(locate(setup_with(layout), picks), 0.002, source)
+  expect is_within(locate_uniform(setup_with(layout), picks), 0.002, source)
 }
 
 fn locate_indexes(layout: [Point], indexes: [Int]) -> Outcome {
-  locate(setup_with(layout), indexes.map(index => Pick.at(index)))
+  locate_uniform(setup_with(layout), indexes.map(index => Pick.at(index)))
 }
 
 test "with two rings, a burst isn't a crack at the center, even beside a stray pick" {
@@ -389,9 +406,10 @@ test "with two rings, a burst isn't a crack at the center, even beside a stray p
 test "with two rings, a crack on the axis is located only if they hear it at different instants" {
   setup = setup_with(two_rings)
   picks = List.filled(4, Pick.at(272)) + List.filled(4, Pick.at(257))
-  outcome = locate(setup, picks)
+  outcome = locate_uniform(setup, picks)
   expect is_within(outcome, 5e-5, vec3(0.0, 0.0, 0.0561))
-  expect outcome is :located(found) and found.count_used(setup, picks) == 8
+  expect outcome is :located(found)
+    and found.count_used(setup, setup.uniform_acoustics(), picks) == 8
   expect locate_indexes(two_rings, List.filled(4, 268) + List.filled(4, 260))
     == :refused(:inconsistent)
 }
@@ -399,11 +417,12 @@ test "with two rings, a crack on the axis is located only if they hear it at dif
 test "a sensor in an end cap tells a crack at the center from a burst, unless it's dead" {
   setup = setup_with(capped[..9])
   var picks = List.filled(8, Pick.at(264)) + [Pick.at(300)]
-  outcome = locate(setup, picks)
+  outcome = locate_uniform(setup, picks)
   expect is_within(outcome, 5e-5, vec3(0.0, 0.0, 0.05))
-  expect outcome is :located(found) and found.count_used(setup, picks) == 9
+  expect outcome is :located(found)
+    and found.count_used(setup, setup.uniform_acoustics(), picks) == 9
   picks[8] = :absent(:flat)
-  expect locate(setup, picks) == :refused(:inconsistent)
+  expect locate_uniform(setup, picks) == :refused(:inconsistent)
 }
 
 test "picks that are just the timing limit from an instant are a burst, wherever in the trace" {
@@ -418,8 +437,96 @@ test "with two rings, about one real crack in a thousand is lost as interference
   lost = seeds(2000).count(seed => {
     var rng = random.new(seed)
     picks = picks_of(point_inside(edit rng), two_rings)
-    locate(setup_with(two_rings), picks) == :refused(:inconsistent)
+    locate_uniform(setup_with(two_rings), picks) == :refused(:inconsistent)
   })
 
   expect lost <= 6
+}
+
+// The tests below have two speeds, and sensors with delays.
+
+fn locate_through(setup: Setup, acoustics: Acoustics, source: Point) -> Outcome {
+  picks = List.filled_by(setup.sensors.size, sensor => {
+    travel_time = true_travel_time(acoustics.speeds, source, setup.sensors[sensor])
+    index = (crack_time + travel_time + acoustics.delays[sensor]) / setup.sample_interval
+    Pick.at(index.round().to_int(0, setup.trace_size - 1) else panic("it's in the trace"))
+  })
+
+  locate(setup, acoustics, picks)
+}
+
+fn fine_setup(layout: [Point], max_timing_error: F64) -> Setup {
+  Setup { ..setup_with(layout), trace_size: 900_000, sample_interval: 1e-10, max_timing_error }
+}
+
+fn without_delays(along: F64, across: F64) -> Acoustics {
+  Acoustics { speeds: Speeds { along, across }, delays: List.filled(8, 0.0) }
+}
+
+test "with two speeds and delays, fine picks put a crack within 2 micrometers and 0.4 ns" (
+  seed: u64,
+) {
+  var rng = random.new(seed)
+  source = point_inside(edit rng)
+  acoustics = Acoustics { speeds: speeds_apart(edit rng), delays: random_delays(12, edit rng) }
+  outcome = locate_through(fine_setup(sensors, 5e-7), acoustics, source)
+  expect is_within(outcome, 2e-6, source)
+  expect outcome is :located(found) and found.time.is_near(crack_time, 4e-10)
+}
+
+// Returns how far off each of 300 cracks is, if it's located.
+fn misses(layout: [Point], speeds: Speeds) -> List<F64> {
+  seeds(300).filter_map(seed => {
+    var rng = random.new(seed)
+    source = point_inside(edit rng)
+    acoustics = Acoustics { speeds, delays: random_delays(layout.size, edit rng) }
+    :located(found) = locate_through(setup_with(layout), acoustics, source) else return none
+    (found.position - source).length()
+  })
+}
+
+test "with either speed 30% lower, cracks are located about as often and as well as with one" {
+  layout = each(copy two_rings[..], copy sensors[..])
+  uniform = misses(layout, Speeds { along: 5000.0, across: 5000.0 })
+  for (along, across) in [(5000.0, 3500.0), (3500.0, 5000.0)] {
+    loaded = misses(layout, Speeds { along, across })
+    expect loaded.size >= uniform.size - 6
+    expect math.sum(loaded) / F64(loaded.size) <= 1.25 * math.sum(uniform) / F64(uniform.size)
+  }
+}
+
+test "the sample ends at its own top, whichever speed is lower" {
+  acoustics = each(without_delays(5000.0, 3500.0), without_delays(3500.0, 5000.0))
+  setup = fine_setup(two_rings, 5e-7)
+  expect locate_through(setup, acoustics, vec3(0.01, 0.0, 0.0999)) is :located(_)
+  expect locate_through(setup, acoustics, vec3(0.01, 0.0, 0.1001)) == :refused(:outside_sample)
+}
+
+test "a mirror image is inside or outside by where it really is" {
+  // The source is above the sample, and its image in the ring is 5 mm below the top or above it.
+  (low, high) = (ring(8, 0.105), ring(8, 0.11))
+  source = vec3(0.001 * F64(each(10..20)), 0.005, 0.115)
+  acoustics = each(without_delays(5000.0, 3500.0), without_delays(3500.0, 5000.0))
+  expect locate_through(fine_setup(low, 5e-7), acoustics, source) == :refused(:ambiguous)
+  expect locate_through(fine_setup(high, 5e-7), acoustics, source) == :refused(:outside_sample)
+}
+
+test "the distance to a mirror image is measured by travel time" {
+  layout = ring(8, 0.05)
+  source = vec3(0.022, 0.0, 0.054)
+  acoustics = each(without_delays(5000.0, 4500.0), without_delays(3500.0, 5000.0))
+  half_gap_time = 0.004 / acoustics.speeds.along
+  expect locate_through(fine_setup(layout, 0.99 * half_gap_time), acoustics, source)
+    == :refused(:ambiguous)
+  expect locate_through(fine_setup(layout, 1.01 * half_gap_time), acoustics, source) is :located(_)
+}
+
+test "how much a layout magnifies errors is measured by travel time" {
+  // The heights keep the travel times of "a layout may magnify timing errors up to ten times".
+  factor = each(0.7, 1.1)
+  layout = ring(4, 0.01 * factor) + ring(4, 0.04 * factor, 0.125)
+  setup = fine_setup(layout, 1e-8)
+  acoustics = without_delays(5000.0 * factor, 5000.0)
+  expect locate_through(setup, acoustics, vec3(0.0, 0.0, 0.0857 * factor)) is :located(_)
+  expect locate_through(setup, acoustics, vec3(0.0, 0.0, 0.086 * factor)) == :refused(:ambiguous)
 }

@@ -7,6 +7,7 @@ must not panic
 
 import math
 import vectors { vec3 }
+import ./acoustics { Acoustics }
 import ./locating { Crack, Refusal }
 import ./picking
 import ./setup { Point, Setup, is_in_sample }
@@ -124,22 +125,29 @@ spec fn Location.tells(self, outcome: locating.Outcome) -> Bool {
   }
 }
 
-spec fn Report.has_right_timing_error(self, setup: Setup, sensor: Int) -> Bool {
+spec fn Report.has_right_timing_error(
+  self,
+  setup: Setup,
+  acoustics: Acoustics,
+  sensor: Int,
+) -> Bool {
   pick = @picks[sensor]
   reported = @timing_errors[sensor]
   if pick.status != Status.ok.code() or @location.status != Status.ok.code() {
     return reported.seconds.is_nan() and reported.is_used == 0
   }
 
-  travel_time = (setup.sensors[sensor] - @location.position).length() / setup.speed
-  error = F64(pick.index) * setup.sample_interval - (@location.time + travel_time)
+  travel_time = acoustics.speeds.travel_time(setup.sensors[sensor] - @location.position)
+  delay = acoustics.delays[sensor]
+  error = F64(pick.index) * setup.sample_interval - delay - (@location.time + travel_time)
   identical(reported.seconds, error)
     and reported.is_used == if error.abs() <= setup.max_timing_error { 1 } else { 0 }
 }
 
 // An event is each sensor's trace, one after the other.
-pub fn analyze(setup: Setup, event: [F32]) -> Report {
+pub fn analyze(setup: Setup, acoustics: Acoustics, event: [F32]) -> Report {
   proved require setup.find_error() is none
+  require acoustics.delays.size == setup.sensors.size
   require i128(event.size) == i128(setup.sensors.size) * i128(setup.trace_size)
   spec picked = result.picks.count(pick => pick.status == Status.ok.code())
 
@@ -174,23 +182,26 @@ pub fn analyze(setup: Setup, event: [F32]) -> Report {
   }
 
   // A sensor counts as used exactly when its pick agrees with the location.
-  claim every sensor in 0..setup.sensors.size { result.has_right_timing_error(setup, sensor) }
+  claim every sensor in 0..setup.sensors.size {
+    result.has_right_timing_error(setup, acoustics, sensor)
+  }
 
   // The location, or the reason for having none, is the one that `locate` gives for these picks.
-  claim result.location.tells(locating.locate(setup, pick_each_trace(setup, event)))
+  claim result.location.tells(locating.locate(setup, acoustics, pick_each_trace(setup, event)))
 
   onsets = pick_each_trace(setup, event)
   picks = onsets.map(report_pick)
   prove picks.count(pick => pick.status == Status.ok.code())
     == onsets.count(onset => onset is :at(_))
 
-  match locating.locate(setup, onsets) {
+  match locating.locate(setup, acoustics, onsets) {
     :located(crack) => {
       timing_errors = List.filled_by(onsets.size, sensor => {
-        report_timing_error(setup, crack, setup.sensors[sensor], onsets[sensor])
+        report_timing_error(setup, acoustics, crack, sensor, onsets[sensor])
       })
 
-      prove timing_errors.count(error => error.is_used == 1) == crack.count_used(setup, onsets)
+      prove timing_errors.count(error => error.is_used == 1)
+        == crack.count_used(setup, acoustics, onsets)
       prove every sensor in 0..picks.size {
         picks.count(pick => pick.shares_instant(setup, picks[sensor]))
           == locating.count_burst(setup, onsets, onsets[sensor])
@@ -223,12 +234,18 @@ fn report_pick(onset: picking.Pick) -> Pick {
 
 fn report_timing_error(
   setup: Setup,
+  acoustics: Acoustics,
   crack: Crack,
-  sensor: Point,
+  sensor: Size,
   onset: picking.Pick,
 ) -> TimingError {
-  seconds = crack.timing_error(setup, sensor, onset) else return no_timing_error
-  TimingError { seconds, is_used: if crack.uses_sensor(setup, sensor, onset) { 1 } else { 0 } }
+  require sensor < setup.sensors.size, sensor < acoustics.delays.size
+
+  seconds = crack.timing_error(setup, acoustics, sensor, onset) else return no_timing_error
+  TimingError {
+    seconds,
+    is_used: if crack.uses_sensor(setup, acoustics, sensor, onset) { 1 } else { 0 },
+  }
 }
 
 fn report_crack(crack: Crack, timing_errors: [TimingError]) -> Location {

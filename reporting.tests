@@ -3,6 +3,10 @@ import ./synthetic { Lab, add_ringing, crack_time, noise, onset, record, rings, 
 const crack = vec3(0.005, -0.01, 0.06)
 const sensors = rings(4)
 
+fn analyze_uniform(setup: Setup, event: [F32]) -> Report {
+  analyze(setup, setup.uniform_acoustics(), event)
+}
+
 // The first three channels are dead, corrupt and unplugged, and the fourth hears something else.
 fn damaged_event() -> List<F32> {
   var event = record(sensors, crack, 1)
@@ -15,7 +19,7 @@ fn damaged_event() -> List<F32> {
 
 test "a clean event is picked and located from all of its sensors" {
   Report { picks, timing_errors, location } =
-    analyze(setup_with(sensors), record(sensors, crack, 1))
+    analyze_uniform(setup_with(sensors), record(sensors, crack, 1))
   expect every sensor, pick in picks {
     pick.status == Status.ok.code() and F64(pick.index).is_near(onset(sensors[sensor], crack), 2.0)
   }
@@ -28,14 +32,14 @@ test "a clean event is picked and located from all of its sensors" {
 }
 
 test "each absent pick has its reason, and no timing error" {
-  report = analyze(setup_with(sensors), damaged_event())
+  report = analyze_uniform(setup_with(sensors), damaged_event())
   (sensor, reason) = each((0, Status.flat), (1, Status.not_finite), (2, Status.no_arrival))
   expect report.picks[sensor] == Pick { status: reason.code(), index: -1 }
   expect report.timing_errors[sensor].seconds.is_nan() and report.timing_errors[sensor].is_used == 0
 }
 
 test "a dropped sensor keeps its pick and its timing error, but isn't in the RMS" {
-  Report { picks, timing_errors, location } = analyze(setup_with(sensors), damaged_event())
+  Report { picks, timing_errors, location } = analyze_uniform(setup_with(sensors), damaged_event())
   expect (location.position - crack).length() < 0.001
   expect location.sensors_used == 8
   expect timing_errors.map(error => error.is_used) == [0, 0, 0, 0, 1, 1, 1, 1, 1, 1, 1, 1]
@@ -58,7 +62,8 @@ test "a refused event keeps its picks, and has no number that could pass for a l
     (synthetic.ring(8, 0.03), vec3(0.01, 0.0, 0.05), Status.ambiguous),
   )
 
-  Report { picks, timing_errors, location } = analyze(setup_with(layout), record(layout, source, 1))
+  Report { picks, timing_errors, location } =
+    analyze_uniform(setup_with(layout), record(layout, source, 1))
   expect location.status == reason.code() and location.sensors_used == 0
   Point { x, y, z } = location.position
   expect [x, y, z, location.time, location.rms_error].all(number => number.is_nan())
@@ -70,13 +75,13 @@ test "an event whose picks disagree is inconsistent" {
   layout = [sensors[0], sensors[2], sensors[5], sensors[9], sensors[11]]
   var event = record(layout, crack, 1)
   add_ringing(edit event.chunk(0, 600), 130.0, 40.0)
-  expect analyze(setup_with(layout), event).location.status == Status.inconsistent.code()
+  expect analyze_uniform(setup_with(layout), event).location.status == Status.inconsistent.code()
 }
 
 test "in every lab, a recording gives its crack's place and time" {
   lab = each(Lab.all)
   layout = lab.sensors()
-  location = analyze(lab.setup(layout), lab.record(lab.stretch(crack))).location
+  location = analyze_uniform(lab.setup(layout), lab.record(lab.stretch(crack))).location
   expect location.status == Status.ok.code() and location.sensors_used == 12
   expect (location.position - lab.stretch(crack)).length() < 2.0 * lab.step()
   expect (location.time / lab.sample_interval).is_near(200.0, 2.0)
@@ -85,7 +90,7 @@ test "in every lab, a recording gives its crack's place and time" {
 
 test "an event is picked with its setup's settings" {
   setup = Setup { ..setup_with(sensors), picker: picking.Picker { threshold: 100.0 } }
-  picks = analyze(setup, record(sensors, crack, 1)).picks
+  picks = analyze_uniform(setup, record(sensors, crack, 1)).picks
   expect picks.all(pick => pick.status == Status.no_arrival.code())
 }
 

@@ -3,6 +3,7 @@
 must not panic
 
 import vectors { Vec3 }
+import ./acoustics { Acoustics, Speeds }
 import ./picking { Picker }
 
 // A position in meters. The sample's axis is the z axis, and its base is at z = 0.
@@ -106,6 +107,12 @@ const position_rounding = 1e-6
 
 fn is_same_place(a: Point, b: Point) -> Bool {
   (a - b).max_abs_component() <= position_rounding * b.max_abs_component()
+}
+
+// Gives sound the setup's speed in every direction, and the sensors no delay.
+pub fn Setup.uniform_acoustics(self) -> Acoustics {
+  speeds = Speeds { along: @speed, across: @speed }
+  Acoustics { speeds, delays: List.filled(@sensors.size, 0.0) }
 }
 
 pub spec fn is_in_sample(setup: Setup, point: Point) -> Bool {

@@ -3,6 +3,7 @@
 import math { tau }
 import random
 import vectors { Vec3, vec3 }
+import ./acoustics { Speeds }
 import ./picking { Picker }
 import ./setup { Setup }
 import ./fitting { Arrival, Evidence, Source }
@@ -161,4 +162,25 @@ pub fn Lab.record(self, crack: Vec3<F64>) -> List<F32> {
   }
 
   event
+}
+
+// Returns speeds of which either is up to 30% below the other.
+pub fn speeds_apart(edit rng: random.Rng) -> Speeds {
+  slower = speed * (1.0 - 0.3 * rng.float())
+  if rng.chance(0.5) {
+    Speeds { along: speed, across: slower }
+  } else {
+    Speeds { along: slower, across: speed }
+  }
+}
+
+// This is the owner's formula, which is kept apart from the library's way of working it out.
+pub fn true_travel_time(speeds: Speeds, from: Vec3<F64>, to: Vec3<F64>) -> F64 {
+  (h, w) = (to.z - from.z, (to.x - from.x).hypot(to.y - from.y))
+  ((h / speeds.along).powi(2) + (w / speeds.across).powi(2)).sqrt()
+}
+
+// Returns delays of up to 2 microseconds either way.
+pub fn random_delays(count: Size, edit rng: random.Rng) -> List<F64> {
+  List.filled_by(count, _ => 4e-6 * (rng.float() - 0.5))
 }

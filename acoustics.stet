@@ -1,0 +1,33 @@
+// Says how long sound takes to cross the rock, and to pass through the sensors.
+
+must not panic
+
+import vectors { Vec3, vec3 }
+
+// The speeds of sound along the sample's axis and across it, in meters per second.
+pub data Speeds { along: F64, across: F64 }
+
+// The rock's speeds at one moment, and the seconds that each sensor adds to what it hears.
+pub data Acoustics { speeds: Speeds, delays: List<F64> }
+
+// Returns the seconds that sound takes to go this far.
+pub fn Speeds.travel_time(self, offset: Vec3<F64>) -> F64 {
+  claim if @along == @across { identical(result, offset.length() / @across) }
+
+  @stretch(offset).length() / @across
+}
+
+// Scales the axis so that sound has the same speed, `across`, in every direction. Distances between
+// stretched points are in proportion to travel times.
+pub fn Speeds.stretch(self, point: Vec3<F64>) -> Vec3<F64> {
+  vec3(point.x, point.y, point.z * @axis_scale())
+}
+
+pub fn Speeds.unstretch(self, point: Vec3<F64>) -> Vec3<F64> {
+  vec3(point.x, point.y, point.z / @axis_scale())
+}
+
+// With one speed this is exactly 1, so that stretching rounds nothing.
+fn Speeds.axis_scale(self) -> F64 {
+  if @along == @across { 1.0 } else { @across / @along }
+}
