@@ -10,6 +10,16 @@ pub data Speeds { along: F64, across: F64 }
 // The rock's speeds at one moment, and the seconds that each sensor adds to what it hears.
 pub data Acoustics { speeds: Speeds, delays: List<F64> }
 
+pub spec fn Speeds.are_possible(self) -> Bool {
+  0.0 < @along < F64.infinity() and 0.0 < @across < F64.infinity()
+}
+
+pub fn Speeds.are_valid(self) -> Bool {
+  claim result == @are_possible()
+
+  @along.is_finite() and @along > 0.0 and @across.is_finite() and @across > 0.0
+}
+
 // Returns the seconds that sound takes to go this far.
 pub fn Speeds.travel_time(self, offset: Vec3<F64>) -> F64 {
   claim if @along == @across { identical(result, offset.length() / @across) }

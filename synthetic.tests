@@ -4,6 +4,7 @@ import math { tau }
 import random
 import vectors { Vec3, vec3 }
 import ./acoustics { Speeds }
+import ./history { Survey }
 import ./picking { Picker }
 import ./setup { Setup }
 import ./fitting { Arrival, Evidence, Source }
@@ -184,3 +185,13 @@ pub fn true_travel_time(speeds: Speeds, from: Vec3<F64>, to: Vec3<F64>) -> F64 {
 pub fn random_delays(count: Size, edit rng: random.Rng) -> List<F64> {
   List.filled_by(count, _ => 4e-6 * (rng.float() - 0.5))
 }
+
+pub fn survey_at(time: F64, along: F64, across: F64) -> Survey {
+  Survey { time, speeds: Speeds { along, across } }
+}
+
+pub const three_surveys: List<Survey> = [
+  survey_at(100.0, 5300.0, 5200.0),
+  survey_at(300.0, 4900.0, 3600.0),
+  survey_at(400.0, 4500.0, 3000.0),
+]
