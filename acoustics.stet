@@ -30,14 +30,11 @@ pub fn Speeds.travel_time(self, offset: Vec3<F64>) -> F64 {
 // Scales the axis so that sound has the same speed, `across`, in every direction. Distances between
 // stretched points are in proportion to travel times.
 pub fn Speeds.stretch(self, point: Vec3<F64>) -> Vec3<F64> {
-  vec3(point.x, point.y, point.z * @axis_scale())
+  if @along == @across { return point }
+  vec3(point.x, point.y, point.z * (@across / @along))
 }
 
 pub fn Speeds.unstretch(self, point: Vec3<F64>) -> Vec3<F64> {
-  vec3(point.x, point.y, point.z / @axis_scale())
-}
-
-// With one speed this is exactly 1, so that stretching rounds nothing.
-fn Speeds.axis_scale(self) -> F64 {
-  if @along == @across { 1.0 } else { @across / @along }
+  if @along == @across { return point }
+  vec3(point.x, point.y, point.z / (@across / @along))
 }
