@@ -7,6 +7,8 @@ import vectors { Vec3, vec3 }
 // The speeds of sound along the sample's axis and across it, in meters per second.
 pub data Speeds { along: F64, across: F64 }
 
+pub const unknown_speeds = Speeds { along: F64.nan(), across: F64.nan() }
+
 // The rock's speeds at one moment, and the seconds that each sensor adds to what it hears.
 pub data Acoustics { speeds: Speeds, delays: List<F64> }
 

@@ -3,7 +3,9 @@
 // A panic would abort the program that keeps the recorder.
 must not panic
 
-import ./reporting { Location, Pick, TimingError }
+import ./acoustics { Acoustics, Speeds, unknown_speeds }
+import ./history { Survey }
+import ./reporting { Location, Pick, Report, TimingError }
 import ./setup { BadArgument, Setup }
 
 // Picks and locates a batch of events, which has as many events as `locations` has items.
@@ -44,13 +46,9 @@ export fn process(
   }
 
   if setup.find_error() is some(error) { fail error }
+  check_sizes(setup, locations.size, waveforms, picks, timing_errors)
 
   sensor_count = setup.sensors.size
-  trace_count = locations.size.checked_mul(sensor_count)
-  if trace_count != picks.size { fail :picks }
-  if trace_count != timing_errors.size { fail :timing_errors }
-  if picks.size.checked_mul(setup.trace_size) != waveforms.size { fail :waveforms }
-
   acoustics = setup.uniform_acoustics()
   for event in 0..locations.size {
     traces = waveforms.chunk(event, sensor_count * setup.trace_size)
@@ -59,6 +57,120 @@ export fn process(
     timing_errors.chunk(event, sensor_count).copy_from(report.timing_errors)
     locations[event] = report.location
   }
+}
+
+// Picks and locates a batch of events as `process` does, but by the speeds that the surveys give
+// for each event's time on the test's clock. The setup's speed is ignored.
+//
+// `delays` has the seconds that each sensor adds to what it hears. There has to be a survey, and
+// their times have to strictly increase. `clock_times` has each event's time, in any order, and
+// `speeds` gets each event's speeds, even if it's refused. They're NaN if its time isn't finite.
+export fn process_with_surveys(
+  setup: Setup,
+  delays: [F64],
+  surveys: [Survey],
+  clock_times: [F64],
+  waveforms: [F32],
+  edit picks: [Pick],
+  edit timing_errors: [TimingError],
+  edit locations: [Location],
+  edit speeds: [Speeds],
+) fails BadArgument {
+  spec sensors = setup.sensors.size
+
+  claim terminates
+
+  // What's in the waveforms or the clock times never makes the call fail.
+  claim succeeds
+    == (setup.find_error_with_delays(delays) is none
+      and history.is_history(surveys)
+      and clock_times.size == locations.size
+      and speeds.size == locations.size
+      and picks.size == locations.size * sensors
+      and timing_errors.size == picks.size
+      and waveforms.size == picks.size * setup.trace_size)
+  claim if fails {
+    identical(picks, old picks)
+      and identical(timing_errors, old timing_errors)
+      and identical(locations, old locations)
+      and identical(speeds, old speeds)
+  }
+
+  // No event's results depend on another's waveforms or clock time.
+  claim if succeeds {
+    every event in 0..locations.size {
+      traces = waveforms.chunk(event, sensors * setup.trace_size)
+      (report, due) = analyze_at(setup, delays, surveys, clock_times[event], traces)
+      identical(picks.chunk(event, sensors), report.picks)
+        and identical(timing_errors.chunk(event, sensors), report.timing_errors)
+        and identical(locations[event], report.location)
+        and identical(speeds[event], due)
+    }
+  }
+
+  if setup.find_error_with_delays(delays) is some(error) { fail error }
+  if not history.is_valid(surveys) { fail :surveys }
+  check_sizes(setup, locations.size, waveforms, picks, timing_errors)
+  if clock_times.size != locations.size { fail :clock_times }
+  if speeds.size != locations.size { fail :speeds }
+
+  sensor_count = setup.sensors.size
+  for event in 0..locations.size {
+    traces = waveforms.chunk(event, sensor_count * setup.trace_size)
+    (report, event_speeds) = analyze_at(setup, delays, surveys, clock_times[event], traces)
+    picks.chunk(event, sensor_count).copy_from(report.picks)
+    timing_errors.chunk(event, sensor_count).copy_from(report.timing_errors)
+    locations[event] = report.location
+    speeds[event] = event_speeds
+  }
+}
+
+fn analyze_at(
+  setup: Setup,
+  delays: [F64],
+  surveys: [Survey],
+  clock_time: F64,
+  event: [F32],
+) -> (Report, Speeds) {
+  proved require setup.can_pick(), history.is_history(surveys)
+  require delays.size == setup.sensors.size
+  require i128(event.size) == i128(setup.sensors.size) * i128(setup.trace_size)
+
+  claim result.0.picks.size == setup.sensors.size
+  claim result.0.timing_errors.size == setup.sensors.size
+
+  // The surveys affect an event only through the speeds that are reported for it.
+  claim if clock_time.is_finite() {
+    identical(result.1, history.speeds_at(surveys, clock_time))
+      and identical(
+        result.0,
+        reporting.analyze(setup, Acoustics { speeds: result.1, delays }, event),
+      )
+  } else {
+    result.1.along.is_nan()
+      and result.1.across.is_nan()
+      and identical(result.0, reporting.refuse_untimed(setup, event))
+  }
+
+  if not clock_time.is_finite() {
+    return (reporting.refuse_untimed(setup, event), unknown_speeds)
+  }
+
+  speeds = history.speeds_at(surveys, clock_time)
+  (reporting.analyze(setup, Acoustics { speeds, delays }, event), speeds)
+}
+
+fn check_sizes(
+  setup: Setup,
+  events: Size,
+  waveforms: [F32],
+  picks: [Pick],
+  timing_errors: [TimingError],
+) fails BadArgument {
+  trace_count = events.checked_mul(setup.sensors.size)
+  if trace_count != picks.size { fail :picks }
+  if trace_count != timing_errors.size { fail :timing_errors }
+  if picks.size.checked_mul(setup.trace_size) != waveforms.size { fail :waveforms }
 }
 
 spec fn has_report(

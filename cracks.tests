@@ -1,7 +1,10 @@
+import random
 import vectors { vec3 }
 import ./reporting { Status }
 import ./synthetic {
-  add_drift, add_ringing, alternating, noise, record, ring, rings, setup_with, two_rings,
+  add_drift, add_ringing, alternating, no_delays, noise, point_inside, record, ring, rings,
+  setup_with, survey_at, three_surveys, traces_picked_at, two_ring_setup, two_rings,
+  upper_ring_delays,
 }
 
 const sensors = rings(3)
@@ -106,4 +109,161 @@ test "a drift on every channel gives no picks, and no location" {
   results = run(setup, two_rings.flat_map(_ => trace), 1)
   expect results.picks == List.filled(8, Pick { status: Status.no_arrival.code(), index: -1 })
   expect results.locations[0].status == Status.too_few_picks.code()
+}
+
+// The tests below locate by surveys.
+
+const high_crack: List<Int> = [335, 346, 357, 346, 269, 296, 296, 269]
+const one_survey: List<Survey> = [survey_at(0.0, 5000.0, 4000.0)]
+
+data SurveyedResults { results: Results, speeds: List<Speeds> }
+
+fn surveyed_garbage(traces: Size, events: Size) -> SurveyedResults {
+  speeds = List.filled(events, Speeds { along: 9.0, across: 9.0 })
+  SurveyedResults { results: garbage(traces, events), speeds }
+}
+
+fn SurveyedResults.fill(
+  edit self,
+  setup: Setup,
+  delays: [F64],
+  surveys: [Survey],
+  clock_times: [F64],
+  waveforms: [F32],
+) {
+  process_with_surveys(
+    setup,
+    delays,
+    surveys,
+    clock_times,
+    waveforms,
+    edit @results.picks,
+    edit @results.timing_errors,
+    edit @results.locations,
+    edit @speeds,
+  )
+}
+
+// Locates one event, once for each clock time.
+fn run_surveyed(
+  indexes: [Int],
+  delays: [F64],
+  surveys: [Survey],
+  clock_times: [F64],
+) -> SurveyedResults {
+  var found = surveyed_garbage(8 * clock_times.size, clock_times.size)
+  waveforms = clock_times.flat_map(_ => traces_picked_at(indexes))
+  found.fill(two_ring_setup(), delays, surveys, clock_times, waveforms)
+  found
+}
+
+fn is_at(location: Location, x_mm: F64, z_mm: F64) -> Bool {
+  location.status == Status.ok.code()
+    and location.sensors_used == 8
+    and (location.position.scale(1000.0) - vec3(x_mm, 0.0, z_mm)).length() <= 0.1
+}
+
+test "a crack that one speed misplaces is located by two" {
+  location = run_surveyed(high_crack, no_delays, one_survey, [0.0]).results.locations[0]
+  expect is_at(location, 10.2, 95.2) and location.time.is_near(19.9e-6, 0.05e-6)
+
+  uniform = run(Setup { ..two_ring_setup(), speed: 4500.0 }, traces_picked_at(high_crack), 1)
+  expect uniform.locations[0].position.z.is_near(0.0798, 1e-4)
+}
+
+test "with two speeds, a sound from above the sample is outside it" {
+  found = run_surveyed([364, 374, 382, 374, 293, 315, 315, 293], no_delays, one_survey, [0.0])
+  expect found.results.locations[0].status == Status.outside_sample.code()
+  expect found.speeds == [one_survey[0].speeds]
+}
+
+test "sound may be slower along the axis" {
+  surveys = [survey_at(0.0, 4000.0, 5000.0)]
+  found = run_surveyed([338, 352, 364, 352, 252, 291, 291, 252], no_delays, surveys, [0.0])
+  expect is_at(found.results.locations[0], 19.6, 85.0)
+}
+
+test "each event gets the speeds of its own clock time, in any order" {
+  found = run_surveyed(high_crack, no_delays, three_surveys, [250.0, F64.nan(), 900.0, 0.0, 300.0])
+  expect found.speeds.map(speeds => "{speeds.along} {speeds.across}")
+    == ["5000 4000", "NaN NaN", "4500 3000", "5300 5200", "4900 3600"]
+  expect is_at(found.results.locations[0], 10.2, 95.2)
+  expect found.results.locations[1].status == Status.bad_time.code()
+  expect found.results.picks.chunk(1, 8).map(pick => pick.index) == high_crack
+}
+
+test "an event with no clock time is a bad time, unless it has too few picks" {
+  (picked, status) =
+    each((0, Status.too_few_picks), (4, Status.too_few_picks), (5, Status.bad_time))
+  indexes = high_crack[..picked] + List.filled(8 - picked, -1)
+  clock_time = each(F64.nan(), F64.infinity(), -F64.infinity())
+  found = run_surveyed(indexes, no_delays, three_surveys, [clock_time])
+  expect found.results.locations[0].status == status.code()
+  expect found.speeds[0].along.is_nan() and found.speeds[0].across.is_nan()
+}
+
+test "delays come off the timing errors, and not off the picks" {
+  indexes = List.filled(4, 300) + List.filled(4, 315)
+  results = run_surveyed(indexes, upper_ring_delays, one_survey, [0.0]).results
+  expect is_at(results.locations[0], 0.0, 50.0)
+  expect results.picks.map(pick => pick.index) == indexes
+  expect results.timing_errors.all(error => error.seconds.abs() < 1e-12)
+}
+
+test "interference bypasses the delays" {
+  found = run_surveyed(List.filled(8, 300), upper_ring_delays, one_survey, [0.0])
+  expect found.results.locations[0].status == Status.inconsistent.code()
+}
+
+test "one speed throughout and no delays give exactly the answers of process" (seed: u64) {
+  var rng = random.new(seed)
+  layout = if rng.chance(0.8) { copy sensors } else { ring(9, 0.05) }
+  var event = record(layout, point_inside(edit rng).scale(1.2), seed)
+  for sensor in 0..rng.below(5) {
+    add_ringing(edit event.chunk(sensor, 600), 150.0 + 150.0 * rng.float(), 40.0)
+  }
+
+  speed = 4800.0 + 400.0 * rng.float()
+  surveys = [survey_at(0.1, speed, speed), survey_at(0.8, speed, speed)]
+  var found = surveyed_garbage(9, 1)
+  found.fill(
+    Setup { ..setup_with(layout), speed: F64.nan() },
+    List.filled(9, 0.0),
+    surveys,
+    [rng.float()],
+    event,
+  )
+  expect found.results.event_text(0)
+    == run(Setup { ..setup_with(layout), speed }, event, 1).event_text(0)
+}
+
+test "locating by surveys names a wrong argument, and writes nothing" {
+  (setup, times) = (two_ring_setup(), List.filled(5, 0.0))
+  waveforms = times.flat_map(_ => traces_picked_at(high_crack))
+  var found = surveyed_garbage(40, 5)
+  expect found.fill(
+    Setup { ..setup, height: 0.0 },
+    no_delays,
+    one_survey,
+    times,
+    waveforms,
+  ) fails :height
+  expect found.fill(setup, no_delays[1..], one_survey, times, waveforms) fails :delays
+  expect found.fill(setup, no_delays[1..] + [F64.nan()], one_survey, times, waveforms) fails :delays
+  bad_surveys: List<List<Survey>> = [
+    [],
+    [three_surveys[0], three_surveys[0]],
+    [survey_at(0.0, 0.0, 4000.0)],
+    [survey_at(0.0, 5000.0, F64.nan())],
+  ]
+
+  for surveys in bad_surveys {
+    expect found.fill(setup, no_delays, surveys, times, waveforms) fails :surveys
+  }
+
+  expect found.fill(setup, no_delays, one_survey, times[1..], waveforms) fails :clock_times
+  expect found.fill(setup, no_delays, one_survey, times, waveforms[1..]) fails :waveforms
+  expect found == surveyed_garbage(40, 5)
+  _ = found.speeds.pop()
+  expect found.fill(setup, no_delays, one_survey, times, waveforms) fails :speeds
 }

@@ -15,7 +15,7 @@ pub type Refusal = too_few_picks | inconsistent | outside_sample | ambiguous
 pub data Crack { position: Point, time: F64 }
 
 // Any four picks give a source, so it takes a fifth to check it.
-const min_sensors = 5
+pub const min_sensors = 5
 
 // A fit is a rival to the best one if it costs at most this much more. Dropping a sensor costs 1.
 const rival_margin = 0.5

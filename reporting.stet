@@ -23,6 +23,7 @@ pub table Status | description: Str {
   inconsistent   | "too few of the picks agree on a source"
   outside_sample | "the source is outside the sample"
   ambiguous      | "the picks fit more than one place"
+  bad_time       | "the event's clock time isn't finite"
 }
 
 // Says what a status means, in a few words.
@@ -49,7 +50,7 @@ pub data TimingError {
 // Where and when one crack occurred. Unless the status is ok, the floats are NaN and the count
 // is 0.
 pub data Location {
-  // A Status: ok, or else too_few_picks, inconsistent, outside_sample or ambiguous.
+  // A Status: ok, or else too_few_picks, inconsistent, outside_sample, ambiguous or bad_time.
   status: u8,
   position: Point,
   // In seconds from the first sample of the event's traces.
@@ -102,6 +103,8 @@ spec fn Pick.shares_instant(self, setup: Setup, first: Pick) -> Bool {
     and F64(@index - first.index) * setup.sample_interval <= 2.0 * setup.max_timing_error
 }
 
+spec fn TimingError.is_blank(self) -> Bool { @seconds.is_nan() and @is_used == 0 }
+
 spec fn Location.is_blank(self) -> Bool {
   @sensors_used == 0
     and @time.is_nan()
@@ -134,7 +137,7 @@ spec fn Report.has_right_timing_error(
   pick = @picks[sensor]
   reported = @timing_errors[sensor]
   if pick.status != Status.ok.code() or @location.status != Status.ok.code() {
-    return reported.seconds.is_nan() and reported.is_used == 0
+    return reported.is_blank()
   }
 
   travel_time = acoustics.speeds.travel_time(setup.sensors[sensor] - @location.position)
@@ -146,7 +149,7 @@ spec fn Report.has_right_timing_error(
 
 // An event is each sensor's trace, one after the other.
 pub fn analyze(setup: Setup, acoustics: Acoustics, event: [F32]) -> Report {
-  proved require setup.find_error() is none
+  proved require setup.can_pick()
   require acoustics.delays.size == setup.sensors.size
   require i128(event.size) == i128(setup.sensors.size) * i128(setup.trace_size)
   spec picked = result.picks.count(pick => pick.status == Status.ok.code())
@@ -209,15 +212,34 @@ pub fn analyze(setup: Setup, acoustics: Acoustics, event: [F32]) -> Report {
 
       Report { picks, location: report_crack(crack, timing_errors), timing_errors }
     }
-    :refused(refusal) => {
-      timing_errors = List.filled(onsets.size, no_timing_error)
-      Report { picks, location: report_refusal(refusal), timing_errors }
-    }
+    :refused(refusal) => report_refusal(picks, refusal_status(refusal))
   }
 }
 
+// Picks an event that has no time on the test's clock, and so no speeds to locate it by.
+pub fn refuse_untimed(setup: Setup, event: [F32]) -> Report {
+  proved require setup.can_pick()
+  require i128(event.size) == i128(setup.sensors.size) * i128(setup.trace_size)
+  spec picked = result.picks.count(pick => pick.status == Status.ok.code())
+
+  claim result.picks.size == setup.sensors.size
+  claim result.timing_errors.size == setup.sensors.size
+  claim every sensor, pick in result.picks {
+    pick.is_valid(setup.trace_size)
+      and pick.is_true_of(setup.picker, event.chunk(sensor, setup.trace_size))
+  }
+
+  claim result.location.status
+    == if picked < 5 { Status.too_few_picks.code() } else { Status.bad_time.code() }
+  claim result.location.is_blank() and every error in result.timing_errors { error.is_blank() }
+
+  picks = pick_each_trace(setup, event).map(report_pick)
+  has_enough = picks.count(pick => pick.status == Status.ok.code()) >= locating.min_sensors
+  report_refusal(picks, if has_enough { :bad_time } else { :too_few_picks })
+}
+
 fn pick_each_trace(setup: Setup, event: [F32]) -> List<picking.Pick> {
-  proved require setup.find_error() is none
+  proved require setup.can_pick()
   require i128(event.size) == i128(setup.sensors.size) * i128(setup.trace_size)
 
   List.filled_by(setup.sensors.size, sensor => {
@@ -260,13 +282,15 @@ fn report_crack(crack: Crack, timing_errors: [TimingError]) -> Location {
   }
 }
 
-fn report_refusal(refusal: Refusal) -> Location {
+fn report_refusal(take picks: List<Pick>, status: Status) -> Report {
   nan = F64.nan()
-  Location {
-    status: refusal_status(refusal).code(),
+  location = Location {
+    status: status.code(),
     position: vec3(nan, nan, nan),
     time: nan,
     rms_error: nan,
     sensors_used: 0,
   }
+
+  Report { timing_errors: List.filled(picks.size, no_timing_error), picks, location }
 }

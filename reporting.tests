@@ -104,6 +104,7 @@ test "a status keeps its number, which C may have saved" {
     :inconsistent,
     :outside_sample,
     :ambiguous,
+    :bad_time,
   ]
   expect every number, status in saved { Int(status.code()) == number }
 }

@@ -27,6 +27,7 @@ pub data Setup {
 }
 
 // Why a whole call is refused. Each case names the argument, or the setup's field, that's at fault.
+// Add new ones at the end, so that the others keep their numbers.
 pub table BadArgument | description: Str {
   radius              | "the radius must be finite and positive"
   height              | "the height must be finite and positive"
@@ -39,6 +40,10 @@ pub table BadArgument | description: Str {
   picks               | "picks must have one item for each sensor of each event"
   timing_errors       | "timing_errors must have one item for each sensor of each event"
   waveforms           | "waveforms must have one trace for each sensor of each event"
+  delays              | "delays must have one finite number for each sensor"
+  surveys             | "there must be surveys, with finite, rising times and finite, positive speeds"
+  clock_times         | "clock_times must have one item for each event"
+  speeds              | "speeds must have one item for each event"
 }
 
 // Says what the argument should have been.
@@ -67,12 +72,16 @@ pub spec fn Setup.has_fault(self, fault: BadArgument) -> Bool {
         or noise_size + window_size > @trace_size
         or not (1.0 < threshold < F64.infinity())
     }
-    :picks | :timing_errors | :waveforms => false
+    :picks | :timing_errors | :waveforms | :delays | :surveys | :clock_times | :speeds => false
   }
 }
 
+pub spec fn Setup.can_pick(self) -> Bool {
+  Size.of(@trace_size) is some(size) and @picker.suits(size)
+}
+
 pub fn Setup.find_error(self) -> BadArgument? {
-  claim if result is none { Size.of(@trace_size) is some(size) and @picker.suits(size) }
+  claim if result is none { @can_pick() }
 
   // A sound setup is never refused, and an error names a field that really is wrong.
   claim match result {
@@ -89,6 +98,23 @@ pub fn Setup.find_error(self) -> BadArgument? {
   if not is_positive(@sample_interval) { return :sample_interval }
   if not is_positive(@max_timing_error) { return :max_timing_error }
   if not @picker.suits(trace_size) { return :picker }
+  none
+}
+
+// Checks a setup and its sensors' delays, for a call that ignores the setup's speed.
+pub fn Setup.find_error_with_delays(self, delays: [F64]) -> BadArgument? {
+  spec has_delays = delays.size == @sensors.size and every delay in delays { delay.is_finite() }
+
+  claim if result is none { @can_pick() }
+  claim match result {
+    some(:delays) => not has_delays
+    some(fault) => fault != :speed and @has_fault(fault)
+    none => has_delays and every fault: BadArgument { fault == :speed or not @has_fault(fault) }
+  }
+
+  with_any_speed = Setup { ..self, speed: 1.0 }
+  if with_any_speed.find_error() is some(error) { return error }
+  if delays.size != @sensors.size or delays.any(delay => not delay.is_finite()) { return :delays }
   none
 }
 

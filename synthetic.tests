@@ -195,3 +195,22 @@ pub const three_surveys: List<Survey> = [
   survey_at(300.0, 4900.0, 3600.0),
   survey_at(400.0, 4500.0, 3000.0),
 ]
+
+// The setup of the owner's cases about surveys.
+pub fn two_ring_setup() -> Setup { Setup { ..setup_with(two_rings), trace_size: 2048 } }
+
+pub const no_delays = List.filled(8, 0.0)
+pub const upper_ring_delays = List.filled(4, 0.0) + List.filled(4, 1.5e-6)
+
+// Returns traces of 2,048 samples that are picked at these indexes. An index of -1 gives a flat
+// one.
+pub fn traces_picked_at(indexes: [Int]) -> List<F32> {
+  var traces = List.filled(indexes.size * 2048, F32(0.0))
+  for trace, index in indexes {
+    if index >= 0 {
+      add_ringing(edit traces.chunk(trace, 2048)[..index + 100], F64(index) - 0.5, 60.0)
+    }
+  }
+
+  traces
+}
