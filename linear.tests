@@ -22,3 +22,8 @@ test "dependent rows have no solution" {
   ]
   expect solve(rows, [1.0, 1.0, 1.0, 1.0]) is none
 }
+
+test "two equations are solved, unless one is a multiple of the other" {
+  expect solve_two(vec2(1.0, 2.0), vec2(3.0, 4.0), vec2(-1.0, 3.0)) == vec2(5.0, -3.0)
+  expect not solve_two(vec2(1.0, 2.0), vec2(2.0, 4.0), vec2(1.0, each(2.0, 3.0))).is_finite()
+}

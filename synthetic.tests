@@ -7,6 +7,7 @@ import ./acoustics { Speeds }
 import ./history { Survey }
 import ./picking { Picker }
 import ./setup { Setup }
+import ./speed_fitting { Ray }
 import ./fitting { Arrival, Evidence, Source }
 
 pub fn noise(size: Size, seed: u64) -> List<F32> {
@@ -213,4 +214,37 @@ pub fn traces_picked_at(indexes: [Int]) -> List<F32> {
   }
 
   traces
+}
+
+// Returns a path from each sensor to each other one.
+pub fn exact_survey(sensors: [Vec3<F64>], speeds: Speeds) -> speed_fitting.Evidence {
+  paths = sensors.flat_map(from => {
+    sensors.filter(to => to != from).map(to => {
+      Ray { offset: to - from, elapsed: true_travel_time(speeds, from, to), delay: 0.0 }
+    })
+  })
+
+  speed_fitting.Evidence { paths, tolerance: 5e-7 }
+}
+
+pub fn is_near_speeds(a: Speeds, b: Speeds, tolerance: F64) -> Bool {
+  a.along.is_near(b.along, tolerance) and a.across.is_near(b.across, tolerance)
+}
+
+fn squared_errors(paths: [Ray], speeds: Speeds) -> F64 {
+  math.sum_of(paths, path => {
+    (path.elapsed - path.delay - true_travel_time(speeds, Vec3<F64>.zero(), path.offset)).powi(2)
+  })
+}
+
+// Says whether changing the speeds by a hundredth of a meter per second only makes the fit worse.
+pub fn is_least_squares(paths: [Ray], speeds: Speeds) -> Bool {
+  least = squared_errors(paths, speeds)
+  nudges = [-0.01, 0.0, 0.01]
+  every along in nudges {
+    every across in nudges {
+      nudged = Speeds { along: speeds.along + along, across: speeds.across + across }
+      squared_errors(paths, nudged) >= least
+    }
+  }
 }

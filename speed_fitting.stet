@@ -1,0 +1,125 @@
+// Fits the two speeds to a survey's paths by least squares, ignoring the paths that are far off.
+//
+// A step is the fraction by which it changes 1/along² and 1/across². That keeps the equations well
+// scaled, and for a fixed set of paths, the squared errors have only one minimum in those two.
+
+must not panic
+
+import vectors { Vec2, Vec3, vec2 }
+import ./acoustics { Speeds }
+import ./linear
+
+// A path from a firing sensor to one that heard it.
+pub data Ray {
+  offset: Vec3<F64>,
+  // The seconds from the firing to the pick, as recorded.
+  elapsed: F64,
+  // Both sensors' delays.
+  delay: F64,
+}
+
+// Two speeds, and how badly they explain the paths.
+pub data Fit { speeds: Speeds, cost: F64 }
+
+// One survey's paths. A path agrees with speeds if it's at most `tolerance` seconds early or late.
+pub data Evidence { paths: List<Ray>, tolerance: F64 }
+
+// A fit settles in a handful of steps, unless paths near the tolerance keep joining and leaving.
+const max_steps = 500
+
+// A fit has settled once its step is this small.
+const settled_step = 1e-9
+
+// How often to halve a step that overshoots.
+const max_halvings = 10
+
+// Returns how many seconds later the pick came than these speeds predict.
+pub fn Ray.timing_error(self, speeds: Speeds) -> F64 {
+  @elapsed - (@delay + speeds.travel_time(@offset))
+}
+
+// Returns the angle to the sample's axis, from 0 to 90.
+pub fn Ray.degrees(self) -> F64 { @offset.xy().length().atan2(@offset.z.abs()).to_degrees() }
+
+// Returns the squares of the distances along the axis and across it.
+pub fn Ray.squares(self) -> Vec2<F64> { vec2(@offset.z * @offset.z, @offset.xy().length_squared()) }
+
+// Returns how the travel time changes with a step.
+fn Ray.gradient(self, speeds: Speeds) -> Vec2<F64> {
+  squared_times = @squares().over(vec2(speeds.along.powi(2), speeds.across.powi(2)))
+  squared_times.scale(0.5 / speeds.travel_time(@offset))
+}
+
+// Returns none for a step that takes a speed to infinity or beyond.
+fn after_step(speeds: Speeds, step: Vec2<F64>) -> Speeds? {
+  moved = Speeds {
+    along: speeds.along / (1.0 + step.x).sqrt(),
+    across: speeds.across / (1.0 + step.y).sqrt(),
+  }
+
+  if moved.are_valid() { moved } else { none }
+}
+
+pub fn Evidence.agreeing(self, speeds: Speeds) -> List<Ray> {
+  @paths.filter(path => path.timing_error(speeds).abs() <= @tolerance)
+}
+
+// Adds up the squared timing errors, in tolerances. A path that doesn't agree costs 1, however far
+// off it is, so it has no pull on the speeds.
+pub fn Evidence.score(self, speeds: Speeds) -> Fit {
+  var cost = 0.0
+  for path in @paths {
+    cost += (path.timing_error(speeds) / @tolerance).powi(2).min_ignoring_nan(1.0)
+  }
+
+  Fit { speeds, cost }
+}
+
+// Goes downhill from `start` by Gauss-Newton steps. Paths may drop out or join in on the way.
+pub fn Evidence.refine(self, start: Speeds) -> Fit {
+  var fit = @score(start)
+  for _ in 0..max_steps {
+    Steps { separate, together } = @steps_from(fit.speeds)
+    improved = @improve_along(fit, separate) else @improve_along(fit, together)
+    fit = improved else break
+  }
+
+  fit
+}
+
+// Says whether a refined fit was heading for an infinite speed, so that no speeds fit its paths
+// best.
+pub fn Evidence.is_runaway(self, speeds: Speeds) -> Bool {
+  after_step(speeds, @steps_from(speeds).separate) is none
+}
+
+fn Evidence.improve_along(self, fit: Fit, step: Vec2<F64>) -> Fit? {
+  if step.length() <= settled_step { return none }
+  for halvings in 0..=max_halvings {
+    speeds = after_step(fit.speeds, step.scale((0.5).powi(halvings))) else continue
+    tried = @score(speeds)
+    if tried.cost < fit.cost { return tried }
+  }
+
+  none
+}
+
+// The least-squares steps for the paths that agree. Paths that are all at one angle can't separate
+// the speeds, but can still move them together.
+data Steps { separate: Vec2<F64>, together: Vec2<F64> }
+
+fn Evidence.steps_from(self, speeds: Speeds) -> Steps {
+  var along = Vec2<F64>.zero(), across = Vec2<F64>.zero(), target = Vec2<F64>.zero()
+  for path in @agreeing(speeds) {
+    gradient = path.gradient(speeds)
+    along += gradient.scale(gradient.x)
+    across += gradient.scale(gradient.y)
+    target += gradient.scale(path.timing_error(speeds))
+  }
+
+  both = vec2(1.0, 1.0)
+  Steps {
+    separate: linear.solve_two(along, across, target),
+    together: both.scale(target.dot(both) / (along + across).dot(both)),
+  }
+}
