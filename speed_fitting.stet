@@ -38,6 +38,10 @@ pub fn Ray.timing_error(self, speeds: Speeds) -> F64 {
   @elapsed - (@delay + speeds.travel_time(@offset))
 }
 
+pub fn Ray.agrees(self, speeds: Speeds, tolerance: F64) -> Bool {
+  @timing_error(speeds).abs() <= tolerance
+}
+
 // Returns the angle to the sample's axis, from 0 to 90.
 pub fn Ray.degrees(self) -> F64 { @offset.xy().length().atan2(@offset.z.abs()).to_degrees() }
 
@@ -61,7 +65,11 @@ fn after_step(speeds: Speeds, step: Vec2<F64>) -> Speeds? {
 }
 
 pub fn Evidence.agreeing(self, speeds: Speeds) -> List<Ray> {
-  @paths.filter(path => path.timing_error(speeds).abs() <= @tolerance)
+  @paths.filter(path => path.agrees(speeds, @tolerance))
+}
+
+pub fn Evidence.count_agreeing(self, speeds: Speeds) -> Size {
+  @paths.count(path => path.agrees(speeds, @tolerance))
 }
 
 // Adds up the squared timing errors, in tolerances. A path that doesn't agree costs 1, however far

@@ -1,0 +1,106 @@
+// Decides what speeds a survey's paths give, or why they don't.
+
+must not panic
+
+import ./acoustics { Speeds }
+import ./speed_fitting { Evidence, Ray }
+import ./speed_searching
+
+pub type Outcome = measured(Speeds) | refused(Refusal)
+pub type Refusal = too_few_picks | inconsistent | ambiguous
+
+const min_paths = 5
+
+// Paths whose angles to the axis are closer together than this can't tell the two speeds apart.
+const min_span_degrees = 30.0
+
+// Times that are just two tolerances apart can be rounded to this fraction more, depending on where
+// they are in their traces.
+const time_rounding = 1e-9
+
+// Says whether an outcome is the one that the rules give for the fits that the search finds. Its
+// limits are written out, so that a change to one of the constants above is caught.
+spec fn Outcome.is_due(self, evidence: Evidence) -> Bool {
+  opaque
+
+  if evidence.paths.size < 5 { return self is :refused(:too_few_picks) }
+
+  supported = speed_searching.find_fits(evidence).filter(fit => is_supported(evidence, fit.speeds))
+  best = supported.first() else return self is :refused(:inconsistent)
+  if span_degrees(evidence.agreeing(best.speeds)) < 30.0 { return self is :refused(:ambiguous) }
+  self is :measured(speeds) and identical(speeds, best.speeds)
+}
+
+spec fn is_supported(evidence: Evidence, speeds: Speeds) -> Bool {
+  agreeing = evidence.count_agreeing(speeds)
+  agreeing >= 5
+    and 2 * agreeing > evidence.paths.size
+    and agreeing > count_crosstalk(evidence)
+    and is_physical(evidence, speeds)
+}
+
+// Counts the paths that could share one time after firing with `first`, if that's the earliest.
+pub spec fn count_sharing_time(evidence: Evidence, first: Ray) -> Int {
+  span = 2.0 * evidence.tolerance * (1.0 + 1e-9)
+  evidence.paths.count(path => first.elapsed <= path.elapsed <= first.elapsed + span)
+}
+
+pub fn measure(evidence: Evidence) -> Outcome {
+  claim (result is :refused(:too_few_picks)) == (evidence.paths.size < 5)
+  claim if result is :measured(speeds) {
+    agreeing = evidence.count_agreeing(speeds)
+    speeds.are_possible() and agreeing >= 5 and 2 * agreeing > evidence.paths.size
+  }
+
+  // Crosstalk is never measured as the rock's speeds.
+  claim if result is :measured(speeds) {
+    every first in evidence.paths {
+      count_sharing_time(evidence, first) < evidence.count_agreeing(speeds)
+    }
+  }
+
+  // No survey is refused without its cause, and none is measured despite one.
+  claim result.is_due(evidence)
+
+  if evidence.paths.size < min_paths { return :refused(:too_few_picks) }
+
+  quorum = max(min_paths, max(evidence.paths.size / 2, count_crosstalk(evidence)) + 1)
+  found = speed_searching.find_fits(evidence)
+  fits = found.filter(fit => {
+    evidence.count_agreeing(fit.speeds) >= quorum and is_physical(evidence, fit.speeds)
+  })
+
+  best = fits.first() else return :refused(:inconsistent)
+  if is_narrow(evidence, best.speeds) { return :refused(:ambiguous) }
+  :measured(best.speeds)
+}
+
+// Returns the most paths whose picks are within the tolerance of one time after firing.
+fn count_crosstalk(evidence: Evidence) -> Int {
+  claim result <= evidence.paths.size
+  claim every first in evidence.paths { count_sharing_time(evidence, first) <= result }
+
+  span = 2.0 * evidence.tolerance * (1.0 + time_rounding)
+  times = evidence.paths.map(path => path.elapsed).sorted()
+  times.map(first => count_between(times, first, first + span)).max() else 0
+}
+
+fn count_between(sorted_times: [F64], first: F64, last: F64) -> Int {
+  sorted_times.partition_point(time => time <= last)
+    - sorted_times.partition_point(time => time < first)
+}
+
+// Over a narrow span of angles, a speed can run away just because the paths say little about it.
+// That's no fault of the picks.
+fn is_physical(evidence: Evidence, speeds: Speeds) -> Bool {
+  speeds.are_valid() and (is_narrow(evidence, speeds) or not evidence.is_runaway(speeds))
+}
+
+fn is_narrow(evidence: Evidence, speeds: Speeds) -> Bool {
+  span_degrees(evidence.agreeing(speeds)) < min_span_degrees
+}
+
+fn span_degrees(paths: [Ray]) -> F64 {
+  angles = paths.map(path => path.degrees())
+  (angles.max() else 0.0) - (angles.min() else 0.0)
+}

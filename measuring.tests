@@ -1,0 +1,117 @@
+import random
+import vectors { vec3 }
+import ./synthetic {
+  exact_survey, is_least_squares, is_near_speeds, ring, rings, seeds, speeds_apart, two_rings,
+}
+
+const loaded = Speeds { along: 5000.0, across: 4000.0 }
+
+fn is_loaded(outcome: Outcome) -> Bool {
+  outcome is :measured(speeds) and is_near_speeds(speeds, loaded, 1e-3)
+}
+
+test "with jitter and a quarter of the paths wrong, the speeds are the best for the good ones" (
+  seed: u64,
+) {
+  var rng = random.new(seed)
+  truth = speeds_apart(edit rng)
+  var evidence = exact_survey(two_rings, truth)
+  rng.shuffle(edit evidence.paths)
+  for edit path in evidence.paths { path.elapsed += 4e-7 * (rng.float() - 0.5) }
+  for edit path in evidence.paths[..14] { path.elapsed += 1.5e-6 + 1e-5 * rng.float() }
+
+  :measured(speeds) = measure(evidence) else panic("42 paths agree")
+  expect evidence.agreeing(speeds) == evidence.paths[14..]
+  expect is_least_squares(evidence.paths[14..], speeds) and is_near_speeds(speeds, truth, 100.0)
+}
+
+test "five paths have to agree" {
+  var evidence = exact_survey(two_rings, loaded)
+  evidence.paths.truncate(5)
+  expect is_loaded(measure(evidence))
+  evidence.paths[each(0..5)].elapsed += 1e-5
+  expect measure(evidence) == :refused(:inconsistent)
+}
+
+test "more than half of the paths have to agree" {
+  var evidence = exact_survey(two_rings, loaded)
+  for index in 0..27 { evidence.paths[index].elapsed += 1e-5 * F64(index + 1) }
+  expect is_loaded(measure(evidence))
+  evidence.paths[27].elapsed = 0.0
+  expect measure(evidence) == :refused(:inconsistent)
+}
+
+test "unrelated picks give no speeds" (seed: u64) {
+  var rng = random.new(seed), evidence = exact_survey(two_rings, loaded)
+  for edit path in evidence.paths { path.elapsed = 3e-5 * rng.float() - 5e-6 }
+  expect measure(evidence) == :refused(:inconsistent)
+}
+
+// Returns a path at this angle to the axis, which `loaded` crosses in `seconds`.
+fn path_at(degrees: F64, seconds: F64) -> Ray {
+  direction = vec3(degrees.to_radians().sin(), 0.0, degrees.to_radians().cos())
+  offset = direction.scale(seconds / loaded.travel_time(direction))
+  Ray { offset, elapsed: seconds, delay: 0.0 }
+}
+
+test "the agreeing paths' angles have to span 30 degrees" {
+  low = each(0.0, 25.0, 59.0)
+  span = each(29.99, 30.01)
+  paths = List.filled_by(8, index => path_at(low + span * F64(index % 2), 2e-6 * F64(index + 3)))
+  wrong = [0.0, 90.0].map(degrees => Ray { ..path_at(degrees, 1e-5), elapsed: 5e-5 })
+  outcome = measure(Evidence { paths: paths + wrong, tolerance: 5e-7 })
+  expect if span < 30.0 { outcome == :refused(:ambiguous) } else { is_loaded(outcome) }
+}
+
+test "a ring that isn't quite flat is ambiguous, whatever its jitter suggests" (seed: u64) {
+  var rng = random.new(seed)
+  unevenness = each(1e-17, 1e-4, 2e-3)
+  layout = ring(6, 0.05).map(sensor => sensor + vec3(0.0, 0.0, unevenness * rng.float()))
+  var evidence = exact_survey(layout, loaded)
+  for edit path in evidence.paths { path.elapsed += 1e-7 * rng.normal() }
+  expect measure(evidence) == :refused(:ambiguous)
+}
+
+test "paths whose best speed would be infinite are inconsistent" {
+  var evidence = exact_survey(two_rings, Speeds { along: 1e9, across: 4000.0 })
+  for edit path in evidence.paths {
+    if path.offset.z != 0.0 { path.elapsed -= 1e-7 }
+  }
+
+  expect measure(evidence) == :refused(:inconsistent)
+}
+
+test "it's crosstalk if one time explains as many paths as the speeds do, wherever in the trace" {
+  first = each(280..320)
+  gap = each(10, 11)
+  paths = List.filled_by(6, index => {
+    path_at(15.0 * F64(index), F64(first + gap * (index % 2)) * 1e-7 - 2e-5)
+  })
+
+  outcome = measure(Evidence { paths, tolerance: 5e-7 })
+  expect if gap == 10 { outcome == :refused(:inconsistent) } else { is_loaded(outcome) }
+}
+
+test "crosstalk bypasses the delays" {
+  // These are recorded at one time, and the delays happen to make them fit.
+  together = List.filled_by(6, index => {
+    delay = 1e-6 * F64(index)
+    Ray { ..path_at(15.0 * F64(index), 1e-5 - delay), elapsed: 1e-5, delay }
+  })
+
+  expect measure(Evidence { paths: together, tolerance: 5e-7 }) == :refused(:inconsistent)
+
+  // These take one time in the rock, and are recorded apart.
+  apart = List.filled_by(6, index => {
+    delay = 1e-6 * F64(index)
+    Ray { ..path_at(15.0 * F64(index), 1e-5), elapsed: 1e-5 + delay, delay }
+  })
+
+  expect is_loaded(measure(Evidence { paths: apart, tolerance: 5e-7 }))
+}
+
+test "crosstalk is counted as trying every time would count it" (samples: List<i8>) {
+  paths = samples.map(sample => Ray { ..path_at(0.0, 1e-5), elapsed: F64(sample) * 1e-7 })
+  counts = List.filled_by(256, at => samples.count(sample => (Int(sample) + 128 - at).abs() <= 5))
+  expect counts.max() == count_crosstalk(Evidence { paths, tolerance: 5e-7 })
+}
