@@ -34,12 +34,12 @@ pub fn find_fits(evidence: Evidence) -> List<Fit> {
     }
   }
 
-  var fits = List<Fit>()
+  var fits = List<Fit>(), wide = copy evidence
   for _ in 0..max_starts {
     best = guesses.min_by(guess => guess.cost) else break
     start = best.speeds
     for widening in widenings {
-      wide = Evidence { ..evidence, tolerance: widening * evidence.tolerance }
+      wide.tolerance = widening * evidence.tolerance
       fits.push(evidence.refine(wide.refine(start).speeds))
     }
 
