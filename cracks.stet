@@ -7,6 +7,7 @@ import ./acoustics { Acoustics, Speeds, unknown_speeds }
 import ./history { Survey }
 import ./reporting { Location, Pick, Report, TimingError }
 import ./setup { BadArgument, Setup }
+import ./surveying { Measurement, Picked, Shot }
 
 // Picks and locates a batch of events, which has as many events as `locations` has items.
 //
@@ -158,6 +159,52 @@ fn analyze_at(
 
   speeds = history.speeds_at(surveys, clock_time)
   (reporting.analyze(setup, Acoustics { speeds, delays }, event), speeds)
+}
+
+// Measures the rock's two speeds from a survey's shots. The setup's speed is ignored.
+//
+// `delays` has the seconds that each sensor adds to what it hears or sends. The waveforms, picks
+// and timing errors are laid out as for `process`, with a shot in place of each event. Each pick
+// but the firing sensor's own is a path.
+//
+// If it fails, it writes nothing. A survey that gives no speeds just gets a status.
+export fn measure_survey(
+  setup: Setup,
+  delays: [F64],
+  shots: [Shot],
+  waveforms: [F32],
+  edit picks: [Pick],
+  edit timing_errors: [TimingError],
+) -> Measurement fails BadArgument {
+  spec sensors = setup.sensors.size
+
+  claim terminates
+
+  // What's in the waveforms never makes the call fail.
+  claim succeeds
+    == (setup.find_error_with_delays(delays) is none
+      and (every shot in shots { 0 <= shot.sensor < sensors and shot.time.is_finite() })
+      and picks.size == shots.size * sensors
+      and timing_errors.size == picks.size
+      and waveforms.size == picks.size * setup.trace_size)
+  claim if fails {
+    identical(picks, old picks) and identical(timing_errors, old timing_errors)
+  }
+
+  claim if succeeds { picks == reporting.pick_traces(setup, picks.size, waveforms) }
+  claim if succeeds {
+    report = Picked { setup, delays, shots, picks }.report()
+    identical(timing_errors, report.timing_errors) and identical(result, report.measurement)
+  }
+
+  if setup.find_error_with_delays(delays) is some(error) { fail error }
+  if not shots.all(shot => shot.suits(setup)) { fail :shots }
+  check_sizes(setup, shots.size, waveforms, picks, timing_errors)
+
+  picks.copy_from(reporting.pick_traces(setup, picks.size, waveforms))
+  report = Picked { setup, delays, shots, picks }.report()
+  timing_errors.copy_from(report.timing_errors)
+  report.measurement
 }
 
 fn check_sizes(

@@ -2,9 +2,9 @@ import random
 import vectors { vec3 }
 import ./reporting { Status }
 import ./synthetic {
-  add_drift, add_ringing, alternating, no_delays, noise, point_inside, record, ring, rings,
-  setup_with, survey_at, three_surveys, traces_picked_at, two_ring_setup, two_rings,
-  upper_ring_delays,
+  add_drift, add_ringing, alternating, is_near_speeds, no_delays, noise, point_inside,
+  random_delays, record, ring, rings, setup_with, speeds_apart, survey_at, three_surveys,
+  traces_picked_at, true_travel_time, two_ring_setup, two_rings, upper_ring_delays,
 }
 
 const sensors = rings(3)
@@ -266,4 +266,151 @@ test "locating by surveys names a wrong argument, and writes nothing" {
   expect found == surveyed_garbage(40, 5)
   _ = found.speeds.pop()
   expect found.fill(setup, no_delays, one_survey, times, waveforms) fails :speeds
+}
+
+// The tests below measure surveys.
+
+const eight_shots = List.filled_by(8, sensor => Shot { sensor, time: 2e-5 })
+
+data Measured { picks: List<Pick>, timing_errors: List<TimingError>, measurement: Measurement }
+
+// The picks of `eight_shots`.
+fn shot_indexes() -> List<Int> {
+  List.filled_by(64, trace => {
+    (from, to) = (trace / 8, trace % 8)
+    width = (two_rings[from] - two_rings[to]).xy().length()
+    if from == to { return 200 }
+    if from / 4 == to / 4 {
+      return if width < 0.04 { 288 } else { 325 }
+    }
+
+    if width < 0.04 { 293 } else { 340 }
+  })
+}
+
+fn Results.measure(
+  edit self,
+  setup: Setup,
+  delays: [F64],
+  shots: [Shot],
+  waveforms: [F32],
+) -> Measurement {
+  measure_survey(setup, delays, shots, waveforms, edit @picks, edit @timing_errors)
+}
+
+fn measure(indexes: [Int], shots: [Shot], delays: [F64], setup: Setup) -> Measured {
+  var results = garbage(indexes.size, 0)
+  measurement = results.measure(setup, delays, shots, traces_picked_at(indexes))
+  Measured { picks: results.picks, timing_errors: results.timing_errors, measurement }
+}
+
+// Measures as many of `eight_shots` as there are picks for.
+fn measure_first_shots(indexes: [Int]) -> Measured {
+  measure(indexes, eight_shots[..indexes.size / 8], no_delays, two_ring_setup())
+}
+
+fn Measured.gives(self, along: F64, across: F64, paths: Int) -> Bool {
+  @measurement.status == Status.ok.code()
+    and is_near_speeds(@measurement.speeds, Speeds { along, across }, 1.0)
+    and @measurement.paths_used == paths
+}
+
+test "a survey gives both speeds, and a firing sensor's own pick isn't a path" {
+  setup = Setup { ..two_ring_setup(), speed: each(5000.0, 0.0, F64.nan()) }
+  found = measure(shot_indexes(), eight_shots, no_delays, setup)
+  expect found.gives(5015.0, 4011.0, 56)
+  expect found.picks.map(pick => pick.index) == shot_indexes()
+  for own in 0..64 by 9 {
+    expect found.timing_errors[own].seconds.is_nan() and found.timing_errors[own].is_used == 0
+  }
+}
+
+test "a path is delayed at both of its ends" {
+  var indexes = shot_indexes()
+  for trace in 0..64 {
+    indexes[trace] += 15 * (Int(trace / 8 >= 4) + Int(trace % 8 >= 4))
+  }
+
+  expect measure(indexes, eight_shots, upper_ring_delays, two_ring_setup())
+    .gives(5015.0, 4011.0, 56)
+}
+
+test "a dead sensor and a late one don't move the speeds, or count in the RMS error" {
+  var indexes = shot_indexes()
+  late = [0, 1, 3, 4, 6, 7].map(shot => 8 * shot + 5)
+  for trace in late { indexes[trace] += 40 }
+  for other in 0..8 { (indexes[8 * other + 2], indexes[8 * 2 + other]) = (-1, -1) }
+
+  found = measure_first_shots(indexes)
+  expect found.gives(5015.0, 4011.0, 36)
+  for trace in late {
+    error = found.timing_errors[trace]
+    expect error.is_used == 0 and error.seconds.is_near(4e-6, 5e-8)
+  }
+
+  var squares = 0.0
+  for error in found.timing_errors {
+    if error.is_used == 1 { squares += error.seconds.powi(2) }
+  }
+
+  expect found.measurement.rms_error.is_near((squares / 36.0).sqrt(), 1e-18)
+}
+
+test "one shot with five paths is enough" {
+  expect measure_first_shots(shot_indexes()[..6] + [-1, -1]).gives(5016.0, 4010.0, 5)
+}
+
+test "a refused survey keeps its picks, and has no number that could pass for a speed" {
+  all = shot_indexes()
+  (indexes, reason) = each(
+    (List.filled(64, 220), Status.inconsistent),
+    (List.filled_by(32, trace => if trace % 8 < 4 { all[trace] } else { -1 }), Status.ambiguous),
+    (all[..5] + [-1, -1, -1], Status.too_few_picks),
+    (List<Int>(), Status.too_few_picks),
+  )
+
+  Measured { picks, timing_errors, measurement } = measure_first_shots(indexes)
+  Measurement { status, speeds, rms_error, paths_used } = measurement
+  expect status == reason.code() and paths_used == 0
+  expect [speeds.along, speeds.across, rms_error].all(number => number.is_nan())
+  expect picks.map(pick => pick.index) == indexes
+  expect timing_errors.all(error => error.seconds.is_nan() and error.is_used == 0)
+}
+
+test "sensors may fire in any order, at any time and more than once, with any delays" (seed: u64) {
+  var rng = random.new(seed)
+  (speeds, delays) = (speeds_apart(edit rng), random_delays(8, edit rng))
+  shots = List.filled_by(5, _ => Shot { sensor: rng.below(8), time: 2e-5 + 1e-4 * rng.float() })
+  indexes = List.filled_by(40, trace => {
+    (shot, sensor) = (shots[trace / 8], trace % 8)
+    travel_time = true_travel_time(speeds, two_rings[shot.sensor], two_rings[sensor])
+    arrival = shot.time + delays[shot.sensor] + travel_time + delays[sensor]
+    (arrival / 1e-7).round().to_int() else panic("it's finite")
+  })
+
+  found = measure(indexes, shots, delays, two_ring_setup()).measurement
+  expect found.paths_used == 35 and is_near_speeds(found.speeds, speeds, 50.0)
+}
+
+test "measuring a survey names a wrong argument, and writes nothing" {
+  (setup, waveforms) = (two_ring_setup(), traces_picked_at(shot_indexes()))
+  var results = garbage(64, 0)
+  expect results.measure(
+    Setup { ..setup, max_timing_error: 0.0 },
+    no_delays,
+    eight_shots,
+    waveforms,
+  ) fails :max_timing_error
+  expect results.measure(setup, no_delays[1..], eight_shots, waveforms) fails :delays
+  expect results.measure(setup, no_delays[1..] + [F64.nan()], eight_shots, waveforms) fails :delays
+  for (sensor, time) in [(8, 2e-5), (-1, 2e-5), (7, F64.infinity()), (7, F64.nan())] {
+    shots = eight_shots[..7] + [Shot { sensor, time }]
+    expect results.measure(setup, no_delays, shots, waveforms) fails :shots
+  }
+
+  expect results.measure(setup, no_delays, eight_shots[1..], waveforms) fails :picks
+  expect results.measure(setup, no_delays, eight_shots, waveforms[1..]) fails :waveforms
+  expect results == garbage(64, 0)
+  _ = results.timing_errors.pop()
+  expect results.measure(setup, no_delays, eight_shots, waveforms) fails :timing_errors
 }

@@ -12,8 +12,8 @@ import ./locating { Crack, Refusal }
 import ./picking
 import ./setup { Point, Setup, is_in_sample }
 
-// The values of a pick's status and a location's. Add new ones at the end, since C may have saved
-// their numbers.
+// The values of a pick's status, a location's and a survey's. Add new ones at the end, since C may
+// have saved their numbers.
 pub table Status | description: Str {
   ok             | "ok"
   not_finite     | "the trace has a NaN or an infinity"
@@ -39,11 +39,12 @@ pub data Pick {
   index: Int,
 }
 
-// How well one sensor's pick agrees with its event's location.
+// How well one sensor's pick agrees with its event's location, or with its survey's speeds.
 pub data TimingError {
-  // The pick's time less the fitted arrival's. It's NaN if there's no pick or no location.
+  // The pick's time less the fitted arrival's. It's NaN if there's no pick or no fit, and for the
+  // sensor that fired a shot.
   seconds: F64,
-  // This is 1 if the location rests on this sensor, and otherwise 0.
+  // This is 1 if the fit rests on this pick, and otherwise 0.
   is_used: u8,
 }
 
@@ -76,7 +77,7 @@ table refusal_status(refusal: Refusal) -> Status {
   :ambiguous      => :ambiguous
 }
 
-const no_timing_error = TimingError { seconds: F64.nan(), is_used: 0 }
+pub const no_timing_error = TimingError { seconds: F64.nan(), is_used: 0 }
 
 // The rules below are written from the spec, and are kept apart from the code that has to keep
 // them.
@@ -103,7 +104,7 @@ spec fn Pick.shares_instant(self, setup: Setup, first: Pick) -> Bool {
     and F64(@index - first.index) * setup.sample_interval <= 2.0 * setup.max_timing_error
 }
 
-spec fn TimingError.is_blank(self) -> Bool { @seconds.is_nan() and @is_used == 0 }
+pub spec fn TimingError.is_blank(self) -> Bool { @seconds.is_nan() and @is_used == 0 }
 
 spec fn Location.is_blank(self) -> Bool {
   @sensors_used == 0
@@ -222,20 +223,30 @@ pub fn refuse_untimed(setup: Setup, event: [F32]) -> Report {
   require i128(event.size) == i128(setup.sensors.size) * i128(setup.trace_size)
   spec picked = result.picks.count(pick => pick.status == Status.ok.code())
 
-  claim result.picks.size == setup.sensors.size
+  claim result.picks == pick_traces(setup, setup.sensors.size, event)
   claim result.timing_errors.size == setup.sensors.size
-  claim every sensor, pick in result.picks {
-    pick.is_valid(setup.trace_size)
-      and pick.is_true_of(setup.picker, event.chunk(sensor, setup.trace_size))
-  }
-
   claim result.location.status
     == if picked < 5 { Status.too_few_picks.code() } else { Status.bad_time.code() }
   claim result.location.is_blank() and every error in result.timing_errors { error.is_blank() }
 
-  picks = pick_each_trace(setup, event).map(report_pick)
+  picks = pick_traces(setup, setup.sensors.size, event)
   has_enough = picks.count(pick => pick.status == Status.ok.code()) >= locating.min_sensors
   report_refusal(picks, if has_enough { :bad_time } else { :too_few_picks })
+}
+
+pub fn pick_traces(setup: Setup, count: Size, waveforms: [F32]) -> List<Pick> {
+  proved require setup.can_pick()
+  require i128(waveforms.size) == i128(count) * i128(setup.trace_size)
+
+  claim result.size == count
+  claim every trace, pick in result {
+    pick.is_valid(setup.trace_size)
+      and pick.is_true_of(setup.picker, waveforms.chunk(trace, setup.trace_size))
+  }
+
+  List.filled_by(count, trace => {
+    report_pick(setup.picker.pick(waveforms.chunk(trace, setup.trace_size)))
+  })
 }
 
 fn pick_each_trace(setup: Setup, event: [F32]) -> List<picking.Pick> {
@@ -272,14 +283,17 @@ fn report_timing_error(
 
 fn report_crack(crack: Crack, timing_errors: [TimingError]) -> Location {
   used = timing_errors.filter(error => error.is_used == 1)
-  mean_square = math.sum_of(used, error => error.seconds * error.seconds) / F64(used.size)
   Location {
     status: Status.ok.code(),
     position: crack.position,
     time: crack.time,
-    rms_error: mean_square.sqrt(),
+    rms_error: root_mean_square(used),
     sensors_used: used.size,
   }
+}
+
+pub fn root_mean_square(errors: [TimingError]) -> F64 {
+  (math.sum_of(errors, error => error.seconds * error.seconds) / F64(errors.size)).sqrt()
 }
 
 fn report_refusal(take picks: List<Pick>, status: Status) -> Report {

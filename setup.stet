@@ -44,6 +44,7 @@ pub table BadArgument | description: Str {
   surveys             | "there must be surveys, with finite, rising times and finite, positive speeds"
   clock_times         | "clock_times must have one item for each event"
   speeds              | "speeds must have one item for each event"
+  shots               | "each shot must be fired by one of the sensors, at a finite time"
 }
 
 // Says what the argument should have been.
@@ -72,7 +73,8 @@ pub spec fn Setup.has_fault(self, fault: BadArgument) -> Bool {
         or noise_size + window_size > @trace_size
         or not (1.0 < threshold < F64.infinity())
     }
-    :picks | :timing_errors | :waveforms | :delays | :surveys | :clock_times | :speeds => false
+    :picks | :timing_errors | :waveforms | :delays | :surveys | :clock_times | :speeds | :shots =>
+      false
   }
 }
 
