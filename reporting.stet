@@ -29,6 +29,16 @@ pub table Status | description: Str {
 // Says what a status means, in a few words.
 export fn Status.describe(self) -> Str { @description }
 
+// Says what a survey's status means, in a few words.
+export fn Status.describe_survey(self) -> Str {
+  match self {
+    :too_few_picks => "there are fewer than five paths"
+    :inconsistent => "too few of the paths agree on the speeds"
+    :ambiguous => "the paths' angles to the axis are too much alike"
+    else => @description
+  }
+}
+
 pub fn Status.code(self) -> u8 { u8(Int(self)) }
 
 // Where one trace changes from noise to signal.

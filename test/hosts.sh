@@ -8,9 +8,11 @@ compile() {
   cc -O2 -Wall -Wextra -Werror -iquote dist/c "hosts/c/$1.c" dist/c/libcracks.a -pthread -lm -o "dist/$1"
 }
 
-compile demo
-dist/demo > dist/demo.txt
-diff hosts/c/demo.expected dist/demo.txt
+for demo in demo survey_demo; do
+  compile $demo
+  dist/$demo > dist/$demo.txt
+  diff hosts/c/$demo.expected dist/$demo.txt
+done
 
 compile test
 dist/test 1000
