@@ -63,13 +63,16 @@ static inline void record_event(const cracks_Setup *setup, cracks_Vec3F64 crack,
 // The seconds that each sensor adds in the recordings below, as a lab would have calibrated them.
 static const double lab_delays[SENSORS] = {[3] = 1.5e-6, [6] = -0.8e-6, [12] = 0.6e-6};
 
+static inline double travel_time(cracks_Speeds speeds, cracks_Vec3F64 a, cracks_Vec3F64 b) {
+  return hypot((a.z - b.z) / speeds.along, hypot(a.x - b.x, a.y - b.y) / speeds.across);
+}
+
 // Writes each sensor's trace of a sound that starts at `start` seconds, in rock with two speeds.
 static inline void record_sound(const cracks_Setup *setup, cracks_Speeds speeds,
                                 cracks_Vec3F64 from, double start, float *traces) {
   for (int s = 0; s < SENSORS; s++) {
     cracks_Vec3F64 to = setup->sensors.data[s];
-    double along = to.z - from.z, across = hypot(to.x - from.x, to.y - from.y);
-    double arrival = start + hypot(along / speeds.along, across / speeds.across) + lab_delays[s];
+    double arrival = start + travel_time(speeds, from, to) + lab_delays[s];
     record_trace(setup, arrival, 0.002 / (distance(from, to) + 0.005), traces + s * TRACE_SIZE);
   }
 }

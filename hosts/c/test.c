@@ -168,13 +168,106 @@ static void test_bad_setup(Batch batch) {
   assert(result.failed == cracks_BadArgument_trace_size);
 }
 
-// Spoils every other event, so this has to be the last test.
+typedef struct {
+  Batch batch;
+  cracks_Speeds speeds;
+  const double *delays;
+} SurveyedBatch;
+
+// Locates a batch between two surveys of the same speeds.
+static void *process_surveyed(void *argument) {
+  SurveyedBatch job = *(SurveyedBatch *)argument;
+  size_t events = job.batch.events, traces = events * SENSORS;
+  cracks_Survey surveys[] = {{1, job.speeds}, {700, job.speeds}};
+  double *clock_times = allocate_garbage(events * sizeof *clock_times);
+  cracks_Speeds *speeds = allocate_garbage(events * sizeof *speeds);
+  for (size_t e = 0; e < events; e++) clock_times[e] = e;
+
+  cracks_NothingOrBadArgument result = cracks_process_with_surveys(
+      &setup, (cracks_F64Slice){job.delays, SENSORS}, (cracks_SurveySlice){surveys, 2},
+      (cracks_F64Slice){clock_times, events},
+      (cracks_F32Slice){job.batch.waveforms, traces * TRACE_SIZE},
+      (cracks_MutablePickSlice){job.batch.picks, traces},
+      (cracks_MutableTimingErrorSlice){job.batch.errors, traces},
+      (cracks_MutableLocationSlice){job.batch.locations, events},
+      (cracks_MutableSpeedsSlice){speeds, events});
+
+  assert(result.kind == cracks_NothingOrBadArgument_ok);
+  for (size_t e = 0; e < events; e++) {
+    assert(SAME(speeds[e], job.speeds, along) && SAME(speeds[e], job.speeds, across));
+  }
+
+  free(clock_times);
+  free(speeds);
+  return NULL;
+}
+
+// With one speed and no delays, surveys give the answers of cracks_process, even on several threads.
+static void test_uniform_surveys(Batch whole) {
+  static const double no_delays[SENSORS];
+  Batch split = new_batch(whole.waveforms, whole.events);
+  SurveyedBatch parts[THREADS];
+  pthread_t threads[THREADS];
+  for (size_t t = 0; t < THREADS; t++) {
+    Batch part = part_of(split, whole.events * t / THREADS, whole.events * (t + 1) / THREADS);
+    parts[t] = (SurveyedBatch){part, {setup.speed, setup.speed}, no_delays};
+    int error = pthread_create(&threads[t], NULL, process_surveyed, &parts[t]);
+    assert(error == 0);
+  }
+
+  for (size_t t = 0; t < THREADS; t++) pthread_join(threads[t], NULL);
+  for (size_t e = 0; e < whole.events; e++) expect_same_event(whole, split, e);
+  free_batch(split);
+}
+
+// Measures a survey with a shot for each of the batch's events, and overwrites their waveforms.
+static void test_long_survey(Batch batch, float *waveforms) {
+  size_t traces = batch.events * SENSORS;
+  cracks_Shot *shots = allocate_garbage(batch.events * sizeof *shots);
+  for (size_t i = 0; i < batch.events; i++) {
+    float *shot = waveforms + i * EVENT_SIZE;
+    shots[i] = (cracks_Shot){i % SENSORS, 20e-6 + 20e-6 * uniform()};
+    record_shot(&setup, (cracks_Speeds){5000, 3500}, shots[i], shot);
+
+    // The next sensor hears something else.
+    record_trace(&setup, 80e-6 + 60e-6 * uniform(), 0.05, shot + (i + 1) % SENSORS * TRACE_SIZE);
+  }
+
+  clock_t start = clock();
+  cracks_MeasurementOrBadArgument result = cracks_measure_survey(
+      &setup, (cracks_F64Slice){lab_delays, SENSORS}, (cracks_ShotSlice){shots, batch.events},
+      (cracks_F32Slice){waveforms, traces * TRACE_SIZE},
+      (cracks_MutablePickSlice){batch.picks, traces},
+      (cracks_MutableTimingErrorSlice){batch.errors, traces});
+  printf("%.0f us a shot\n", 1e6 * (clock() - start) / CLOCKS_PER_SEC / batch.events);
+
+  assert(result.kind == cracks_MeasurementOrBadArgument_ok);
+  int64_t agreeing = 0;
+  for (size_t t = 0; t < traces; t++) {
+    cracks_Shot shot = shots[t / SENSORS];
+    int s = t % SENSORS;
+    double arrival = shot.time + lab_delays[shot.sensor] + lab_delays[s] +
+                     travel_time(result.ok.speeds, sensors[shot.sensor], sensors[s]);
+    double error = batch.picks[t].index * setup.sample_interval - arrival;
+    bool agrees = s != shot.sensor && fabs(error) <= setup.max_timing_error;
+    assert(batch.errors[t].is_used == agrees);
+    agreeing += agrees;
+  }
+
+  // Noise puts a few picks in 10,000 more than the limit's three samples off.
+  assert(result.ok.paths_used == agreeing && agreeing >= 0.999 * batch.events * (SENSORS - 2));
+  assert(fabs(result.ok.speeds.along - 5000) < 50 && fabs(result.ok.speeds.across - 3500) < 35);
+  free(shots);
+}
+
+// Spoils every other event, so this has to come after the tests that need them.
 static void test_bad_events(Batch clean, float *waveforms) {
   for (size_t e = 0; e < clean.events; e += 2) spoil(waveforms + e * EVENT_SIZE, e % 3);
   Batch spoiled = new_batch(waveforms, clean.events);
   process(&spoiled);
   for (size_t e = 0; e < clean.events; e++) expect_rules_kept(spoiled, e);
   for (size_t e = 1; e < clean.events; e += 2) expect_same_event(clean, spoiled, e);
+  test_uniform_surveys(spoiled);
   free_batch(spoiled);
 }
 
@@ -195,6 +288,7 @@ int main(int argc, char **argv) {
   test_threads(batch);
   test_bad_setup(batch);
   test_bad_events(batch, waveforms);
+  test_long_survey(batch, waveforms);
 
   free_batch(batch);
   free(cracks);
