@@ -161,6 +161,30 @@ fn analyze_at(
   (reporting.analyze(setup, Acoustics { speeds, delays }, event), speeds)
 }
 
+// With one speed throughout and no delays, an event's report is the one that `process` gives.
+pub proof fn one_speed_changes_nothing(
+  setup: Setup,
+  surveys: [Survey],
+  clock_time: F64,
+  event: [F32],
+) {
+  require setup.can_pick(), history.is_history(surveys), clock_time.is_finite()
+  require event.size == setup.sensors.size * setup.trace_size
+  require every survey in surveys {
+    survey.speeds.along == setup.speed and survey.speeds.across == setup.speed
+  }
+
+  spec uniform = setup.uniform_acoustics()
+
+  claim identical(
+    analyze_at(setup, uniform.delays, surveys, clock_time, event).0,
+    reporting.analyze(setup, uniform, event),
+  )
+
+  prove history.speeds_at(surveys, clock_time) == uniform.speeds
+  prove identical(history.speeds_at(surveys, clock_time), uniform.speeds)
+}
+
 // Measures the rock's two speeds from a survey's shots. The setup's speed is ignored.
 //
 // `delays` has the seconds that each sensor adds to what it hears or sends. The waveforms, picks

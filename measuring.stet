@@ -82,12 +82,29 @@ fn count_crosstalk(evidence: Evidence) -> Int {
 
   span = 2.0 * evidence.tolerance * (1.0 + time_rounding)
   times = evidence.paths.map(path => path.elapsed).sorted()
+  prove is_ascending(times)
+  prove every first in times {
+    times.count(time => first <= time <= first + span)
+      == evidence.paths.count(path => first <= path.elapsed <= first + span)
+  }
+
   times.map(first => count_between(times, first, first + span)).max() else 0
 }
 
+spec fn is_ascending(times: [F64]) -> Bool {
+  every later in 0..times.size {
+    every earlier in 0..later { times[earlier] <= times[later] or times[later].is_nan() }
+  }
+}
+
 fn count_between(sorted_times: [F64], first: F64, last: F64) -> Int {
-  sorted_times.partition_point(time => time <= last)
-    - sorted_times.partition_point(time => time < first)
+  proved require is_ascending(sorted_times)
+
+  claim result == sorted_times.count(time => first <= time <= last)
+
+  start = sorted_times.partition_point(time => time < first)
+  end = sorted_times.partition_point(time => time <= last)
+  if first <= last { end - start } else { 0 }
 }
 
 // Over a narrow span of angles, a speed can run away just because the paths say little about it.

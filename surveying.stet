@@ -110,20 +110,12 @@ pub fn Picked.report(self) -> Report {
 
   paths = @paths_by_trace()
   evidence = gather_evidence(@setup, paths)
-  match measuring.measure(evidence) {
-    :measured(speeds) => {
-      timing_errors = paths.map(path => report_timing_error(path, speeds, evidence.tolerance))
-      used = timing_errors.filter(error => error.is_used == 1)
-      rms_error = reporting.root_mean_square(used)
-      measurement = Measurement {
-        status: Status.ok.code(),
-        speeds,
-        rms_error,
-        paths_used: used.size,
-      }
+  prove every trace, path in paths { (path is not none) == @is_path(trace) }
+  prove paths.count(path => path is not none) == path_count
+  prove evidence.paths.size == paths.count(path => path is not none)
 
-      Report { timing_errors, measurement }
-    }
+  match measuring.measure(evidence) {
+    :measured(speeds) => report_speeds(paths, speeds, evidence.tolerance)
     :refused(refusal) => {
       status = refusal_status(refusal).code()
       measurement = Measurement {
@@ -140,6 +132,9 @@ pub fn Picked.report(self) -> Report {
 
 fn Picked.paths_by_trace(self) -> List<Ray?> {
   proved require @is_whole()
+
+  claim result.size == @picks.size
+  claim every trace, path in result { (path is not none) == @is_path(trace) }
 
   List.filled_by(@picks.size, trace => @path_at(trace))
 }
@@ -162,8 +157,27 @@ fn gather_evidence(setup: Setup, paths: [Ray?]) -> Evidence {
   Evidence { paths: paths.filter_map(path => path), tolerance: setup.max_timing_error }
 }
 
+fn report_speeds(paths: [Ray?], speeds: Speeds, tolerance: F64) -> Report {
+  claim result.measurement.paths_used
+    == paths.filter_map(path => path).count(path => path.agrees(speeds, tolerance))
+
+  timing_errors = paths.map(path => report_timing_error(path, speeds, tolerance))
+  used = timing_errors.filter(error => error.is_used == 1)
+  proof used_are_agreeing(paths, speeds, tolerance)
+  rms_error = reporting.root_mean_square(used)
+  measurement = Measurement { status: Status.ok.code(), speeds, rms_error, paths_used: used.size }
+  Report { timing_errors, measurement }
+}
+
 fn report_timing_error(path: Ray?, speeds: Speeds, tolerance: F64) -> TimingError {
   ray = path else return no_timing_error
   is_used: u8 = if ray.agrees(speeds, tolerance) { 1 } else { 0 }
   TimingError { seconds: ray.timing_error(speeds), is_used }
+}
+
+proof fn used_are_agreeing(paths: [Ray?], speeds: Speeds, tolerance: F64) {
+  claim paths
+      .map(path => report_timing_error(path, speeds, tolerance))
+      .count(error => error.is_used == 1)
+    == paths.filter_map(path => path).count(path => path.agrees(speeds, tolerance))
 }
