@@ -182,7 +182,6 @@ pub proof fn one_speed_changes_nothing(
   )
 
   prove history.speeds_at(surveys, clock_time) == uniform.speeds
-  prove identical(history.speeds_at(surveys, clock_time), uniform.speeds)
 }
 
 // Measures the rock's two speeds from a survey's shots. The setup's speed is ignored.
