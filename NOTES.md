@@ -1,7 +1,9 @@
 # Notes
 
 ## Open questions about the spec
-None.
+- Should a survey's span of 30° have to rest on more than one path? As the ticket words it, one is
+  enough. So if only one ring works, a single stray pick on another can turn `ambiguous` into `ok`, with
+  a wrong speed along the axis. The library follows the ticket.
 
 ## What must always hold
 1. No location is reported from fewer than five usable sensors.
@@ -74,3 +76,6 @@ None.
   are NaN.
 - If several pairs of speeds agree with enough paths, the one that costs least is measured. A path
   costs what a pick does.
+- Only speeds that are the best fit to their own agreeing paths count as found. So a survey is
+  `inconsistent` if that fit loses a path that it needs, or if the paths span 30° or more and their
+  best speed would be infinite.

@@ -3,7 +3,7 @@
 A library for C that locates cracks in a loaded rock cylinder. You pass it the sensors' waveforms,
 their positions and the speed of sound. It picks the first arrival in each trace, fits a source point
 and time, drops the sensors that disagree, and fills your arrays with picks, timing errors and
-locations.
+locations. As the load slows the rock, it can also measure the speeds from surveys, and locate by those.
 
 ## Build it and run the demo
 
@@ -47,6 +47,7 @@ status other than `cracks_Status_ok`:
 | `inconsistent` | a location | No source was found that agrees with at least five of the picks and with more than half, or they look like interference |
 | `outside_sample` | a location | The best source is outside the cylinder, and the search found none inside that fits about as well |
 | `ambiguous` | a location | Another place fits about as well, as when the sensors are in one ring |
+| `bad_time` | a location by surveys | The event's clock time isn't finite, and it has five picks or more |
 
 Two settings matter most:
 - **`max_timing_error`** decides which sensors are dropped. Set it to several times the scatter of a
@@ -83,13 +84,76 @@ of its cases. To carry on instead, make the call inside `cracks_TRY` (`stet doc 
 The library keeps no state, so threads may process separate batches at once. An event of 16 traces of
 2,048 samples takes about 0.2 ms on one core.
 
+## Following the speeds through a test
+
+Loaded rock slows, most of all across its axis. Two more calls allow for that, and ignore the setup's
+speed. Going h along the axis and w across it takes √((h/along)² + (w/across)²). Both calls take a
+delay for each sensor, in seconds and possibly negative, which it adds to whatever it hears or sends.
+
+1. **Every few minutes, fire each sensor in turn,** and call `cracks_measure_survey`. Give it a
+   `cracks_Shot` for each firing, with the sensor and the time from its traces' first sample. The
+   waveforms, picks and timing errors are laid out as above, with a shot in place of each event. It
+   returns a status, the two speeds, the RMS timing error and the number of paths used.
+2. **If the status is `ok`, add a `cracks_Survey` to your list,** with those speeds and the time on the
+   test's clock.
+3. **Call `cracks_process_with_surveys`** in place of `cracks_process`, with that list and each event's
+   clock time, in any order. Each speed is interpolated linearly between the surveys on either side.
+   Before the first survey or after the last, that one's speeds hold. It fills one more array, with
+   each event's speeds, even if the event is refused.
+
+hosts/c/survey_demo.c does the whole job:
+
+    cc -O2 -iquote out hosts/c/survey_demo.c out/libcracks.a -pthread -lm -o out/survey_demo
+    out/survey_demo
+
+It prints:
+
+    survey at 0 s: 5270 m/s along and 5161 across, from 240 paths
+    survey at 200 s: 5065 m/s along and 4570 across, from 240 paths
+    survey at 400 s: no speeds: too few of the paths agree on the speeds
+    survey at 600 s: 4686 m/s along and 3381 across, from 240 paths
+    event 0: (5.0, -10.0, 60.0) mm, by 5167 m/s along and 4866 across
+    event 1: (4.8, -9.8, 60.0) mm, by 4828 m/s along and 3827 across
+    event 2: no location: the event's clock time isn't finite
+
+Each of a shot's picks but the firing sensor's own is a path. Its timing error is the pick's time less
+the firing time, the travel time and both sensors' delays, and it agrees if that's within
+`max_timing_error`. The speeds are the least-squares fit to the paths that agree. A refused survey
+keeps its picks, has NaN speeds, and gets the first of these that applies, which
+`cracks_Status_describe_survey` puts in words:
+
+| Status | Meaning |
+|-|-|
+| `too_few_picks` | There are fewer than five paths |
+| `inconsistent` | No speeds were found that agree with at least five paths, with more than half, and with more than any one time after firing does, which would be crosstalk |
+| `ambiguous` | The agreeing paths' angles to the axis span less than 30°, as when the sensors are in one ring |
+
+One path can make up that span, and then nothing checks it, so keep several sensors working in each ring.
+
+Interference and crosstalk bypass the delays, so they're judged on the picks as recorded. Delays can
+therefore move the blind spot of two rings.
+
+Either call fails, names the argument and writes nothing if:
+- the setup, apart from its speed, or an array's size is wrong;
+- a delay or a firing time isn't finite, or a firing sensor doesn't exist;
+- there are no surveys, their times aren't finite and strictly increasing, or their speeds aren't
+  finite and positive.
+
+A survey of 16 shots on 16 sensors takes about 10 ms, and one of 60,000 shots about 40 s. The memory
+that it allocates is in proportion to its number of traces.
+
 ## What's proved, and what's tested
 
 Proved, for all waveforms and setups, of the arrays that C is given:
-- **The call** fails exactly when the setup or an array's size is wrong, and then writes nothing. It
-  ends, and never panics. It does allocate memory for each event, about twice a trace's size, and
-  aborts if there's none.
-- **An event's results** depend only on the setup and its own waveforms.
+- **Each call** fails exactly when an argument is wrong in one of the ways above, and then writes
+  nothing. It ends, and never panics. It does allocate memory, about twice a trace's size for each
+  event, and aborts if there's none.
+- **An event's results** depend only on the setup and its own waveforms, and with surveys, on the
+  delays and its own speeds. The rules below hold for both ways of locating, and with one speed
+  throughout, zero delays and a finite clock time, the two give identical results.
+- **An event's speeds** come from the surveys on either side alone, and lie between theirs. At a
+  survey's time, before the first or after the last, they're that survey's. If its clock time isn't
+  finite, they're NaN, and it keeps its picks and is `bad_time` or `too_few_picks`.
 - **A pick** is a valid sample index, or is -1 with one of the three reasons. It's `not_finite` or
   `flat` exactly when that's true of its trace. Any other trace is `no_arrival` exactly when no window
   after the noise is at least half loud, by the setup's picker, and otherwise its pick is no later
@@ -102,34 +166,53 @@ Proved, for all waveforms and setups, of the arrays that C is given:
   those that one instant could explain. The fit itself isn't proved to be inside or to have that many.
   That's checked on every call, and the proof is that no location gets past the check.
 - **A timing error** is the pick's time less that predicted arrival, or NaN if either is missing.
+  The arrival allows for the sensor's delay. The travel time at two different speeds is only tested.
 - **A refused event's** position, time and RMS error are NaN, and none of its sensors is marked as used.
 - **Given the sources that the search finds,** an event is located, or refused with the reason, as the
   rules in NOTES.md say. The proof stops at the search: one that found nothing would meet it, and
   refuse every event. It also takes as given the picks' conversion to lengths, the sources' costs and
   order, how many picks agree with each, how much the layout magnifies errors, and that the picks at
-  one instant aren't overcounted. Those are only tested.
+  one instant aren't overcounted. Those are only tested, as is the stretching of the axis by which the
+  search allows for two speeds.
+- **A survey's speeds** are finite and positive. The paths marked as used are exactly those that agree
+  with them, and they're at least five, more than half, and more than any one time after firing could
+  explain. As with a location, that's checked on every call, and the proof is that no speeds get past
+  the check. A path's timing error is as given above, and any other trace's is NaN.
+- **A refused survey** has NaN speeds and errors, and uses no path. It's `too_few_picks` exactly when
+  it has fewer than five paths. The other two reasons follow the rules for the fits that the search
+  finds. The search, the paths' angles, and telling that a best speed would be infinite are only tested.
 
 Only tested, on synthetic recordings and never on real ones:
 - That picks and locations are accurate, that the search finds good events, and that the sensors it
   drops are the wrong ones. With 16 sensors at 10 MHz, of which up to four heard something else,
   29,995 of 30,000 cracks were located, to 0.23 mm on average and 3.4 mm at worst. Smaller tests cover
   samples from 25 to 300 mm across, 1,200 to 6,400 m/s, 1 to 50 MHz, and other picker settings.
+- That cracks are located about as often and as well with either speed 30% below the other. With two
+  rings, jitter and one wrong pick, 99.7% were located in uniform rock, to 0.61 mm on average. With
+  sound slower across, that was 99.9% and 0.47 mm, and slower along, 99.5% and 0.64 mm.
+- That a survey's speeds are found, with up to nearly half of its paths wrong, that they're the
+  least-squares fit, and that the interpolation between surveys is linear.
 - That a slow drift or hum neither makes an arrival nor hides one. At each limit above, none of 4,000
   traces of noise got a pick, and over 99% of arrivals of 20 deviations were picked within three samples.
 - That the search finds a second place that fits about as well. It refines eight guesses, and can miss
   one: in a one-off comparison with refining every guess, it did for up to 0.3% of located events with
   twelve sensors in three rings, and about 4% with two rings that were only 2 mm apart.
-- The RMS error's value, which array a failed call names, the statuses' numbers, and the C interface,
+- The RMS errors' values, which array a failed call names, the statuses' numbers, and the C interface,
   threads included (hosts/c/test.c, which test/hosts.sh runs).
 
 ## The code
 
 | File | What it does |
 |-|-|
-| cracks.stet | Runs a batch |
+| cracks.stet | Runs a batch or a survey |
 | setup.stet | Describes the sample and the recording |
 | reporting.stet | Turns one event into the records for C, and states the rules about them |
+| surveying.stet | Does the same for a survey |
+| acoustics.stet | Gives travel times at two speeds |
+| history.stet | Interpolates the speeds between surveys |
 | picking.stet | Finds a trace's first arrival |
 | baseline.stet | Follows a slowly moving baseline for the picker |
 | locating.stet | Accepts or refuses an event's best source |
 | searching.stet, fitting.stet, linear.stet | Find candidate sources, and refine them by least squares |
+| measuring.stet | Accepts or refuses a survey's best speeds |
+| speed_searching.stet, speed_fitting.stet | Find candidate speeds, and refine them by least squares |

@@ -115,3 +115,10 @@ test "crosstalk is counted as trying every time would count it" (samples: List<i
   counts = List.filled_by(256, at => samples.count(sample => (Int(sample) + 128 - at).abs() <= 5))
   expect counts.max() == count_crosstalk(Evidence { paths, tolerance: 5e-7 })
 }
+
+test "one path off a ring's plane sets the speed along the axis, and nothing checks it" {
+  var evidence = exact_survey(ring(4, 0.03), loaded)
+  evidence.paths.push(Ray { ..path_at(0.0, 1e-5), elapsed: 2e-5 })
+  halved = Speeds { ..loaded, along: 2500.0 }
+  expect measure(evidence) is :measured(speeds) and is_near_speeds(speeds, halved, 1e-3)
+}
