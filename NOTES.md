@@ -1,9 +1,10 @@
 # Notes
 
 ## Open questions about the spec
-- Should a survey's span of 30° have to rest on more than one path? As the ticket words it, one is
-  enough. So if only one ring works, a single stray pick on another can turn `ambiguous` into `ok`, with
-  a wrong speed along the axis. The library follows the ticket.
+- What should become of a good crack whose nearest grid point is outside the sample, or agrees with too
+  few picks? The ticket just says to round, but reporting that point would break rule 1, 2, 7 or 9 below.
+  The library refuses the event, so a grid loses some cracks near the surface, and a coarse one loses
+  them anywhere. Taking another grid point would keep more, but it wouldn't be the nearest.
 
 ## What must always hold
 1. No location is reported from fewer than five usable sensors.
@@ -22,6 +23,11 @@
     survey affects its results.
 13. Measured speeds are finite and positive, and the paths marked as used are exactly those that agree
     with them: at least five, more than half, and more than any one time after firing explains.
+14. With a grid, every coordinate of a reported position is a multiple of the step, as nearly as floating
+    point allows. Every rule about locations holds of that position.
+15. With no grid, a crack is reported just where it was fitted. An event that's refused without a grid
+    is refused for the same reason with one.
+16. A measured survey's span of 30° never rests on one path.
 
 ## Other rules
 - The speeds of sound are the same everywhere in the sample. For `process` they're also the same in
@@ -70,6 +76,12 @@
   `ambiguous` would be true.
 - The search refines eight guesses. Refining them all took five times as long, and refused at most a
   few percent of located events, hardly any of which were far off.
+- A crack's grid point is checked as its fit was. The event is `inconsistent` if the point breaks rule 1,
+  7 or 9, and otherwise `outside_sample` if it breaks rule 2. Which sensors are used is decided there
+  too, so a grid can drop a sensor that the fit used, or use one that it dropped.
+- A grid point is inside or outside by its coordinates in floating point, with no allowance. So 102
+  steps of 0.001 m are just above a top at 0.102 m.
+- A coordinate that rounds to zero is 0, and never -0. A grid step of -0 means no grid.
 - A sensor may fire any number of a survey's shots, or none. Each path counts, even if it repeats
   another, and whether or not the firing sensor has a pick of its own.
 - A path that doesn't agree keeps its timing error. A refused survey's timing errors and RMS error
@@ -78,4 +90,4 @@
   costs what a pick does.
 - Only speeds that are the best fit to their own agreeing paths count as found. So a survey is
   `inconsistent` if that fit loses a path that it needs, or if the paths span 30° or more and their
-  best speed would be infinite.
+  best speed would be infinite, even where that span rests on one path.
