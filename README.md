@@ -126,9 +126,10 @@ keeps its picks, has NaN speeds, and gets the first of these that applies, which
 |-|-|
 | `too_few_picks` | There are fewer than five paths |
 | `inconsistent` | No speeds were found that agree with at least five paths, with more than half, and with more than any one time after firing does, which would be crosstalk |
-| `ambiguous` | The agreeing paths' angles to the axis span less than 30°, as when the sensors are in one ring |
+| `ambiguous` | The agreeing paths' angles to the axis span less than 30°, as when the sensors are in one ring, or would without one of those paths |
 
-One path can make up that span, and then nothing checks it, so keep several sensors working in each ring.
+So one stray pick can't make up that span. **Two stray picks that agree still can,** and then the survey
+is `ok` with a wrong speed. Keep several sensors working in each ring.
 
 Interference and crosstalk bypass the delays, so they're judged on the picks as recorded. Delays can
 therefore move the blind spot of two rings.

@@ -360,6 +360,18 @@ test "one shot with five paths is enough" {
   expect measure_first_shots(shot_indexes()[..6] + [-1, -1]).gives(5016.0, 4010.0, 5)
 }
 
+test "one shot with five paths is ambiguous if four of them span under 30 degrees" {
+  found = measure_first_shots([200, -1, -1, 288, 293, 340, 340, 293])
+  expect found.measurement.status == Status.ambiguous.code()
+}
+
+test "with one working ring, a stray pick on the other gives no speeds" {
+  all = shot_indexes()
+  var indexes = List.filled_by(32, trace => if trace % 8 < 4 { all[trace] } else { -1 })
+  indexes[4] = 600
+  expect measure_first_shots(indexes).measurement.status == Status.ambiguous.code()
+}
+
 test "a refused survey keeps its picks, and has no number that could pass for a speed" {
   all = shot_indexes()
   (indexes, reason) = each(

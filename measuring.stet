@@ -27,7 +27,8 @@ spec fn Outcome.is_due(self, evidence: Evidence) -> Bool {
 
   supported = speed_searching.find_fits(evidence).filter(fit => is_supported(evidence, fit.speeds))
   best = supported.first() else return self is :refused(:inconsistent)
-  if span_degrees(evidence.agreeing(best.speeds)) < 30.0 { return self is :refused(:ambiguous) }
+  angles = agreeing_degrees(evidence, best.speeds)
+  if not spans_without_any_one(angles) { return self is :refused(:ambiguous) }
   self is :measured(speeds) and identical(speeds, best.speeds)
 }
 
@@ -37,6 +38,13 @@ spec fn is_supported(evidence: Evidence, speeds: Speeds) -> Bool {
     and 2 * agreeing > evidence.paths.size
     and agreeing > count_crosstalk(evidence)
     and is_physical(evidence, speeds)
+}
+
+// Says whether the angles span 30°, and still do whichever one is left out.
+spec fn spans_without_any_one(angles: [F64]) -> Bool {
+  span_of(angles) >= 30.0 and every left_out in 0..angles.size {
+    span_of(angles[..left_out] + angles[left_out + 1..]) >= 30.0
+  }
 }
 
 // Counts the paths that could share one time after firing with `first`, if that's the earliest.
@@ -59,6 +67,11 @@ pub fn measure(evidence: Evidence) -> Outcome {
     }
   }
 
+  // No one stray pick can make up the span that tells the two speeds apart.
+  claim if result is :measured(speeds) {
+    spans_without_any_one(evidence.agreeing(speeds).map(path => path.degrees()))
+  }
+
   // No survey is refused without its cause, and none is measured despite one.
   claim result.is_due(evidence)
 
@@ -71,7 +84,7 @@ pub fn measure(evidence: Evidence) -> Outcome {
   })
 
   best = fits.first() else return :refused(:inconsistent)
-  if is_narrow(evidence, best.speeds) { return :refused(:ambiguous) }
+  if not has_firm_span(agreeing_degrees(evidence, best.speeds)) { return :refused(:ambiguous) }
   :measured(best.speeds)
 }
 
@@ -114,10 +127,29 @@ fn is_physical(evidence: Evidence, speeds: Speeds) -> Bool {
 }
 
 fn is_narrow(evidence: Evidence, speeds: Speeds) -> Bool {
-  span_degrees(evidence.agreeing(speeds)) < min_span_degrees
+  span_of(agreeing_degrees(evidence, speeds)) < min_span_degrees
 }
 
-fn span_degrees(paths: [Ray]) -> F64 {
-  angles = paths.map(path => path.degrees())
-  (angles.max() else 0.0) - (angles.min() else 0.0)
+// Says whether the angles span enough without resting on one of them. Only leaving out the lowest
+// or the highest can narrow them.
+fn has_firm_span(angles: [F64]) -> Bool {
+  claim result == spans_without_any_one(angles)
+
+  lowest = angles.find_min_by(angle => angle) else return false
+  highest = angles.find_max_by(angle => angle) else return false
+  span_of(angles) >= min_span_degrees
+    and span_without(angles, lowest) >= min_span_degrees
+    and span_without(angles, highest) >= min_span_degrees
+}
+
+fn span_without(angles: [F64], left_out: Size) -> F64 {
+  require left_out < angles.size
+
+  span_of(angles[..left_out] + angles[left_out + 1..])
+}
+
+fn span_of(angles: [F64]) -> F64 { (angles.max() else 0.0) - (angles.min() else 0.0) }
+
+fn agreeing_degrees(evidence: Evidence, speeds: Speeds) -> List<F64> {
+  evidence.agreeing(speeds).map(path => path.degrees())
 }

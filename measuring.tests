@@ -116,9 +116,39 @@ test "crosstalk is counted as trying every time would count it" (samples: List<i
   expect counts.max() == count_crosstalk(Evidence { paths, tolerance: 5e-7 })
 }
 
-test "one path off a ring's plane sets the speed along the axis, and nothing checks it" {
+test "one path off a ring's plane is ambiguous, but two that agree set the speed along the axis" {
   var evidence = exact_survey(ring(4, 0.03), loaded)
-  evidence.paths.push(Ray { ..path_at(0.0, 1e-5), elapsed: 2e-5 })
+  stray = Ray { ..path_at(0.0, 1e-5), elapsed: 2e-5 }
+  evidence.paths.push(stray)
+  expect measure(evidence) == :refused(:ambiguous)
+
+  evidence.paths.push(stray)
   halved = Speeds { ..loaded, along: 2500.0 }
   expect measure(evidence) is :measured(speeds) and is_near_speeds(speeds, halved, 1e-3)
+}
+
+test "the paths have to span 30 degrees without the one at either end, whatever wrong ones add" {
+  lone = each(0.0, 90.0)
+  span = each(29.99, 30.01)
+  var paths =
+    List.filled_by(6, index => path_at(30.0 + span * F64(index % 2), 2e-6 * F64(index + 3)))
+  paths.insert(each(0, 3, 6), path_at(lone, 2e-5))
+  paths.push(Ray { ..path_at(lone, 1e-5), elapsed: 5e-5 })
+  outcome = measure(Evidence { paths, tolerance: 5e-7 })
+  expect if span < 30.0 { outcome == :refused(:ambiguous) } else { is_loaded(outcome) }
+}
+
+test "paths are left out one at a time, so a lone one at each end is enough" {
+  angles = [10.0, 45.0, 45.0, 45.0, 80.0]
+  paths = List.filled_by(5, index => path_at(angles[index], 2e-6 * F64(index + 3)))
+  expect is_loaded(measure(Evidence { paths, tolerance: 5e-7 }))
+}
+
+test "a survey whose lone path needs an infinite speed keeps its reason" {
+  // The whole ring's paths are enough for a fit by themselves, and four aren't.
+  (in_ring, reason) = each((4, Refusal.inconsistent), (12, Refusal.ambiguous))
+  var evidence = exact_survey(ring(4, 0.03), loaded)
+  evidence.paths.truncate(in_ring)
+  evidence.paths.push(Ray { offset: vec3(0.02, 0.0, 0.04), elapsed: 4.9e-6, delay: 0.0 })
+  expect measure(evidence) == :refused(reason)
 }
