@@ -426,3 +426,94 @@ test "measuring a survey names a wrong argument, and writes nothing" {
   _ = results.timing_errors.pop()
   expect results.measure(setup, no_delays, eight_shots, waveforms) fails :timing_errors
 }
+
+// The tests below report cracks on a grid.
+
+const scanned_crack: List<Int> = [277, 295, 290, 270, 264, 275, 251, 233]
+
+fn grid_setup(grid_step: F64) -> Setup { Setup { ..two_ring_setup(), grid_step } }
+
+fn run_on_grid(indexes: [Int], grid_step: F64) -> Results {
+  run(grid_setup(grid_step), traces_picked_at(indexes), 1)
+}
+
+fn summarize(location: Location) -> Text {
+  mm = location.position.scale(1000.0)
+  place = [mm.x, mm.y, mm.z].map(coordinate => coordinate.to_fixed(2)).join(", ")
+  (time, rms) = ((location.time * 1e6).to_fixed(2), (location.rms_error * 1e6).to_fixed(3))
+  "({place}) mm at {time} us, {location.sensors_used} sensors, rms {rms} us"
+}
+
+fn is_refused(location: Location, reason: Status) -> Bool {
+  at = location.position
+  location.status == reason.code() and [at.x, at.y, at.z].all(coordinate => coordinate.is_nan())
+}
+
+test "a grid rounds a crack's position and keeps its time, and the RMS error follows" {
+  (step, summary) = each(
+    (0.0, "(5.39, -10.57, 61.42) mm at 19.99 us, 8 sensors, rms 0.019 us"),
+    (-0.0, "(5.39, -10.57, 61.42) mm at 19.99 us, 8 sensors, rms 0.019 us"),
+    (1e-320, "(5.39, -10.57, 61.42) mm at 19.99 us, 8 sensors, rms 0.019 us"),
+    (5e-4, "(5.50, -10.50, 61.50) mm at 19.99 us, 8 sensors, rms 0.026 us"),
+    (1e-3, "(5.00, -11.00, 61.00) mm at 19.99 us, 8 sensors, rms 0.081 us"),
+  )
+
+  location = run_on_grid(scanned_crack, step).locations[0]
+  expect location.status == Status.ok.code() and summarize(location) == summary
+}
+
+test "a timing error is measured from the grid point, even if its sensor is dropped" {
+  kept = run_on_grid(scanned_crack, 1e-3).timing_errors[3]
+  expect kept.is_used == 1 and kept.seconds.is_near(0.13e-6, 0.005e-6)
+
+  var indexes = copy scanned_crack
+  indexes[3] = 310
+  Results { timing_errors, locations, .. } = run_on_grid(indexes, 1e-3)
+  expect summarize(locations[0]) == "(5.00, -11.00, 61.00) mm at 19.99 us, 7 sensors, rms 0.070 us"
+  expect timing_errors[3].is_used == 0 and timing_errors[3].seconds.is_near(4.14e-6, 0.005e-6)
+}
+
+test "a sensor that agrees with the fit but not with its grid point isn't used" {
+  var indexes = copy scanned_crack
+  indexes[3] = 272
+  expect run_on_grid(indexes, 0.0).locations[0].sensors_used == 8
+
+  Results { timing_errors, locations, .. } = run_on_grid(indexes, 4e-3)
+  expect locations[0].sensors_used == 7 and timing_errors[3].is_used == 0
+}
+
+test "a grid point that only four sensors agree with isn't reported" {
+  expect is_refused(run_on_grid(scanned_crack, 7e-3).locations[0], :inconsistent)
+}
+
+test "locating by surveys reports on the grid too" {
+  event = traces_picked_at([335, 346, 357, 346, 284, 311, 311, 284])
+  var found = surveyed_garbage(16, 2)
+  found.fill(grid_setup(1e-3), upper_ring_delays, one_survey, [0.0, F64.nan()], event + event)
+  locations = found.results.locations
+  expect summarize(locations[0]) == "(10.00, 0.00, 95.00) mm at 19.93 us, 8 sensors, rms 0.051 us"
+  expect is_refused(locations[1], :bad_time)
+  expect found.speeds[0] == one_survey[0].speeds
+}
+
+test "on a grid, a refused event still has no position" {
+  (index, reason) = each((300, Status.inconsistent), (-1, Status.too_few_picks))
+  expect is_refused(run_on_grid(List.filled(8, index), 1e-3).locations[0], reason)
+}
+
+test "a grid has no effect on measuring a survey" {
+  indexes = shot_indexes()[..6] + [-1, -1]
+  found = measure(indexes, eight_shots[..1], no_delays, grid_setup(1e-3))
+  expect found.gives(5016.0, 4010.0, 5)
+  expect "{found}" == "{measure_first_shots(indexes)}"
+}
+
+test "each call names a wrong grid step, and writes nothing" {
+  setup = grid_setup(each(-1e-3, -5e-324, F64.nan(), F64.infinity(), -F64.infinity()))
+  event = traces_picked_at(scanned_crack)
+  var found = surveyed_garbage(8, 1)
+  expect found.results.fill(setup, event) fails :grid_step
+  expect found.fill(setup, no_delays, one_survey, [0.0], event) fails :grid_step
+  expect found.results.measure(setup, no_delays, eight_shots[..1], event) fails :grid_step
+  expect found == surveyed_garbage(8, 1)
+}

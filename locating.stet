@@ -4,6 +4,7 @@ must not panic
 
 import ./acoustics { Acoustics, Speeds }
 import ./fitting { Arrival, Evidence, Fit, Source }
+import ./grid
 import ./picking { Pick }
 import ./searching
 import ./setup { Point, Setup }
@@ -67,7 +68,15 @@ spec fn Outcome.is_due(self, setup: Setup, acoustics: Acoustics, picks: [Pick]) 
   used = crack.count_used(setup, acoustics, picks)
   if not is_quorum(used, picked) or simultaneous >= used { return self is :refused(:inconsistent) }
 
-  self is :located(reported) and identical(reported, crack)
+  if setup.grid_step == 0.0 {
+    return self is :located(reported) and identical(reported, crack)
+  }
+
+  rounded = Crack { position: grid.nearest_point(position, setup.grid_step), time: crack.time }
+  kept = rounded.count_used(setup, acoustics, picks)
+  if not is_quorum(kept, picked) or simultaneous >= kept { return self is :refused(:inconsistent) }
+  if not setup.contains(rounded.position) { return self is :refused(:outside_sample) }
+  self is :located(reported) and identical(reported, rounded)
 }
 
 pub fn locate(setup: Setup, acoustics: Acoustics, picks: [Pick]) -> Outcome {
@@ -120,9 +129,16 @@ pub fn locate(setup: Setup, acoustics: Acoustics, picks: [Pick]) -> Outcome {
   if not is_pinned_down(evidence, best.source) { return :refused(:ambiguous) }
 
   // The fit worked in lengths. This counts again in seconds, which is what the caller is given.
-  used = crack.count_used(setup, acoustics, picks)
-  if used < quorum or used <= simultaneous { return :refused(:inconsistent) }
-  :located(crack)
+  needed = max(quorum, simultaneous + 1)
+  if crack.count_used(setup, acoustics, picks) < needed { return :refused(:inconsistent) }
+  if setup.grid_step == 0.0 { return :located(crack) }
+
+  // The rules are about the position that's reported, and rounding can take a crack away from its
+  // picks or out of the sample. The grid comes last, so that it changes no other refusal.
+  rounded = Crack { ..crack, position: grid.nearest_point(position, setup.grid_step) }
+  if rounded.count_used(setup, acoustics, picks) < needed { return :refused(:inconsistent) }
+  if not setup.contains(rounded.position) { return :refused(:outside_sample) }
+  :located(rounded)
 }
 
 // The search knows only one speed and no delays, so it's given the stretched sample, and times

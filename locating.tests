@@ -530,3 +530,77 @@ test "how much a layout magnifies errors is measured by travel time" {
   expect locate_through(setup, acoustics, vec3(0.0, 0.0, 0.0857 * factor)) is :located(_)
   expect locate_through(setup, acoustics, vec3(0.0, 0.0, 0.086 * factor)) == :refused(:ambiguous)
 }
+
+// The tests below have a grid.
+
+fn locate_on_grid(layout: [Point], picks: [Pick], grid_step: F64) -> Outcome {
+  locate_uniform(Setup { ..setup_with(layout), grid_step }, picks)
+}
+
+test "a crack whose grid point is past the wall or the top is outside the sample" {
+  (source, step) = each((vec3(0.0206, 0.0136, 0.06), 0.001), (vec3(0.0, 0.0, 0.0999), 0.0015))
+  setup = fine_setup(sensors, 5e-7)
+  acoustics = setup.uniform_acoustics()
+  expect is_within(locate_through(setup, acoustics, source), 1e-5, source)
+  expect locate_through(Setup { ..setup, grid_step: step }, acoustics, source)
+    == :refused(:outside_sample)
+}
+
+test "a crack may be rounded onto the surface from inside, but not from outside" {
+  (surface, outward) = each(
+    (vec3(0.015, 0.02, 0.06), vec3(1e-4, 1e-4, 0.0)),
+    (vec3(0.0, 0.0, 0.1), vec3(0.0, 0.0, 2e-4)),
+    (vec3(0.0, 0.0, 0.0), vec3(0.0, 0.0, -2e-4)),
+  )
+
+  setup = Setup { ..fine_setup(sensors, 5e-7), grid_step: 0.001 }
+  acoustics = setup.uniform_acoustics()
+  expect is_within(locate_through(setup, acoustics, surface - outward), 0.0, surface)
+  expect locate_through(setup, acoustics, surface + outward) == :refused(:outside_sample)
+}
+
+test "a crack whose grid point is too far from its picks is inconsistent, inside the sample or not" {
+  picks = picks_of(vec3(0.016, 0.016, 0.045), sensors)
+  expect locate_on_grid(sensors, picks, 0.0) is :located(_)
+  expect locate_on_grid(sensors, picks, each(0.03, 0.05, 1.0, F64.max_value()))
+    == :refused(:inconsistent)
+}
+
+// Says what's due of a crack at a grid point, by the rules' own words and in samples.
+fn judge(rounded: Crack, layout: [Point], indexes: [Int]) -> Outcome {
+  Crack { position, time } = rounded
+  errors = List.filled_by(layout.size, sensor => {
+    F64(indexes[sensor]) - onset(layout[sensor], position) - (time - crack_time) / 1e-7
+  })
+
+  used = errors.count(error => error.abs() <= 5.0)
+  is_burst = any instant in 0..600 { indexes.count(index => (index - instant).abs() <= 5) >= used }
+  if used < 5 or 2 * used <= indexes.size or is_burst { return :refused(:inconsistent) }
+  is_inside = position.xy().length() <= 0.025 and 0.0 <= position.z <= 0.1
+  if is_inside { :located(rounded) } else { :refused(:outside_sample) }
+}
+
+test "a grid keeps every refusal, and judges every other crack at its grid point" (seed: u64) {
+  var rng = random.new(seed)
+  layout = each(two_rings, sensors)
+  var picks = picks_of(point_inside(edit rng).scale(1.15), layout)
+  for edit pick in picks {
+    shift(edit pick, rng.below(if rng.chance(0.15) { 60 } else { 4 }))
+  }
+
+  indexes = picks.filter_map(pick => if pick is :at(index) { index } else { none })
+
+  step = 0.008 * rng.float() + 1e-6
+  due = match locate_on_grid(layout, picks, 0.0) {
+    :refused(reason) => Outcome.refused(reason)
+    :located(fitted) => {
+      judge(
+        Crack { ..fitted, position: grid.nearest_point(fitted.position, step) },
+        layout,
+        indexes,
+      )
+    }
+  }
+
+  expect locate_on_grid(layout, picks, step) == due
+}

@@ -24,6 +24,8 @@ pub data Setup {
   // A sensor is dropped if its pick is more than this many seconds from the fitted arrival.
   max_timing_error: F64,
   picker: Picker,
+  // Cracks' coordinates are rounded to multiples of this many meters. At 0 there's no grid.
+  grid_step: F64 = 0.0,
 }
 
 // Why a whole call is refused. Each case names the argument, or the setup's field, that's at fault.
@@ -45,6 +47,7 @@ pub table BadArgument | description: Str {
   clock_times         | "clock_times must have one item for each event"
   speeds              | "speeds must have one item for each event"
   shots               | "each shot must be fired by one of the sensors, at a finite time"
+  grid_step           | "the grid step must be finite, and zero or positive"
 }
 
 // Says what the argument should have been.
@@ -73,6 +76,7 @@ pub spec fn Setup.has_fault(self, fault: BadArgument) -> Bool {
         or noise_size + window_size > @trace_size
         or not (1.0 < threshold < F64.infinity())
     }
+    :grid_step => not (@grid_step == 0.0 or is_measurement(@grid_step))
     :picks | :timing_errors | :waveforms | :delays | :surveys | :clock_times | :speeds | :shots =>
       false
   }
@@ -100,6 +104,7 @@ pub fn Setup.find_error(self) -> BadArgument? {
   if not is_positive(@sample_interval) { return :sample_interval }
   if not is_positive(@max_timing_error) { return :max_timing_error }
   if not @picker.suits(trace_size) { return :picker }
+  if not @grid_step.is_finite() or @grid_step < 0.0 { return :grid_step }
   none
 }
 
