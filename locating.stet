@@ -94,6 +94,10 @@ pub fn locate(setup: Setup, acoustics: Acoustics, picks: [Pick]) -> Outcome {
     }
   }
 
+  claim if result is :located(crack) and setup.grid_step != 0.0 {
+    grid.has_point(crack.position, setup.grid_step)
+  }
+
   // No event is refused without its cause, and none is located despite one.
   claim result.is_due(setup, acoustics, picks)
 
@@ -139,6 +143,22 @@ pub fn locate(setup: Setup, acoustics: Acoustics, picks: [Pick]) -> Outcome {
   if rounded.count_used(setup, acoustics, picks) < needed { return :refused(:inconsistent) }
   if not setup.contains(rounded.position) { return :refused(:outside_sample) }
   :located(rounded)
+}
+
+// A grid changes no refusal, and only rounds the position of the crack that's found without it.
+pub proof fn grid_only_rounds(setup: Setup, acoustics: Acoustics, picks: [Pick], step: F64) {
+  require picks.size == setup.sensors.size, acoustics.delays.size == picks.size
+  require setup.grid_step == 0.0, step > 0.0
+
+  spec plain = locate(setup, acoustics, picks)
+  spec gridded = locate(Setup { ..setup, grid_step: step }, acoustics, picks)
+
+  claim if plain is :refused(_) { identical(gridded, plain) }
+  claim if gridded is :located(rounded) {
+    plain is :located(fitted)
+      and identical(rounded.position, grid.nearest_point(fitted.position, step))
+      and identical(rounded.time, fitted.time)
+  }
 }
 
 // The search knows only one speed and no delays, so it's given the stretched sample, and times

@@ -8,6 +8,7 @@ must not panic
 import math
 import vectors { vec3 }
 import ./acoustics { Acoustics }
+import ./grid
 import ./locating { Crack, Refusal }
 import ./picking
 import ./setup { Point, Setup, is_in_sample }
@@ -182,6 +183,11 @@ pub fn analyze(setup: Setup, acoustics: Acoustics, event: [F32]) -> Report {
     result.location.sensors_used >= 5 and is_in_sample(setup, result.location.position)
   } else {
     result.location.is_blank()
+  }
+
+  // With a grid, every location is on it.
+  claim if result.location.status == Status.ok.code() and setup.grid_step != 0.0 {
+    grid.has_point(result.location.position, setup.grid_step)
   }
 
   // Five picks are enough to try for a location, and more than half have to agree with it.

@@ -115,7 +115,11 @@ pub fn Picked.report(self) -> Report {
   prove evidence.paths.size == paths.count(path => path is not none)
 
   match measuring.measure(evidence) {
-    :measured(speeds) => report_speeds(paths, speeds, evidence.tolerance)
+    :measured(speeds) => {
+      report = report_speeds(paths, speeds, evidence.tolerance)
+      prove report.measurement.paths_used == evidence.count_agreeing(speeds)
+      report
+    }
     :refused(refusal) => {
       status = refusal_status(refusal).code()
       measurement = Measurement {
