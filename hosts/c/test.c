@@ -166,6 +166,12 @@ static void test_bad_setup(Batch batch) {
   cracks_NothingOrBadArgument result = process_with(bad, batch);
   assert(result.kind == cracks_NothingOrBadArgument_failed);
   assert(result.failed == cracks_BadArgument_trace_size);
+
+  bad = setup;
+  bad.grid_step = -0.001;
+  result = process_with(bad, batch);
+  assert(result.kind == cracks_NothingOrBadArgument_failed);
+  assert(result.failed == cracks_BadArgument_grid_step);
 }
 
 typedef struct {
@@ -218,6 +224,42 @@ static void test_uniform_surveys(Batch whole) {
   for (size_t t = 0; t < THREADS; t++) pthread_join(threads[t], NULL);
   for (size_t e = 0; e < whole.events; e++) expect_same_event(whole, split, e);
   free_batch(split);
+}
+
+// Compares both locating calls on a grid with the answers that were fitted without one.
+static void test_grid(Batch fitted, double step) {
+  Batch gridded = new_batch(fitted.waveforms, fitted.events);
+  setup.grid_step = step;
+  process(&gridded);
+  test_uniform_surveys(gridded);
+  setup.grid_step = 0;
+
+  size_t outside = 0, inconsistent = 0;
+  for (size_t e = 0; e < fitted.events; e++) {
+    expect_rules_kept(gridded, e);
+    cracks_Location before = fitted.locations[e], after = gridded.locations[e];
+    if (before.status != cracks_Status_ok) {
+      expect_same_event(fitted, gridded, e);
+      continue;
+    }
+
+    cracks_Vec3F64 at = before.position;
+    at = (cracks_Vec3F64){round(at.x / step) * step, round(at.y / step) * step,
+                          round(at.z / step) * step};
+    if (after.status == cracks_Status_ok) {
+      assert(distance(after.position, at) == 0 && SAME(before, after, time));
+    } else if (after.status == cracks_Status_outside_sample) {
+      assert(hypot(at.x, at.y) > setup.radius || at.z > setup.height);
+      outside++;
+    } else {
+      assert(after.status == cracks_Status_inconsistent);
+      inconsistent++;
+    }
+  }
+
+  printf("a grid of %g mm lost %zu outside the sample and %zu as inconsistent\n", step * 1e3,
+         outside, inconsistent);
+  assert(outside + inconsistent <= fitted.events * 0.01);
 }
 
 // Measures a survey with a shot for each of the batch's events, and overwrites their waveforms.
@@ -287,6 +329,7 @@ int main(int argc, char **argv) {
   test_accuracy(batch, cracks);
   test_threads(batch);
   test_bad_setup(batch);
+  test_grid(batch, 0.001);
   test_bad_events(batch, waveforms);
   test_long_survey(batch, waveforms);
 
