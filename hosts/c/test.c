@@ -237,6 +237,10 @@ static void test_grid(Batch fitted, double step) {
   size_t outside = 0, inconsistent = 0;
   for (size_t e = 0; e < fitted.events; e++) {
     expect_rules_kept(gridded, e);
+    for (size_t i = e * SENSORS; i < (e + 1) * SENSORS; i++) {
+      assert(SAME(fitted.picks[i], gridded.picks[i], index));
+    }
+
     cracks_Location before = fitted.locations[e], after = gridded.locations[e];
     if (before.status != cracks_Status_ok) {
       expect_same_event(fitted, gridded, e);
@@ -260,6 +264,7 @@ static void test_grid(Batch fitted, double step) {
   printf("a grid of %g mm lost %zu outside the sample and %zu as inconsistent\n", step * 1e3,
          outside, inconsistent);
   assert(outside + inconsistent <= fitted.events * 0.01);
+  free_batch(gridded);
 }
 
 // Measures a survey with a shot for each of the batch's events, and overwrites their waveforms.
