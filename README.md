@@ -44,8 +44,8 @@ status other than `cracks_Status_ok`:
 | `flat` | a pick | The trace never changes |
 | `no_arrival` | a pick | The trace never stays above its noise for long enough |
 | `too_few_picks` | a location | Fewer than five sensors have a pick |
-| `inconsistent` | a location | No source was found that agrees with at least five of the picks and with more than half, or they look like interference |
-| `outside_sample` | a location | The best source is outside the cylinder, and the search found none inside that fits about as well |
+| `inconsistent` | a location | No source was found that agrees with at least five of the picks and with more than half, or they look like interference. With a grid, the crack's grid point has to pass the same checks |
+| `outside_sample` | a location | The best source is outside the cylinder, and the search found none inside that fits about as well. Or, with a grid, the crack's grid point is outside |
 | `ambiguous` | a location | Another place fits about as well, as when the sensors are in one ring |
 | `bad_time` | a location by surveys | The event's clock time isn't finite, and it has five picks or more |
 
@@ -83,6 +83,33 @@ of its cases. To carry on instead, make the call inside `cracks_TRY` (`stet doc 
 
 The library keeps no state, so threads may process separate batches at once. An event of 16 traces of
 2,048 samples takes about 0.2 ms on one core.
+
+## Reporting on a scan's grid
+
+To compare cracks with an X-ray scan, set the setup's **`grid_step`** to the scan's spacing, in meters:
+
+    setup.grid_step = 0.0005;
+
+At 0 there's no grid, and that's what an initializer that doesn't name the field gives. It's a new
+field, so recompile older callers. A step that's negative or isn't finite fails any of the three calls
+with `cracks_BadArgument_grid_step`. Otherwise it has no effect on measuring a survey.
+
+Both locating calls fit as they do without a grid, and then round each of x, y and z to the nearest
+multiple of the step. Halfway goes away from zero, and a step that's too fine to change a coordinate
+leaves it as it is. The crack's time stays as fitted. Its timing errors and RMS error are measured from
+the reported position, and so is which sensors count as used. Picks and speeds don't change, and an
+event that's refused without a grid is refused for the same reason with one.
+
+**A grid can lose cracks,** since the rules for a location hold of the position that's reported. If too
+few picks agree with a crack's grid point, it's `inconsistent`, and otherwise, if that point is outside
+the sample, it's `outside_sample`. It's never moved to another grid point. So keep the step under the
+distance that sound goes in `max_timing_error`. With two rings on a sample of 50 by 100 mm, where that
+was 2.5 mm, a grid lost this share of the simulated cracks that were located without one:
+
+| Step | 0.1 mm | 0.5 mm | 1 mm | 2 mm | 5 mm | 10 mm |
+|-|-|-|-|-|-|-|
+| `outside_sample` | 0.1% | 0.2% | 0.7% | 1.2% | 3.8% | 0.7% |
+| `inconsistent` | none | none | none | none | 1.9% | 53% |
 
 ## Following the speeds through a test
 
@@ -166,6 +193,13 @@ Proved, for all waveforms and setups, of the arrays that C is given:
   half of the picks. They also outnumber the picks in any span of twice `max_timing_error`, which are
   those that one instant could explain. The fit itself isn't proved to be inside or to have that many.
   That's checked on every call, and the proof is that no location gets past the check.
+- **With a grid,** the rules for a location hold of the rounded position, which is checked in the same
+  way. Each coordinate is a whole number times the step, as floating point multiplies them, unless it's
+  2^53 steps or more from zero, where the grid is finer than the floats. That the check for being inside
+  keeps out a NaN x or y is only tested. From the same picks, a crack has the time that it has without a
+  grid, and an event that's refused without one is refused for the same reason. Rounding moves a
+  coordinate of up to 10 m by at most 0.5001 steps, for steps from 1 nm to 10 m. Other sizes, and which
+  way halfway goes, are only tested. With no grid, the position is the fit's.
 - **A timing error** is the pick's time less that predicted arrival, or NaN if either is missing.
   The arrival allows for the sensor's delay. The travel time at two different speeds is only tested.
 - **A refused event's** position, time and RMS error are NaN, and none of its sensors is marked as used.
@@ -177,8 +211,9 @@ Proved, for all waveforms and setups, of the arrays that C is given:
   search allows for two speeds.
 - **A survey's speeds** are finite and positive. The paths marked as used are exactly those that agree
   with them, and they're at least five, more than half, and more than any one time after firing could
-  explain. As with a location, that's checked on every call, and the proof is that no speeds get past
-  the check. A path's timing error is as given above, and any other trace's is NaN.
+  explain. Their angles span 30° or more, whichever one of them is left out. As with a location, all
+  that is checked on every call, and the proof is that no speeds get past the check.
+  A path's timing error is as given above, and any other trace's is NaN.
 - **A refused survey** has NaN speeds and errors, and uses no path. It's `too_few_picks` exactly when
   it has fewer than five paths. The other two reasons follow the rules for the fits that the search
   finds. The search, the paths' angles, and telling that a best speed would be infinite are only tested.
@@ -198,6 +233,7 @@ Only tested, on synthetic recordings and never on real ones:
 - That the search finds a second place that fits about as well. It refines eight guesses, and can miss
   one: in a one-off comparison with refining every guess, it did for up to 0.3% of located events with
   twelve sensors in three rings, and about 4% with two rings that were only 2 mm apart.
+- That a grid has no effect on picks or speeds.
 - The RMS errors' values, which array a failed call names, the statuses' numbers, and the C interface,
   threads included (hosts/c/test.c, which test/hosts.sh runs).
 
@@ -214,6 +250,7 @@ Only tested, on synthetic recordings and never on real ones:
 | picking.stet | Finds a trace's first arrival |
 | baseline.stet | Follows a slowly moving baseline for the picker |
 | locating.stet | Accepts or refuses an event's best source |
+| grid.stet | Rounds a position to the scan's grid |
 | searching.stet, fitting.stet, linear.stet | Find candidate sources, and refine them by least squares |
 | measuring.stet | Accepts or refuses a survey's best speeds |
 | speed_searching.stet, speed_fitting.stet | Find candidate speeds, and refine them by least squares |
