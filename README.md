@@ -82,7 +82,8 @@ The program aborts if memory runs out, or if a `_describe` function is given a n
 of its cases. To carry on instead, make the call inside `cracks_TRY` (`stet doc C-API`).
 
 The library keeps no state, so threads may process separate batches at once. An event of 16 traces of
-2,048 samples takes about 0.2 ms on one core.
+2,048 samples takes about 0.2 ms on one core. Picking allocates about twice a trace's size, and more
+if `noise_size` is a large part of the trace.
 
 ## Reporting on a scan's grid
 
@@ -172,51 +173,48 @@ that it allocates is in proportion to its number of traces.
 
 ## What's proved, and what's tested
 
-Proved, for all waveforms and setups, of the arrays that C is given:
-- **Each call** fails exactly when an argument is wrong in one of the ways above, and then writes
-  nothing. It ends, and never panics. It does allocate memory, about twice a trace's size for each
-  event, and aborts if there's none.
+Proved, for all waveforms and setups:
+- **Each call** fails exactly when an argument is wrong, and then writes nothing. It ends, and never
+  crashes unless memory runs out.
 - **An event's results** depend only on the setup and its own waveforms, and with surveys, on the
-  delays and its own speeds. The rules below hold for both ways of locating, and with one speed
-  throughout, zero delays and a finite clock time, the two give identical results.
+  delays and its own speeds.
+- **Both locating calls** keep the rules below. With one speed throughout, zero delays and a finite
+  clock time, they give identical results.
 - **An event's speeds** come from the surveys on either side alone, and lie between theirs. At a
   survey's time, before the first or after the last, they're that survey's. If its clock time isn't
   finite, they're NaN, and it keeps its picks and is `bad_time` or `too_few_picks`.
 - **A pick** is a valid sample index, or is -1 with one of the three reasons. It's `not_finite` or
-  `flat` exactly when that's true of its trace. Any other trace is `no_arrival` exactly when no window
-  after the noise is at least half loud, by the setup's picker, and otherwise its pick is no later
-  than the end of the first such window. The proof allows any earlier sample: measuring the noise,
-  following the baseline, and how close the pick is to the true onset, are only tested.
-- **`too_few_picks`** is given exactly when fewer than five sensors have a pick.
-- **A location** is inside the sample. The sensors marked as used are exactly those whose picks are
-  within `max_timing_error` of the arrival that it predicts, and they're at least five, and more than
-  half of the picks. They also outnumber the picks in any span of twice `max_timing_error`, which are
-  those that one instant could explain. The fit itself isn't proved to be inside or to have that many.
-  That's checked on every call, and the proof is that no location gets past the check.
-- **With a grid,** the rules for a location hold of the rounded position, which is checked in the same
-  way. Each coordinate is a whole number times the step, as floating point multiplies them, unless it's
-  2^53 steps or more from zero, where the grid is finer than the floats. That the check for being inside
-  keeps out a NaN x or y is only tested. From the same picks, a crack has the time that it has without a
-  grid, and an event that's refused without one is refused for the same reason. Rounding moves a
-  coordinate of up to 10 m by at most 0.5001 steps, for steps from 1 nm to 10 m. Other sizes, and which
-  way halfway goes, are only tested. With no grid, the position is the fit's.
-- **A timing error** is the pick's time less that predicted arrival, or NaN if either is missing.
-  The arrival allows for the sensor's delay. The travel time at two different speeds is only tested.
-- **A refused event's** position, time and RMS error are NaN, and none of its sensors is marked as used.
-- **Given the sources that the search finds,** an event is located, or refused with the reason, as the
-  rules in NOTES.md say. The proof stops at the search: one that found nothing would meet it, and
-  refuse every event. It also takes as given the picks' conversion to lengths, the sources' costs and
-  order, how many picks agree with each, how much the layout magnifies errors, and that the picks at
-  one instant aren't overcounted. Those are only tested, as is the stretching of the axis by which the
-  search allows for two speeds.
-- **A survey's speeds** are finite and positive. The paths marked as used are exactly those that agree
-  with them, and they're at least five, more than half, and more than any one time after firing could
-  explain. Their angles span 30° or more, whichever one of them is left out. As with a location, all
-  that is checked on every call, and the proof is that no speeds get past the check.
-  A path's timing error is as given above, and any other trace's is NaN.
-- **A refused survey** has NaN speeds and errors, and uses no path. It's `too_few_picks` exactly when
-  it has fewer than five paths. The other two reasons follow the rules for the fits that the search
-  finds. The search, the paths' angles, and telling that a best speed would be infinite are only tested.
+  `flat` exactly when that's true of its trace. Any other trace gets a pick exactly when at least half
+  of some window after the noise is loud, and the pick is no later than the end of the first such
+  window. Which samples count as loud, and that the pick isn't too early, are only tested.
+- **A location** is inside the sample. The sensors marked as used are exactly those whose timing errors
+  are within `max_timing_error`. They're at least five, more than half of the picks, and more than
+  interference at any one instant could explain.
+- **With a grid,** the rules for a location hold of the reported position, and each coordinate is a
+  multiple of the step, as nearly as floating point allows. For the same picks, a grid never changes a
+  crack's time, and an event that's refused without one is refused for the same reason. With no grid,
+  the position is the fit's. That the reported grid point is the nearest one is only tested.
+- **A survey's speeds** are finite and positive. The paths marked as used are exactly those whose timing
+  errors are within `max_timing_error`. They're at least five, more than half of the paths, and more
+  than crosstalk at any one time after firing could explain.
+- **A survey's span** has to be 30° or more, whichever one agreeing path is left out. It's proved that
+  no survey is `ok` without passing that check. Choosing the paths for it, and measuring their angles
+  and span, are only tested.
+- **A timing error** is the pick's time less the arrival that the reported location or speeds predict,
+  delays included. It's NaN if there's no pick, and for a sensor's own shot.
+- **A refused event or survey** has NaN for its position, time, measured speeds and errors, and nothing
+  is marked as used. It's `too_few_picks` exactly when it has fewer than five picks, or five paths.
+
+Those rules share three limits:
+- **The searches aren't proved.** Each location and each survey's speeds are checked on every call, and
+  the proof is that nothing gets past the checks. A search that found nothing would meet it, and refuse
+  everything.
+- **The other reasons for a refusal are only partly proved.** `inconsistent`, `outside_sample` and
+  `ambiguous` follow the rules here and in NOTES.md, but the figures that those rules use are only
+  tested. They include each fit's cost, how many picks agree with it, how much the layout magnifies
+  errors, and whether a best speed would be infinite. So a good event or survey isn't proved to be kept.
+- **The travel time at two different speeds is only tested.** Timing errors rest on it, and so does
+  which sensors or paths count as used.
 
 Only tested, on synthetic recordings and never on real ones:
 - That picks and locations are accurate, that the search finds good events, and that the sensors it
@@ -233,7 +231,7 @@ Only tested, on synthetic recordings and never on real ones:
 - That the search finds a second place that fits about as well. It refines eight guesses, and can miss
   one: in a one-off comparison with refining every guess, it did for up to 0.3% of located events with
   twelve sensors in three rings, and about 4% with two rings that were only 2 mm apart.
-- That a grid has no effect on picks or speeds.
+- That a grid has no effect on picks or speeds, and that a location's x and y are never NaN.
 - The RMS errors' values, which array a failed call names, the statuses' numbers, and the C interface,
   threads included (hosts/c/test.c, which test/hosts.sh runs).
 
