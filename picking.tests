@@ -1,3 +1,4 @@
+import math { tau }
 import random
 import ./synthetic { add_drift, add_hum, add_ringing, alternating, noise, seeds }
 
@@ -256,6 +257,32 @@ test "a hum isn't an arrival, and doesn't hide one, even with spikes on it" {
   trace[60] = 5000.0
   trace[300] = 5000.0
   expect_only_an_arrival_is_picked(trace)
+}
+
+fn add_spike(edit trace: [F32], height: F64) {
+  for edit sample in trace { sample += F32(height) }
+}
+
+// Adds ringing that starts at its peak.
+fn add_wave(edit trace: [F32], amplitude: F64) {
+  for age in 0..trace.size {
+    trace[age] += F32(amplitude * (tau * F64(age) / 20.0).cos() * (-F64(age) / 150.0).exp())
+  }
+}
+
+fn Picker.expect_first_wave_is_picked(self, take trace: List<F32>, onset: Int) {
+  expect @pick(trace) == :absent(:no_arrival)
+  for (start, amplitude) in [(onset, 20.0), (onset + 60, 100.0)] {
+    add_wave(edit trace[start..], amplitude)
+    expect @pick(trace) is :at(index) and (index - onset).abs() <= 3
+  }
+}
+
+test "a hum and a low spike in the noise don't together hide an arrival" {
+  var trace = alternating(2048)
+  add_hum(edit trace, 30.0, 2000.0)
+  add_spike(edit trace[70..82], 15.0)
+  Picker {}.expect_first_wave_is_picked(trace, 1000)
 }
 
 // The slowly moving baselines that README.md promises to handle, at their limits and within them.
