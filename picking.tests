@@ -340,6 +340,31 @@ test "on any slow drift or hum, spikes in the noise and after it are still passe
   expect good >= 95
 }
 
+// Checks README.md's two figures on a hundred traces, each with a spike somewhere in its noise.
+fn Picker.expect_promised_figures(self, wander: Wander, spike_height: F64, spike_size: Size) {
+  var false_picks = 0, good = 0
+  for seed in seeds(100) {
+    var rng = random.new(seed), trace = wander.with_noise(edit rng)
+    start = rng.between(0, @noise_size - spike_size)
+    sign = if rng.chance(0.5) { -1.0 } else { 1.0 }
+    add_spike(edit trace[start..start + spike_size], sign * spike_height)
+    false_picks += Int(@pick(trace) != :absent(:no_arrival))
+
+    onset = @noise_size + rng.between(32, 1800)
+    add_ringing(edit trace[..onset + 100], F64(onset) - rng.float(), 20.0)
+    good += Int(@pick(trace) is :at(index) and (index - onset).abs() <= 3)
+  }
+
+  expect false_picks <= 2
+  expect good >= 90
+}
+
+// Each height is counted apart, since only a narrow band of them may do harm.
+test "the figures for a drift or hum hold with a spike of each height and length in the noise" {
+  height = each(3.0, 5.0, 7.0, 10.0, 14.0, 20.0, 30.0, 1e4)
+  Picker {}.expect_promised_figures(each(Wander.all), height, each(1, 8, 12, 15))
+}
+
 test "a drift that begins after a long steady stretch isn't an arrival" {
   var trace = noise(100_000, 1)
   add_drift(edit trace[95_000..], 30.0)
