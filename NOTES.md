@@ -16,7 +16,8 @@
 7. More than half of an event's picks agree with its location.
 8. A pick is `not_finite` or `flat`, and an event is `too_few_picks`, exactly when that's true.
 9. A reported crack explains more of its event's picks than any one instant does.
-10. A slow drift or hum, within README.md's limits, neither makes an arrival nor hides one.
+10. A slow drift or hum, within README.md's limits, neither makes an arrival nor hides one, even with a
+    short spike.
 11. Every rule about locations holds for those found by surveys too. With one speed throughout, zero
     delays and finite clock times, the answers are exactly those of `process`.
 12. An event's speeds lie between those of the surveys on either side, ends included, and no other

@@ -70,8 +70,9 @@ that sample, it's 3.6 µs after.
 - a hum of up to 30 deviations, with a period of 2,000 samples or more, which is 5 kHz at 10 MHz.
 
 On either, in white noise, at most 1 trace in 50 of noise alone gets a pick, and at least 9 in 10 sharp
-arrivals of 20 deviations or more are picked within three samples. Beyond those limits, the baseline can
-be picked as an arrival:
+arrivals of 20 deviations or more are picked within three samples. That also holds with one spike, of any
+height and up to 15 samples, among the first `noise_size`. Beyond those limits, the baseline can be
+picked as an arrival:
 - A sudden step of about three deviations or more can be, and so can a faster hum. At 30 deviations, a
   period of 1,000 samples gave a sixth of traces a pick, and one of 500 gave nine in ten.
 - The limits are in deviations, so a trace without noise has no room to drift, and where the noise is

@@ -35,9 +35,13 @@ const samples_per_spike = 8
 // of them reach. For Gaussian noise, that's about 4.6 deviations.
 const spike_reaches = 3.0
 
-// The noise slopes if it rises or falls by this many standard errors of its mean in half of its
-// length. White noise hardly ever does that by chance, and colored noise seldom does.
-const clear_rise_errors = 12.0
+// A slope is only tried if the noise rises or falls by this many standard errors of its mean in
+// half of its length. That saves time, and has to stay low, since a spike can swell those errors.
+const min_rise_errors = 4.0
+
+// A slope is clear if the scatter that it explains is this many standard errors of what's left.
+// White noise hardly ever does that by chance, and colored noise seldom does.
+const clear_slope_errors = 9.0
 
 // The baseline is steered this many times in a window, so that it's too slow to follow the signal,
 // but never by fewer samples than it takes to average out the noise.
@@ -124,12 +128,13 @@ fn measure_noise(samples: [F32]) -> Noise {
   steady = measure_along(values, 0.0)
   half = values.size / 2
   rise = median(List.filled_by(half, index => values[half + index] - values[index]))
-  standard_error = steady.deviation / F64(values.size).sqrt()
-  if rise.abs() <= clear_rise_errors * standard_error { return steady }
+  if rise.abs() <= min_rise_errors * steady.standard_error(values.size) { return steady }
 
-  // Noise that has only a few levels can give a median rise with no slope at all.
+  // A slope can hide a spike from the steady measure, so it's judged by the sloping one's errors.
   sloping = measure_along(values, rise / F64(half))
-  if sloping.deviation < steady.deviation { sloping } else { steady }
+  explained = steady.deviation.powi(2) - sloping.deviation.powi(2)
+  is_clear = explained > (clear_slope_errors * sloping.standard_error(values.size)).powi(2)
+  if is_clear { sloping } else { steady }
 }
 
 // Leaves out spikes, which would hide the arrivals that follow them. It finds them by rank, since
@@ -166,6 +171,8 @@ fn mean_and_deviation(values: [F64]) -> (F64, F64) {
   variance = math.sum_of(values, value => (value - mean).powi(2)) / count
   (mean, variance.sqrt())
 }
+
+fn Noise.standard_error(self, count: Size) -> F64 { @deviation / F64(count).sqrt() }
 
 fn Noise.is_exceeded(self, offset: F64, deviations: F64) -> Bool {
   offset.abs() > deviations * @deviation
