@@ -285,6 +285,13 @@ test "a hum and a low spike in the noise don't together hide an arrival" {
   Picker {}.expect_first_wave_is_picked(trace, 1000)
 }
 
+test "a hum in a long noise_size doesn't hide an arrival, with or without a spike" {
+  var trace = alternating(2048)
+  add_hum(edit trace, 30.0, 2000.0)
+  add_spike(edit trace[70..82], each(0.0, 15.0))
+  Picker { noise_size: each(768, 1000, 1500) }.expect_first_wave_is_picked(trace, 1600)
+}
+
 // The slowly moving baselines that README.md promises to handle, at their limits and within them.
 type Wander = steepest_drift | any_drift | fastest_hum | any_hum
 
