@@ -295,8 +295,8 @@ test "a hum in a long noise_size doesn't hide an arrival, with or without a spik
 // The slowly moving baselines that README.md promises to handle, at their limits and within them.
 type Wander = steepest_drift | any_drift | fastest_hum | any_hum
 
-fn Wander.with_noise(self, edit rng: random.Rng) -> List<F32> {
-  var trace = List.filled_by(2048, _ => F32(rng.normal()))
+fn Wander.with_noise(self, edit rng: random.Rng, size: Size = 2048) -> List<F32> {
+  var trace = List.filled_by(size, _ => F32(rng.normal()))
   sign = if rng.chance(0.5) { -1.0 } else { 1.0 }
   match self {
     :steepest_drift => add_drift(edit trace, sign * 30.0)
@@ -351,7 +351,7 @@ test "on any slow drift or hum, spikes in the noise and after it are still passe
 fn Picker.expect_promised_figures(self, wander: Wander, spike_height: F64, spike_size: Size) {
   var false_picks = 0, good = 0
   for seed in seeds(100) {
-    var rng = random.new(seed), trace = wander.with_noise(edit rng)
+    var rng = random.new(seed), trace = wander.with_noise(edit rng, @noise_size + 1920)
     start = rng.between(0, @noise_size - spike_size)
     sign = if rng.chance(0.5) { -1.0 } else { 1.0 }
     add_spike(edit trace[start..start + spike_size], sign * spike_height)
@@ -370,6 +370,11 @@ fn Picker.expect_promised_figures(self, wander: Wander, spike_height: F64, spike
 test "the figures for a drift or hum hold with a spike of each height and length in the noise" {
   height = each(3.0, 5.0, 7.0, 10.0, 14.0, 20.0, 30.0, 1e4)
   Picker {}.expect_promised_figures(each(Wander.all), height, each(1, 8, 12, 15))
+}
+
+test "the figures for a drift or hum hold at each noise_size, with or without a spike" {
+  picker = Picker { noise_size: each(129, 200, 400, 768, 1000, 1500, 2048) }
+  picker.expect_promised_figures(each(Wander.all), each(0.0, 7.0, 14.0, 1e4), 15)
 }
 
 test "a drift that begins after a long steady stretch isn't an arrival" {
@@ -414,6 +419,28 @@ test "on a steady baseline, noise below the signal's frequency seldom gives a pi
   })
 
   expect false_picks <= 8
+}
+
+test "with a long noise_size, at most 1 trace in 50 of noise that wanders gets a pick" {
+  false_picks = seeds(500).count(seed => {
+    var trace = noise(3100, seed)
+    for index in 1..trace.size { trace[index] += 0.9 * trace[index - 1] }
+    Picker { noise_size: 1000 }.pick(trace[100..]) is :at(_)
+  })
+
+  expect false_picks <= 10
+}
+
+test "on a steady baseline, faint arrivals are picked after a long noise_size too" {
+  picker = Picker { noise_size: each(400, 2048) }
+  (amplitude, least) = each((5.0, 148), (6.0, 196))
+  good = seeds(200).count(seed => {
+    var trace = noise(2400, seed)
+    add_ringing(edit trace, 2100.0, amplitude)
+    picker.pick(trace) is :at(index) and (index - 2100).abs() <= 3
+  })
+
+  expect good >= least
 }
 
 test "noise of two levels has no slope, though its halves are out of step" {
