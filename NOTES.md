@@ -17,7 +17,7 @@
 8. A pick is `not_finite` or `flat`, and an event is `too_few_picks`, exactly when that's true.
 9. A reported crack explains more of its event's picks than any one instant does.
 10. A slow drift or hum, within README.md's limits, neither makes an arrival nor hides one, even with a
-    short spike.
+    short spike or a long `noise_size`.
 11. Every rule about locations holds for those found by surveys too. With one speed throughout, zero
     delays and finite clock times, the answers are exactly those of `process`.
 12. An event's speeds lie between those of the surveys on either side, ends included, and no other
@@ -43,7 +43,8 @@
   that long can be picked if loud noise shares its window, and any spike is taken for the start of an
   arrival that follows it within about its own length.
 - Spikes that fill more than an eighth of the first `noise_size` samples are measured as noise, and
-  can hide the arrival, or leave a later wave to be picked.
+  can hide the arrival, or leave a later wave to be picked. On a drift or hum, so can one spike that's
+  longer than 15 samples, however long `noise_size` is, and it can also make the baseline be picked.
 - A sample is loud by its distance from the baseline, which is found from the noise and the samples
   before it. A pick, `flat` and `not_finite` all refer to the trace as it was given.
 - An arrival that comes well inside the first `noise_size` samples is missed, or picked late.

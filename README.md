@@ -55,7 +55,9 @@ Two settings matter most:
   about twice this can be kept, and moves the location. Where few other sensors check it, as when
   only five have picks, so can one that's much further off.
 - **`picker.noise_size`** is how many samples at the start of each trace are known to be noise. It's
-  128 in `cracks_Picker_standard()`, and the recorder's pre-trigger has to be longer.
+  128 in `cracks_Picker_standard()`, and the recorder's pre-trigger has to be longer. More helps with
+  noise that wanders. At 1,000, where each sample has a correlation of 0.9 with the one before, at most
+  1 trace in 50 of noise alone gets a pick in the next 2,000 samples. At 128, about one in eight does.
 
 **Two rings have a blind spot.** Electrical interference reaches every channel at once, and so does
 the sound of a crack that's equally far from every sensor. The picks can't tell them apart, so both are
@@ -70,9 +72,9 @@ that sample, it's 3.6 µs after.
 - a hum of up to 30 deviations, with a period of 2,000 samples or more, which is 5 kHz at 10 MHz.
 
 On either, in white noise, at most 1 trace in 50 of noise alone gets a pick, and at least 9 in 10 sharp
-arrivals of 20 deviations or more are picked within three samples. That also holds with one spike, of any
-height and up to 15 samples, among the first `noise_size`. Beyond those limits, the baseline can be
-picked as an arrival:
+arrivals of 20 deviations or more are picked within three samples. That holds for any `noise_size` from 128 to
+2,048, and with one spike among those samples, of any height and up to 15 samples long. Beyond those
+limits, the baseline can be picked as an arrival:
 - A sudden step of about three deviations or more can be, and so can a faster hum. At 30 deviations, a
   period of 1,000 samples gave a sixth of traces a pick, and one of 500 gave nine in ten.
 - The limits are in deviations, so a trace without noise has no room to drift, and where the noise is

@@ -73,6 +73,19 @@ pub fn Baseline.after(self, sample: F32) -> Baseline {
   }
 }
 
+// Returns how far each of these samples is above the line that the ones before it have steered.
+pub fn Baseline.line_errors(self, samples: [F32]) -> List<F64> {
+  claim result.size == samples.size
+
+  var baseline = self, errors = List.filled(samples.size, 0.0)
+  for index, sample in samples {
+    errors[index] = F64(sample) - baseline.level
+    baseline = baseline.after(sample)
+  }
+
+  errors
+}
+
 // All errors beyond the reach cost the same, so that no spike decides between the guesses.
 fn Baseline.cost(self, error: F64) -> F64 {
   if error.powi(2) < @max_cost { error.powi(2) } else { @max_cost }

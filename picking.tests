@@ -387,7 +387,7 @@ test "the slope of the noise isn't measured as noise" {
   var trace = alternating(128)
   rise = each(-200.0, 200.0)
   add_drift(edit trace, rise)
-  Noise { level, slope, deviation } = measure_noise(trace)
+  Noise { level, slope, deviation } = Picker {}.measure_noise(trace)
   expect level.is_near(0.0, 1e-5) and slope.is_near(rise / 2048.0, 1e-7)
   expect deviation.is_near(1.0, 1e-5)
 }
@@ -444,5 +444,6 @@ test "on a steady baseline, faint arrivals are picked after a long noise_size to
 }
 
 test "noise of two levels has no slope, though its halves are out of step" {
-  expect measure_noise(alternating(130)) == Noise { level: 0.0, slope: 0.0, deviation: 1.0 }
+  expect Picker {}.measure_noise(alternating(130))
+    == Noise { level: 0.0, slope: 0.0, deviation: 1.0 }
 }
