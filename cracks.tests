@@ -389,6 +389,49 @@ test "a refused survey keeps its picks, and has no number that could pass for a 
   expect timing_errors.all(error => error.seconds.is_nan() and error.is_used == 0)
 }
 
+const capped_ring = ring(8, 0.05) + [vec3(0.0, 0.0, 0.0), vec3(0.0, 0.0, 0.1)]
+
+// The picks when each of `capped_ring` fires, and the top cap is 3 microseconds late.
+fn late_cap_indexes() -> List<Int> {
+  List.filled_by(100, trace => {
+    (low, high) = (min(trace / 10, trace % 10), max(trace / 10, trace % 10))
+    if low == high { return -1 }
+    if high < 8 { return [248, 288, 315, 325, 315, 288, 248][high - low - 1] }
+    if low == 8 { return 430 }
+    if high == 8 { 318 } else { 348 }
+  })
+}
+
+fn measure_capped_ring(indexes: [Int], top_delay: F64) -> Measured {
+  shots = List.filled_by(10, sensor => Shot { sensor, time: 2e-5 })
+  setup = Setup { ..two_ring_setup(), sensors: capped_ring }
+  measure(indexes, shots, List.filled(9, 0.0) + [top_delay], setup)
+}
+
+test "with one ring, a late end cap can't be told from the other, so the survey is ambiguous" {
+  Measured { picks, measurement, .. } = measure_capped_ring(late_cap_indexes(), 0.0)
+  expect measurement.status == Status.ambiguous.code()
+  expect measurement.speeds.along.is_nan() and measurement.speeds.across.is_nan()
+  expect picks.map(pick => pick.index) == late_cap_indexes()
+}
+
+test "a late end cap does no harm if its delay is given, or if it's dead" {
+  var indexes = late_cap_indexes()
+  expect measure_capped_ring(indexes, 3e-6).gives(4993.0, 4010.0, 90)
+  for other in 0..10 { (indexes[10 * other + 9], indexes[90 + other]) = (-1, -1) }
+  expect measure_capped_ring(indexes, 0.0).gives(4990.0, 4011.0, 72)
+}
+
+test "with two rings, the other sensors outvote one that's late both ways" {
+  var indexes = shot_indexes()
+  for other in 0..7 {
+    indexes[8 * other + 7] += 30
+    indexes[56 + other] += 30
+  }
+
+  expect measure_first_shots(indexes).gives(5015.0, 4011.0, 42)
+}
+
 test "sensors may fire in any order, at any time and more than once, with any delays" (seed: u64) {
   var rng = random.new(seed)
   (speeds, delays) = (speeds_apart(edit rng), random_delays(8, edit rng))
