@@ -3,7 +3,7 @@
 must not panic
 
 import ./acoustics { Speeds }
-import ./speed_fitting { Evidence, Ray }
+import ./speed_fitting { Evidence, Fit, Ray }
 import ./speed_searching
 
 pub type Outcome = measured(Speeds) | refused(Refusal)
@@ -29,6 +29,10 @@ spec fn Outcome.is_due(self, evidence: Evidence) -> Bool {
   best = supported.first() else return self is :refused(:inconsistent)
   angles = agreeing_degrees(evidence, best.speeds)
   if not spans_without_any_one(angles) { return self is :refused(:ambiguous) }
+  if supported.any(fit => is_close_second(evidence, fit, best)) {
+    return self is :refused(:ambiguous)
+  }
+
   self is :measured(speeds) and identical(speeds, best.speeds)
 }
 
@@ -38,6 +42,13 @@ spec fn is_supported(evidence: Evidence, speeds: Speeds) -> Bool {
     and 2 * agreeing > evidence.paths.size
     and agreeing > count_crosstalk(evidence)
     and is_physical(evidence, speeds)
+}
+
+spec fn is_close_second(evidence: Evidence, fit: Fit, best: Fit) -> Bool {
+  fit.cost <= 1.1 * best.cost + 0.5 and any path in evidence.agreeing(best.speeds) {
+    gap = fit.speeds.travel_time(path.offset) - best.speeds.travel_time(path.offset)
+    gap.abs() > 2.0 * evidence.tolerance
+  }
 }
 
 // Says whether the angles span 30°, and still do whichever one is left out.

@@ -152,3 +152,24 @@ test "a survey whose lone path needs an infinite speed keeps its reason" {
   evidence.paths.push(Ray { offset: vec3(0.02, 0.0, 0.04), elapsed: 4.9e-6, delay: 0.0 })
   expect measure(evidence) == :refused(reason)
 }
+
+test "no sensor that's far too late or early gives an ok survey a wrong speed" (seed: u64) {
+  var rng = random.new(seed)
+  middle = ring(rng.between(4, 12), 0.04 + 0.02 * rng.float())
+  layout = each(middle + [vec3(0.0, 0.0, 0.0), vec3(0.0, 0.0, 0.1)], two_rings)
+  truth = speeds_apart(edit rng)
+  wrong = layout.size - 1 - rng.below(3)
+  lateness = (2e-6 + 4e-6 * rng.float()) * if rng.chance(0.3) { -1.0 } else { 1.0 }
+
+  var evidence = exact_survey(layout, truth)
+  for index in 0..evidence.paths.size {
+    (from, other) = (index / (layout.size - 1), index % (layout.size - 1))
+    is_wrong = from == wrong or other + Int(other >= from) == wrong
+    evidence.paths[index].elapsed += 1e-7 * (rng.float() - 0.5) + F64(Int(is_wrong)) * lateness
+  }
+
+  match measure(evidence) {
+    :measured(speeds) => expect is_near_speeds(speeds, truth, 100.0)
+    :refused(reason) => expect reason == :ambiguous and layout != two_rings
+  }
+}
