@@ -29,6 +29,7 @@
 15. With no grid, a crack is reported just where it was fitted. An event that's refused without a grid
     is refused for the same reason with one.
 16. A measured survey's span of 30° never rests on one path.
+17. No survey is `ok` when the search has found a rival.
 
 ## Other rules
 - The speeds of sound are the same everywhere in the sample. For `process` they're also the same in
@@ -88,8 +89,8 @@
   another, and whether or not the firing sensor has a pick of its own.
 - A path that doesn't agree keeps its timing error. A refused survey's timing errors and RMS error
   are NaN.
-- If several pairs of speeds agree with enough paths, the one that costs least is measured. A path
-  costs what a pick does.
+- A survey's rival needn't span 30° itself. Paths that span less leave a speed nearly free, so wherever
+  the search stops counts as their best fit.
 - Only speeds that are the best fit to their own agreeing paths count as found. So a survey is
   `inconsistent` if that fit loses a path that it needs, or if the paths span 30° or more and their
   best speed would be infinite, even where that span rests on one path.

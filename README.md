@@ -157,10 +157,21 @@ keeps its picks, has NaN speeds, and gets the first of these that applies, which
 |-|-|
 | `too_few_picks` | There are fewer than five paths |
 | `inconsistent` | No speeds were found that agree with at least five paths, with more than half, and with more than any one time after firing does, which would be crosstalk |
-| `ambiguous` | The agreeing paths' angles to the axis span less than 30°, as when the sensors are in one ring, or would without one of those paths |
+| `ambiguous` | The agreeing paths' angles to the axis span less than 30°, as when the sensors are in one ring, or would without one of those paths. Or the search found a rival |
 
 So one stray pick can't make up that span. **Two stray picks that agree still can,** and then the survey
 is `ok` with a wrong speed. Keep several sensors working in each ring.
+
+A path costs the square of its timing error over `max_timing_error`, and at most 1, and the best pair of
+speeds is the one that costs least. A rival is another pair that:
+- is the best fit to its own agreeing paths, and has enough of them not to be `inconsistent`;
+- costs at most 1.1 times the best pair's cost, plus 0.5;
+- predicts, for some path that agrees with the best pair, a time that's more than twice
+  `max_timing_error` from the best pair's.
+
+That happens with one ring and two end caps if one cap is late, since the picks can't tell which is
+right. **A sensor that's only slightly late can still bend a speed,** and the survey is `ok`. That's when
+it's late by up to about twice `max_timing_error`, so give each sensor's delay.
 
 Interference and crosstalk bypass the delays, so they're judged on the picks as recorded. Delays can
 therefore move the blind spot of two rings.
@@ -203,6 +214,8 @@ Proved, for all waveforms and setups:
 - **A survey's span** has to be 30° or more, whichever one agreeing path is left out. It's proved that
   no survey is `ok` without passing that check. Choosing the paths for it, and measuring their angles
   and span, are only tested.
+- **No survey is `ok`** if one of the fits that the search found is a rival. That the search finds a
+  rival where there is one, and that each fit is the best for its own paths, are only tested.
 - **A timing error** is the pick's time less the arrival that the reported location or speeds predict,
   delays included. It's NaN if there's no pick, and for a sensor's own shot.
 - **A refused event or survey** has NaN for its position, time, measured speeds and errors, and nothing

@@ -14,6 +14,13 @@ const min_paths = 5
 // Paths whose angles to the axis are closer together than this can't tell the two speeds apart.
 const min_span_degrees = 30.0
 
+// A fit is a rival to the best one if it costs at most this many times as much, plus the margin.
+const rival_factor = 1.1
+const rival_margin = 0.5
+
+// Speeds whose times are within this many tolerances of each other count as one answer.
+const same_speeds_tolerances = 2.0
+
 // Times that are just two tolerances apart can be rounded to this fraction more, depending on where
 // they are in their traces.
 const time_rounding = 1e-9
@@ -96,7 +103,19 @@ pub fn measure(evidence: Evidence) -> Outcome {
 
   best = fits.first() else return :refused(:inconsistent)
   if not has_firm_span(agreeing_degrees(evidence, best.speeds)) { return :refused(:ambiguous) }
+  if fits.any(fit => is_rival(evidence, fit, best)) { return :refused(:ambiguous) }
   :measured(best.speeds)
+}
+
+fn is_rival(evidence: Evidence, fit: Fit, best: Fit) -> Bool {
+  claim result == is_close_second(evidence, fit, best)
+
+  if not (fit.cost <= rival_factor * best.cost + rival_margin) { return false }
+  paths = evidence.agreeing(best.speeds)
+  paths.any(path => {
+    gap = fit.speeds.travel_time(path.offset) - best.speeds.travel_time(path.offset)
+    gap.abs() > same_speeds_tolerances * evidence.tolerance
+  })
 }
 
 // Returns the most paths whose picks are within the tolerance of one time after firing.

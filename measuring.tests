@@ -173,3 +173,36 @@ test "no sensor that's far too late or early gives an ok survey a wrong speed" (
     :refused(reason) => expect reason == :ambiguous and layout != two_rings
   }
 }
+
+// Returns a ring's 12 paths, and some along the axis that are on time or `lateness` late. Each of
+// the two groups gives a speed, whose cost is the size of the other group.
+fn split_survey(on_time: Size, late: Size, lateness: F64) -> Evidence {
+  var evidence = exact_survey(ring(4, 0.03), loaded)
+  axial = path_at(0.0, 2e-5)
+  evidence.paths += List.filled(on_time, axial)
+  evidence.paths += List.filled(late, Ray { ..axial, elapsed: 2e-5 + lateness })
+  evidence
+}
+
+test "a rival costs at most 1.1 times as much as the best speeds, plus 0.5" {
+  (on_time, late) = each((7, 6), (18, 16))
+  expect measure(split_survey(on_time, late, 3e-6)) == :refused(:ambiguous)
+  expect is_loaded(measure(split_survey(on_time - 2, late - 2, 3e-6)))
+}
+
+test "a rival is over twice the limit from the best speeds, on a path that agrees with those" {
+  expect measure(split_survey(11, 10, 1.01e-6)) == :refused(:ambiguous)
+
+  var evidence = split_survey(11, 10, 0.99e-6)
+  evidence.paths.push(Ray { ..path_at(0.0, 4e-5), elapsed: 1e-4 })
+  expect is_loaded(measure(evidence))
+}
+
+test "a rival has to agree with more than half of the paths" {
+  var evidence = split_survey(11, 10, 3e-6)
+  impossible = Ray { ..path_at(90.0, 1e-5), elapsed: -1e-5 }
+  evidence.paths += List.filled(10, impossible)
+  expect measure(evidence) == :refused(:ambiguous)
+  evidence.paths.push(impossible)
+  expect is_loaded(measure(evidence))
+}

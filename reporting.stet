@@ -35,7 +35,7 @@ export fn Status.describe_survey(self) -> Str {
   match self {
     :too_few_picks => "there are fewer than five paths"
     :inconsistent => "too few of the paths agree on the speeds"
-    :ambiguous => "the paths' angles to the axis are too much alike"
+    :ambiguous => "the paths' angles to the axis are too much alike, or other speeds fit as well"
     else => @description
   }
 }
