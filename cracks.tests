@@ -529,6 +529,28 @@ test "a grid point that only four sensors agree with isn't reported" {
   expect is_refused(run_on_grid(scanned_crack, 7e-3).locations[0], :inconsistent)
 }
 
+test "a grid point on the top is inside, though 102 steps come to just over the height" {
+  event = traces_picked_at([345, 356, 362, 352, 276, 297, 293, 270])
+  location = run(Setup { ..grid_setup(1e-3), height: 0.102 }, event, 1).locations[0]
+  expect summarize(location) == "(13.00, -3.00, 102.00) mm at 19.97 us, 8 sensors, rms 0.058 us"
+  expect location.position.z <= 0.102
+
+  shorter = Setup { ..grid_setup(1e-3), height: 0.1019999 }
+  expect is_refused(run(shorter, event, 1).locations[0], :outside_sample)
+}
+
+test "a grid point on the wall is inside, though its steps come to just over the radius" {
+  layout = two_rings.map(sensor => vec3(0.6 * sensor.x, 0.6 * sensor.y, sensor.z))
+  setup = Setup { ..grid_setup(1e-3), radius: 0.015, sensors: layout }
+  event = traces_picked_at([266, 263, 280, 282, 220, 244, 263, 249])
+  location = run(setup, event, 1).locations[0]
+  expect summarize(location) == "(9.00, 12.00, 60.00) mm at 19.99 us, 8 sensors, rms 0.035 us"
+  expect location.position.x.hypot(location.position.y) <= 0.015
+
+  narrower = Setup { ..setup, radius: 0.0149999 }
+  expect is_refused(run(narrower, event, 1).locations[0], :outside_sample)
+}
+
 test "locating by surveys reports on the grid too" {
   event = traces_picked_at([335, 346, 357, 346, 284, 311, 311, 284])
   var found = surveyed_garbage(16, 2)
