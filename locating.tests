@@ -559,6 +559,39 @@ test "a crack may be rounded onto the surface from inside, but not from outside"
   expect locate_through(setup, acoustics, surface + outward) == :refused(:outside_sample)
 }
 
+// Sizes are whole numbers of micrometers, so the test knows what's on the surface with no rounding.
+test "at any size and step, a grid point on the surface is reported, and is never outside" (
+  seed: u64,
+) {
+  var rng = random.new(seed)
+  micrometers = rng.between(1, 2000)
+  (a, b) = (rng.between(2, 9), rng.between(0, 9))
+  (x, y, wall, top) = (a * a - b * b, -2 * a * b, a * a + b * b, 3 * (a * a + b * b) + rng.below(9))
+  step = F64(micrometers) / 1e6
+  (radius, height) = (F64(wall * micrometers) / 1e6, F64(top * micrometers) / 1e6)
+
+  (on_wall, on_top) = each((true, false), (false, true), (true, true))
+  surface = vec3(F64(x * Int(on_wall)), F64(y * Int(on_wall)), F64(if on_top { top } else { wall }))
+    .scale(step)
+  source = surface - (surface - vec3(0.0, 0.0, height / 2.0)).normalize_or_zero().scale(0.2 * step)
+  layout =
+    sensors.map(at => vec3(at.x * radius / 0.025, at.y * radius / 0.025, at.z * height / 0.1))
+
+  // Sound is as slow as the sample is small, so the picks are as fine as ever.
+  speed = synthetic.speed * radius / 0.025
+  setup = Setup { ..fine_setup(layout, 1e-6), radius, height, speed, grid_step: step }
+  :located(found) = locate_through(setup, setup.uniform_acoustics(), source) else {
+    panic("its grid point is on the surface")
+  }
+
+  at = found.position
+  expect (at - surface).length() <= 4.0 * F64.epsilon() * surface.length()
+  expect math.exact_dot([at.x, at.y, radius], [at.x, at.y, -radius]) <= 0.0 and at.z <= height
+
+  smaller = Setup { ..setup, radius: radius * (1.0 - 1e-14), height: height * (1.0 - 1e-14) }
+  expect locate_through(smaller, setup.uniform_acoustics(), source) == :refused(:outside_sample)
+}
+
 test "a crack whose grid point is too far from its picks is inconsistent, inside the sample or not" {
   picks = picks_of(vec3(0.016, 0.016, 0.045), sensors)
   expect locate_on_grid(sensors, picks, 0.0) is :located(_)
