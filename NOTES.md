@@ -1,14 +1,11 @@
 # Notes
 
 ## Open questions about the spec
-- What should become of a good crack whose nearest grid point is outside the sample, or agrees with too
-  few picks? The ticket just says to round, but reporting that point would break rule 1, 2, 7 or 9 below.
-  The library refuses the event, so a grid loses some cracks near the surface, and a coarse one loses
-  them anywhere. Taking another grid point would keep more, but it wouldn't be the nearest.
+None.
 
 ## What must always hold
 1. No location is reported from fewer than five usable sensors.
-2. No location is reported outside the sample.
+2. No location is reported outside the sample, even by a rounding error.
 3. Every pick is a valid sample index, or is marked absent with a reason.
 4. One bad event never changes the results for any other.
 5. No waveform, however broken, crashes or hangs the program that keeps the recorder.
@@ -82,8 +79,8 @@
 - A crack's grid point is checked as its fit was. The event is `inconsistent` if the point breaks rule 1,
   7 or 9, and otherwise `outside_sample` if it breaks rule 2. Which sensors are used is decided there
   too, so a grid can drop a sensor that the fit used, or use one that it dropped.
-- A grid point is inside or outside by its coordinates in floating point, with no allowance. So 102
-  steps of 0.001 m are just above a top at 0.102 m.
+- A grid point is on the surface but for rounding if it's outside by up to about two parts in 10¹⁵ of
+  the radius or the height. That covers rounding in doubles, and not a size that was held in a float.
 - A coordinate that rounds to zero is 0, and never -0. A grid step of -0 means no grid.
 - A sensor may fire any number of a survey's shots, or none. Each path counts, even if it repeats
   another, and whether or not the firing sensor has a pick of its own.

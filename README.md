@@ -104,6 +104,10 @@ leaves it as it is. The crack's time stays as fitted. Its timing errors and RMS 
 the reported position, and so is which sensors count as used. Picks and speeds don't change, and an
 event that's refused without a grid is refused for the same reason with one.
 
+A grid point that's on the surface but for floating-point rounding counts as inside, as 102 steps of
+0.001 m do on a height of 0.102 m. It's moved in by the few floats that it takes, so the reported z is
+at most the height, and `hypot(x, y)` at most the radius, with no allowance.
+
 **A grid can lose cracks,** since the rules for a location hold of the position that's reported. If too
 few picks agree with a crack's grid point, it's `inconsistent`, and otherwise, if that point is outside
 the sample, it's `outside_sample`. It's never moved to another grid point. So keep the step under the
@@ -205,9 +209,10 @@ Proved, for all waveforms and setups:
   are within `max_timing_error`. They're at least five, more than half of the picks, and more than
   interference at any one instant could explain.
 - **With a grid,** the rules for a location hold of the reported position, and each coordinate is a
-  multiple of the step, as nearly as floating point allows. For the same picks, a grid never changes a
-  crack's time, and an event that's refused without one is refused for the same reason. With no grid,
-  the position is the fit's. That the reported grid point is the nearest one is only tested.
+  multiple of the step, to two parts in 10¹⁵. For the same picks, a grid never changes a crack's time,
+  and an event that's refused without one is refused for the same reason. With no grid, the position is
+  the fit's. That the reported grid point is the nearest one, and that one on the surface is kept, are
+  only tested.
 - **A survey's speeds** are finite and positive. The paths marked as used are exactly those whose timing
   errors are within `max_timing_error`. They're at least five, more than half of the paths, and more
   than crosstalk at any one time after firing could explain.

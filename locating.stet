@@ -72,7 +72,7 @@ spec fn Outcome.is_due(self, setup: Setup, acoustics: Acoustics, picks: [Pick]) 
     return self is :located(reported) and identical(reported, crack)
   }
 
-  rounded = Crack { position: grid.nearest_point(position, setup.grid_step), time: crack.time }
+  rounded = Crack { position: grid.round_position(setup, position), time: crack.time }
   kept = rounded.count_used(setup, acoustics, picks)
   if not is_quorum(kept, picked) or simultaneous >= kept { return self is :refused(:inconsistent) }
   if not setup.contains(rounded.position) { return self is :refused(:outside_sample) }
@@ -139,7 +139,7 @@ pub fn locate(setup: Setup, acoustics: Acoustics, picks: [Pick]) -> Outcome {
 
   // The rules are about the position that's reported, and rounding can take a crack away from its
   // picks or out of the sample. The grid comes last, so that it changes no other refusal.
-  rounded = Crack { ..crack, position: grid.nearest_point(position, setup.grid_step) }
+  rounded = Crack { ..crack, position: grid.round_position(setup, position) }
   if rounded.count_used(setup, acoustics, picks) < needed { return :refused(:inconsistent) }
   if not setup.contains(rounded.position) { return :refused(:outside_sample) }
   :located(rounded)
@@ -151,12 +151,13 @@ pub proof fn grid_only_rounds(setup: Setup, acoustics: Acoustics, picks: [Pick],
   require setup.grid_step == 0.0, step > 0.0
 
   spec plain = locate(setup, acoustics, picks)
-  spec gridded = locate(Setup { ..setup, grid_step: step }, acoustics, picks)
+  spec with_grid = Setup { ..setup, grid_step: step }
+  spec gridded = locate(with_grid, acoustics, picks)
 
   claim if plain is :refused(_) { identical(gridded, plain) }
   claim if gridded is :located(rounded) {
     plain is :located(fitted)
-      and identical(rounded.position, grid.nearest_point(fitted.position, step))
+      and identical(rounded.position, grid.round_position(with_grid, fitted.position))
       and identical(rounded.time, fitted.time)
   }
 }
