@@ -3,7 +3,7 @@ import random
 import vectors { vec3 }
 import ./synthetic {
   Lab, crack_time, onset, point_inside, random_delays, ring, rings, seeds, setup_with, speeds_apart,
-  true_travel_time, two_rings,
+  true_travel_time, two_ring_setup, two_rings,
 }
 
 const crack = vec3(0.005, -0.01, 0.06)
@@ -431,6 +431,18 @@ test "picks that are just the timing limit from an instant are a burst, wherever
     == :refused(:inconsistent)
   expect locate_indexes(two_rings, List.filled(4, instant + 6) + List.filled(4, instant - 5))
     is :located(_)
+}
+
+test "a burst that's just twice the limit wide isn't a crack at 50 MHz, and a wider one is" {
+  setup = Setup { ..two_ring_setup(), sample_interval: 2e-8, max_timing_error: 0.45e-6 }
+  upper = List.filled(4, Pick.at(1500))
+  expect locate_uniform(setup, List.filled(4, Pick.at(1545)) + upper) == :refused(:inconsistent)
+
+  picks = List.filled(4, Pick.at(1546)) + upper
+  outcome = locate_uniform(setup, picks)
+  expect is_within(outcome, 5e-6, vec3(0.0, 0.0, 0.0537))
+  expect outcome is :located(found)
+    and found.count_used(setup, setup.uniform_acoustics(), picks) == 8
 }
 
 test "with two rings, about one real crack in a thousand is lost as interference" {
