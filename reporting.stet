@@ -108,11 +108,13 @@ spec fn Pick.is_true_of(self, picker: picking.Picker, trace: [F32]) -> Bool {
 }
 
 // Says whether this pick is within the timing limit of the instant that comes one limit after
-// `first`. Any other instant can move later, and lose no pick, until it's one of those.
+// `first`. Any other instant can move later, and lose no pick, until it's one of those. A pick
+// that's just at the limit counts, however its time was rounded.
 spec fn Pick.shares_instant(self, setup: Setup, first: Pick) -> Bool {
   @status == Status.ok.code()
     and 0 <= first.index <= @index
-    and F64(@index - first.index) * setup.sample_interval <= 2.0 * setup.max_timing_error
+    and F64(@index - first.index) * setup.sample_interval
+      <= 2.0 * setup.max_timing_error * (1.0 + 2e-15)
 }
 
 pub spec fn TimingError.is_blank(self) -> Bool { @seconds.is_nan() and @is_used == 0 }
