@@ -58,6 +58,8 @@ None.
 - An event is `inconsistent` if at least as many of its picks are within `max_timing_error` of one
   instant as agree with its source, since that may be electrical interference. That reason comes before
   `outside_sample` and `ambiguous`, unless the search finds no source at all, which is `ambiguous`.
+- Picks that are exactly twice `max_timing_error` apart are within it of one instant, at every sampling
+  rate and limit.
 - Five agreeing sensors and a majority are enough, though five is a weak check. With eight picks that
   were all 1 to 11 µs off and a limit of 0.5 µs, 6% of simulated events got a location, against 0.1%
   with sixteen. Unrelated picks within one span of 10 µs got one about 15% of the time with eight to

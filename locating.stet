@@ -28,6 +28,10 @@ const same_place_tolerances = 2.0
 // goes in many samples. Sensors all around a source give 1 to 3.
 const max_dilution = 10.0
 
+// Rounding the sample interval and the limit can put picks that are just twice the limit apart this
+// fraction further.
+const span_rounding = 2e-15
+
 pub spec fn is_quorum(agreeing: Int, picked: Int) -> Bool {
   agreeing >= 5 and 2 * agreeing > picked
 }
@@ -192,7 +196,7 @@ pub fn count_burst(setup: Setup, picks: [Pick], first: Pick) -> Size {
   :at(start) = first else return 0
 
   // A pick may be early or late for an instant, just as it may for a source.
-  span = 2.0 * setup.max_timing_error
+  span = 2.0 * setup.max_timing_error * (1.0 + span_rounding)
 
   // The indexes are subtracted first, so that rounding is the same all along the trace.
   picks.count(pick => {
