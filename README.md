@@ -249,6 +249,8 @@ Only tested, on synthetic recordings and never on real ones:
   least-squares fit, and that the interpolation between surveys is linear.
 - That a slow drift or hum neither makes an arrival nor hides one. At each limit above, none of 4,000
   traces of noise got a pick, and over 99% of arrivals of 20 deviations were picked within three samples.
+  Over 99% also were with a spike of 15 samples anywhere in the noise, at each of 17 heights, and each of
+  12 values of `noise_size`. At the worst height, place and phase that were tried, 94% were.
 - That the search finds a second place that fits about as well. It refines eight guesses, and can miss
   one: in a one-off comparison with refining every guess, it did for up to 0.3% of located events with
   twelve sensors in three rings, and about 4% with two rings that were only 2 mm apart.
