@@ -170,7 +170,12 @@ test "no sensor that's far too late or early gives an ok survey a wrong speed" (
 
   match measure(evidence) {
     :measured(speeds) => expect is_near_speeds(speeds, truth, 100.0)
-    :refused(reason) => expect reason == :ambiguous and layout != two_rings
+    :refused(reason) => {
+      // With a small ring, most of the good paths can take about the same time.
+      is_crosstalk = count_crosstalk(evidence) >= evidence.count_agreeing(truth)
+      expect reason == if is_crosstalk { :inconsistent } else { :ambiguous }
+      expect layout != two_rings
+    }
   }
 }
 
