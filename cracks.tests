@@ -1,5 +1,5 @@
 import random
-import vectors { vec3 }
+import vectors { Vec3, vec3 }
 import ./reporting { Status }
 import ./synthetic {
   add_drift, add_ringing, alternating, is_near_speeds, no_delays, noise, point_inside,
@@ -37,6 +37,24 @@ fn run(setup: Setup, waveforms: [F32], events: Size) -> Results {
 // Prints every number exactly, so that results can be compared although they hold NaNs.
 fn Results.event_text(self, event: Size) -> Text {
   "{@picks.chunk(event, 9)} {@timing_errors.chunk(event, 9)} {@locations[event]}"
+}
+
+fn summarize(location: Location) -> Text {
+  mm = location.position.scale(1000.0)
+  place = [mm.x, mm.y, mm.z].map(coordinate => coordinate.to_fixed(2)).join(", ")
+  (time, rms) = ((location.time * 1e6).to_fixed(2), (location.rms_error * 1e6).to_fixed(3))
+  "({place}) mm at {time} us, {location.sensors_used} sensors, rms {rms} us"
+}
+
+// Says whether a crack was located here, to two decimal places.
+fn rounds_to(location: Location, due_mm: Vec3<F64>) -> Bool {
+  location.status == Status.ok.code()
+    and (location.position.scale(1000.0) - due_mm).max_abs_component() <= 0.005
+}
+
+fn is_refused(location: Location, reason: Status) -> Bool {
+  at = location.position
+  location.status == reason.code() and [at.x, at.y, at.z].all(coordinate => coordinate.is_nan())
 }
 
 fn batch() -> List<F32> { sources.flat_map(source => record(sensors, source, 1)) }
@@ -100,6 +118,25 @@ test "a burst on every channel of two rings keeps its picks, and gets no locatio
   results = run(setup_with(two_rings), waveforms, 1)
   expect results.picks.map(pick => pick.index) == [299, 301, 300, 300, 301, 299, 300, 300]
   expect results.locations[0].status == Status.inconsistent.code()
+}
+
+test "an end cap tells a crack on the axis from a burst, but not at a loose limit" {
+  layout = two_rings + [vec3(0.0, 0.0, 0.1)]
+  setup = Setup { ..two_ring_setup(), sensors: layout }
+  event = traces_picked_at(List.filled(4, 278) + List.filled(4, 254) + [280])
+  location = run(setup, event, 1).locations[0]
+  expect rounds_to(location, vec3(0.0, 0.0, 59.93)) and location.sensors_used == 9
+
+  loose = Setup { ..setup, max_timing_error: 1.5e-6 }
+  expect is_refused(run(loose, event, 1).locations[0], :inconsistent)
+}
+
+test "two cracks in one record can be reported as a third" {
+  // The cracks are at (-5, -5, 20) and (-5, -5, 90) mm, and both happen at 20 microseconds.
+  event = traces_picked_at([264, 264, 246, 246, 276, 266, 254, 266])
+  location = run(two_ring_setup(), event, 1).locations[0]
+  expect location.status == Status.ok.code()
+  expect summarize(location) == "(-5.46, -5.46, 45.76) mm at 19.46 us, 8 sensors, rms 0.006 us"
 }
 
 test "a drift on every channel gives no picks, and no location" {
@@ -365,6 +402,16 @@ test "one shot with five paths is ambiguous if four of them span under 30 degree
   expect found.measurement.status == Status.ambiguous.code()
 }
 
+test "a repeated shot's paths count again" {
+  indexes: List<Int> = [200, -1, -1, 288, 293, 340, 340, 293]
+  shot = eight_shots[0]
+  once = measure(indexes, [shot], no_delays, two_ring_setup())
+  expect once.measurement.status == Status.ambiguous.code()
+
+  twice = measure(indexes + indexes, [shot, shot], no_delays, two_ring_setup())
+  expect twice.gives(5008.0, 4018.0, 10)
+}
+
 test "with one working ring, a stray pick on the other gives no speeds" {
   all = shot_indexes()
   var indexes = List.filled_by(32, trace => if trace % 8 < 4 { all[trace] } else { -1 })
@@ -480,18 +527,6 @@ fn run_on_grid(indexes: [Int], grid_step: F64) -> Results {
   run(grid_setup(grid_step), traces_picked_at(indexes), 1)
 }
 
-fn summarize(location: Location) -> Text {
-  mm = location.position.scale(1000.0)
-  place = [mm.x, mm.y, mm.z].map(coordinate => coordinate.to_fixed(2)).join(", ")
-  (time, rms) = ((location.time * 1e6).to_fixed(2), (location.rms_error * 1e6).to_fixed(3))
-  "({place}) mm at {time} us, {location.sensors_used} sensors, rms {rms} us"
-}
-
-fn is_refused(location: Location, reason: Status) -> Bool {
-  at = location.position
-  location.status == reason.code() and [at.x, at.y, at.z].all(coordinate => coordinate.is_nan())
-}
-
 test "a grid rounds a crack's position and keeps its time, and the RMS error follows" {
   (step, summary) = each(
     (0.0, "(5.39, -10.57, 61.42) mm at 19.99 us, 8 sensors, rms 0.019 us"),
@@ -523,6 +558,21 @@ test "a sensor that agrees with the fit but not with its grid point isn't used" 
 
   Results { timing_errors, locations, .. } = run_on_grid(indexes, 4e-3)
   expect locations[0].sensors_used == 7 and timing_errors[3].is_used == 0
+}
+
+test "a sensor that the fit dropped is used if it agrees with the grid point" {
+  var indexes = copy scanned_crack
+  indexes[2] = 296
+  fitted = run_on_grid(indexes, 0.0)
+  expect rounds_to(fitted.locations[0], vec3(5.37, -10.57, 61.4))
+  expect fitted.locations[0].sensors_used == 7
+  dropped = fitted.timing_errors[2]
+  expect dropped.is_used == 0 and dropped.seconds.is_near(0.62e-6, 0.005e-6)
+
+  Results { timing_errors, locations, .. } = run_on_grid(indexes, 2e-3)
+  expect rounds_to(locations[0], vec3(6.0, -10.0, 62.0)) and locations[0].sensors_used == 8
+  expect locations[0].rms_error.is_near(0.2e-6, 0.0005e-6)
+  expect timing_errors[2].is_used == 1 and timing_errors[2].seconds.is_near(0.48e-6, 0.005e-6)
 }
 
 test "a grid point that only four sensors agree with isn't reported" {
@@ -571,6 +621,53 @@ test "a grid has no effect on measuring a survey" {
   found = measure(indexes, eight_shots[..1], no_delays, grid_setup(1e-3))
   expect found.gives(5016.0, 4010.0, 5)
   expect "{found}" == "{measure_first_shots(indexes)}"
+}
+
+// The tests below compare the three calls.
+
+test "all three calls pick alike" {
+  var event = traces_picked_at([-1, 295, -1, 270, 264, 275, 251, 233])
+  event.chunk(1, 2048)[1000] = F32.nan()
+  event.chunk(2, 2048).copy_from(alternating(2048))
+  absent =
+    [Status.flat, :not_finite, :no_arrival].map(why => Pick { status: why.code(), index: -1 })
+  picks = absent + [270, 264, 275, 251, 233].map(index => Pick { status: Status.ok.code(), index })
+
+  plain = run(two_ring_setup(), event, 1)
+  location = plain.locations[0]
+  expect plain.picks == picks
+  expect rounds_to(location, vec3(5.37, -10.67, 61.51)) and location.sensors_used == 5
+
+  var surveyed = surveyed_garbage(16, 2)
+  surveys = [survey_at(0.0, 5000.0, 5000.0)]
+  surveyed.fill(two_ring_setup(), no_delays, surveys, [0.0, F64.nan()], event + event)
+  expect surveyed.results.picks == picks + picks
+  expect surveyed.results.locations[0] == location
+  expect is_refused(surveyed.results.locations[1], :bad_time)
+
+  var fired = garbage(8, 0)
+  measurement = fired.measure(two_ring_setup(), no_delays, [Shot { sensor: 7, time: 2e-5 }], event)
+  expect fired.picks == picks and measurement.status == Status.too_few_picks.code()
+}
+
+test "of several wrong arguments, a call names the first one that it doesn't ignore" {
+  wrong = Setup { ..two_ring_setup(), speed: F64.nan(), max_timing_error: 0.0, grid_step: -1.0 }
+  (setup, named_by_process, named_by_others) = each(
+    (wrong, BadArgument.speed, BadArgument.max_timing_error),
+    (Setup { ..wrong, max_timing_error: 5e-7 }, BadArgument.speed, BadArgument.grid_step),
+    (Setup { ..two_ring_setup(), speed: F64.nan() }, BadArgument.speed, BadArgument.delays),
+    (Setup { ..wrong, height: 0.0 }, BadArgument.height, BadArgument.height),
+  )
+
+  (delays, event) = (no_delays[..7], traces_picked_at(scanned_crack))
+  var found = surveyed_garbage(8, 1), named = List<BadArgument>()
+  found.results.fill(setup, event) catch fault { named.push(fault) }
+  found.fill(setup, delays, one_survey, [0.0], event) catch fault { named.push(fault) }
+  _ = found.results.measure(setup, delays, eight_shots[..1], event) catch fault {
+    named.push(fault)
+  }
+
+  expect named == [named_by_process, named_by_others, named_by_others]
 }
 
 test "each call names a wrong grid step, and writes nothing" {

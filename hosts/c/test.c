@@ -10,6 +10,25 @@
 #include <string.h>
 #include <time.h>
 
+// A lab's program may have saved these numbers.
+static_assert(cracks_BadArgument_radius == 0, "renumbered");
+static_assert(cracks_BadArgument_height == 1, "renumbered");
+static_assert(cracks_BadArgument_speed == 2, "renumbered");
+static_assert(cracks_BadArgument_sensors == 3, "renumbered");
+static_assert(cracks_BadArgument_trace_size == 4, "renumbered");
+static_assert(cracks_BadArgument_sample_interval == 5, "renumbered");
+static_assert(cracks_BadArgument_max_timing_error == 6, "renumbered");
+static_assert(cracks_BadArgument_picker == 7, "renumbered");
+static_assert(cracks_BadArgument_picks == 8, "renumbered");
+static_assert(cracks_BadArgument_timing_errors == 9, "renumbered");
+static_assert(cracks_BadArgument_waveforms == 10, "renumbered");
+static_assert(cracks_BadArgument_delays == 11, "renumbered");
+static_assert(cracks_BadArgument_surveys == 12, "renumbered");
+static_assert(cracks_BadArgument_clock_times == 13, "renumbered");
+static_assert(cracks_BadArgument_speeds == 14, "renumbered");
+static_assert(cracks_BadArgument_shots == 15, "renumbered");
+static_assert(cracks_BadArgument_grid_step == 16, "renumbered");
+
 enum { THREADS = 4 };
 
 static cracks_Vec3F64 sensors[SENSORS];
