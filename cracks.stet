@@ -5,7 +5,7 @@ must not panic
 
 import ./acoustics { Acoustics, Speeds, unknown_speeds }
 import ./history { Survey }
-import ./reporting { Location, Pick, Report, TimingError }
+import ./reporting { Location, Pick, EventReport, TimingError }
 import ./setup { BadArgument, Setup }
 import ./surveying { Measurement, Picked, Shot }
 
@@ -132,7 +132,7 @@ fn analyze_at(
   surveys: [Survey],
   clock_time: F64,
   event: [F32],
-) -> (Report, Speeds) {
+) -> (EventReport, Speeds) {
   proved require setup.can_pick(), history.is_history(surveys)
   require delays.size == setup.sensors.size
   require i128(event.size) == i128(setup.sensors.size) * i128(setup.trace_size)

@@ -12,10 +12,10 @@ pub data Arrival { sensor: Vec3<F64>, time: F64 }
 pub data Source { position: Vec3<F64>, time: F64 }
 
 // A source, and how badly it explains the arrivals.
-pub data Fit { source: Source, cost: F64 }
+pub data SourceFit { source: Source, cost: F64 }
 
 // One event's arrivals. An arrival agrees with a source if it's at most `tolerance` early or late.
-pub data Evidence { arrivals: List<Arrival>, tolerance: F64 }
+pub data EventEvidence { arrivals: List<Arrival>, tolerance: F64 }
 
 // A fit settles in a handful of steps, unless it's heading for a source that's infinitely far away.
 const max_steps = 50
@@ -42,27 +42,27 @@ fn Source.moved(self, step: Vec4<F64>) -> Source {
   Source { position: @position + step.xyz(), time: @time + step.w }
 }
 
-fn Evidence.agrees(self, arrival: Arrival, source: Source) -> Bool {
+fn EventEvidence.agrees(self, arrival: Arrival, source: Source) -> Bool {
   source.residual(arrival).abs() <= @tolerance
 }
 
-pub fn Evidence.count_agreeing(self, source: Source) -> Size {
+pub fn EventEvidence.count_agreeing(self, source: Source) -> Size {
   @arrivals.count(arrival => @agrees(arrival, source))
 }
 
 // Adds up the squared residuals, in tolerances. An arrival that doesn't agree costs 1, however far
 // off it is, so it has no pull on the source.
-pub fn Evidence.score(self, source: Source) -> Fit {
+pub fn EventEvidence.score(self, source: Source) -> SourceFit {
   var cost = 0.0
   for arrival in @arrivals {
     cost += (source.residual(arrival) / @tolerance).powi(2).min_ignoring_nan(1.0)
   }
 
-  Fit { source, cost }
+  SourceFit { source, cost }
 }
 
 // Goes downhill from `start` by Gauss-Newton steps. Arrivals may drop out or join in on the way.
-pub fn Evidence.refine(self, start: Fit) -> Fit {
+pub fn EventEvidence.refine(self, start: SourceFit) -> SourceFit {
   var fit = start
   for _ in 0..max_steps {
     (matrix, targets) = @normal_equations(fit.source)
@@ -74,7 +74,7 @@ pub fn Evidence.refine(self, start: Fit) -> Fit {
   fit
 }
 
-fn Evidence.improve_along(self, fit: Fit, step: Vec4<F64>) -> Fit? {
+fn EventEvidence.improve_along(self, fit: SourceFit, step: Vec4<F64>) -> SourceFit? {
   var fraction = 1.0
   for _ in 0..=max_halvings {
     tried = @score(fit.source.moved(step.scale(fraction)))
@@ -86,7 +86,7 @@ fn Evidence.improve_along(self, fit: Fit, step: Vec4<F64>) -> Fit? {
 }
 
 // Returns the equations of the least-squares step, for the arrivals that agree with the source.
-fn Evidence.normal_equations(self, source: Source) -> ([Vec4<F64>; 4], [F64; 4]) {
+fn EventEvidence.normal_equations(self, source: Source) -> ([Vec4<F64>; 4], [F64; 4]) {
   var matrix = [Vec4<F64>.zero(); 4], targets = [0.0; 4]
   for arrival in @arrivals {
     if not @agrees(arrival, source) { continue }
@@ -103,7 +103,7 @@ fn Evidence.normal_equations(self, source: Source) -> ([Vec4<F64>; 4], [F64; 4])
 
 // Returns the dilution of precision, which is how many times the agreeing sensors' layout magnifies
 // an error in their times into one in the position. It's none if they leave the position free.
-pub fn Evidence.dilution(self, source: Source) -> F64? {
+pub fn EventEvidence.dilution(self, source: Source) -> F64? {
   (matrix, _) = @normal_equations(source)
   var variance = 0.0
   for axis in 0..3 {

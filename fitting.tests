@@ -4,7 +4,7 @@ import ./synthetic { exact_evidence, is_same, point_inside, ring, rings }
 
 const crack = Source { position: vec3(0.005, -0.01, 0.06), time: 0.1 }
 
-fn refine_from_nearby(evidence: Evidence, source: Source) -> Fit {
+fn refine_from_nearby(evidence: EventEvidence, source: Source) -> SourceFit {
   evidence.refine(evidence.score(source.moved(vec4(0.001, -0.001, 0.001, 0.001))))
 }
 
@@ -67,7 +67,7 @@ test "refining never makes a fit worse" (seed: u64) {
 }
 
 test "a start far outside the sample leads back to the source, though whole steps overshoot" {
-  evidence = Evidence { ..exact_evidence(rings(4), crack), tolerance: 1.0 }
+  evidence = EventEvidence { ..exact_evidence(rings(4), crack), tolerance: 1.0 }
   start = Source { position: each(vec3(0.0, 0.0, 0.3), vec3(0.15, 0.1, 0.0)), time: 0.0 }
   expect is_same(evidence.refine(evidence.score(start)).source, crack)
 }

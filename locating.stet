@@ -3,14 +3,14 @@
 must not panic
 
 import ./acoustics { Acoustics, Speeds }
-import ./fitting { Arrival, Evidence, Fit, Source }
+import ./fitting { Arrival, EventEvidence, SourceFit, Source }
 import ./grid
 import ./picking { Pick }
 import ./searching
 import ./setup { Point, Setup }
 
-pub type Outcome = located(Crack) | refused(Refusal)
-pub type Refusal = too_few_picks | inconsistent | outside_sample | ambiguous
+pub type EventOutcome = located(Crack) | refused(EventRefusal)
+pub type EventRefusal = too_few_picks | inconsistent | outside_sample | ambiguous
 
 // The time is in seconds from the first sample of the event's traces.
 pub data Crack { position: Point, time: F64 }
@@ -36,14 +36,14 @@ pub spec fn is_quorum(agreeing: Int, picked: Int) -> Bool {
   agreeing >= 5 and 2 * agreeing > picked
 }
 
-spec fn is_close_second(fit: Fit, best: Fit, tolerance: F64) -> Bool {
+spec fn is_close_second(fit: SourceFit, best: SourceFit, tolerance: F64) -> Bool {
   fit.cost <= best.cost + 0.5
     and (fit.source.position - best.source.position).length() > 2.0 * tolerance
 }
 
 // Says whether an outcome is the one that NOTES.md's rules give for the fits that the search finds.
 // Its limits are written out, so that a change to one of the constants above is caught.
-spec fn Outcome.is_due(self, setup: Setup, acoustics: Acoustics, picks: [Pick]) -> Bool {
+spec fn EventOutcome.is_due(self, setup: Setup, acoustics: Acoustics, picks: [Pick]) -> Bool {
   opaque
 
   picked = picks.count(pick => pick is :at(_))
@@ -83,7 +83,7 @@ spec fn Outcome.is_due(self, setup: Setup, acoustics: Acoustics, picks: [Pick]) 
   self is :located(reported) and identical(reported, rounded)
 }
 
-pub fn locate(setup: Setup, acoustics: Acoustics, picks: [Pick]) -> Outcome {
+pub fn locate(setup: Setup, acoustics: Acoustics, picks: [Pick]) -> EventOutcome {
   require picks.size == setup.sensors.size, acoustics.delays.size == picks.size
   spec picked = picks.count(pick => pick is :at(_))
 
@@ -168,7 +168,7 @@ pub proof fn grid_only_rounds(setup: Setup, acoustics: Acoustics, picks: [Pick],
 
 // The search knows only one speed and no delays, so it's given the stretched sample, and times
 // without the delays. The rules for rivals and dilution then measure by travel time.
-fn gather_evidence(setup: Setup, acoustics: Acoustics, picks: [Pick]) -> Evidence {
+fn gather_evidence(setup: Setup, acoustics: Acoustics, picks: [Pick]) -> EventEvidence {
   require picks.size == setup.sensors.size, acoustics.delays.size == picks.size
 
   claim result.arrivals.size == picks.count(pick => pick is :at(_))
@@ -181,7 +181,7 @@ fn gather_evidence(setup: Setup, acoustics: Acoustics, picks: [Pick]) -> Evidenc
     arrivals.push(Arrival { sensor: speeds.stretch(setup.sensors[sensor]), time })
   }
 
-  Evidence { arrivals, tolerance: setup.max_timing_error * speeds.across }
+  EventEvidence { arrivals, tolerance: setup.max_timing_error * speeds.across }
 }
 
 // Returns the most picks that are within the timing limit of one instant.
@@ -204,11 +204,11 @@ pub fn count_burst(setup: Setup, picks: [Pick], first: Pick) -> Size {
   })
 }
 
-fn is_pinned_down(evidence: Evidence, source: Source) -> Bool {
+fn is_pinned_down(evidence: EventEvidence, source: Source) -> Bool {
   evidence.dilution(source) is some(dilution) and dilution <= max_dilution
 }
 
-fn is_rival(fit: Fit, best: Fit, tolerance: F64) -> Bool {
+fn is_rival(fit: SourceFit, best: SourceFit, tolerance: F64) -> Bool {
   distance = (fit.source.position - best.source.position).length()
   fit.cost <= best.cost + rival_margin and distance > same_place_tolerances * tolerance
 }

@@ -12,7 +12,7 @@ const sensors = rings(4)
 // Five of `sensors` that are spread around the sample.
 const spread = [0, 2, 5, 9, 11]
 
-fn locate_uniform(setup: Setup, picks: [Pick]) -> Outcome {
+fn locate_uniform(setup: Setup, picks: [Pick]) -> EventOutcome {
   locate(setup, setup.uniform_acoustics(), picks)
 }
 
@@ -36,12 +36,12 @@ fn keep_only(picks: [Pick], kept: [Int]) -> List<Pick> {
   })
 }
 
-fn is_within(outcome: Outcome, meters: F64, source: Point) -> Bool {
+fn is_within(outcome: EventOutcome, meters: F64, source: Point) -> Bool {
   outcome is :located(found) and (found.position - source).length() <= meters
 }
 
 // Samples a thousand times as often, so that rounding to a sample hardly moves a pick.
-fn locate_finely(source: Point, layout: [Point], max_timing_error: F64) -> Outcome {
+fn locate_finely(source: Point, layout: [Point], max_timing_error: F64) -> EventOutcome {
   setup = Setup {
     ..setup_with(layout),
     trace_size: 600_000,
@@ -273,7 +273,7 @@ test "a lab that's larger or slower gives the same outcome, to scale" (seed: u64
     max_timing_error: usual.max_timing_error * later,
   }
 
-  expected: Outcome = match locate_uniform(usual, picks) {
+  expected: EventOutcome = match locate_uniform(usual, picks) {
     :located(found) => {
       :located(Crack { position: found.position.scale(longer), time: found.time * later })
     }
@@ -394,7 +394,7 @@ test "a real crack near the center isn't interference, despite jitter and a wron
   expect is_within(locate_uniform(setup_with(layout), picks), 0.002, source)
 }
 
-fn locate_indexes(layout: [Point], indexes: [Int]) -> Outcome {
+fn locate_indexes(layout: [Point], indexes: [Int]) -> EventOutcome {
   locate_uniform(setup_with(layout), indexes.map(index => Pick.at(index)))
 }
 
@@ -474,7 +474,7 @@ test "with two rings, about one real crack in a thousand is lost as interference
 
 // The tests below have two speeds, and sensors with delays.
 
-fn locate_through(setup: Setup, acoustics: Acoustics, source: Point) -> Outcome {
+fn locate_through(setup: Setup, acoustics: Acoustics, source: Point) -> EventOutcome {
   picks = List.filled_by(setup.sensors.size, sensor => {
     travel_time = true_travel_time(acoustics.speeds, source, setup.sensors[sensor])
     index = (crack_time + travel_time + acoustics.delays[sensor]) / setup.sample_interval
@@ -562,7 +562,7 @@ test "how much a layout magnifies errors is measured by travel time" {
 
 // The tests below have a grid.
 
-fn locate_on_grid(layout: [Point], picks: [Pick], grid_step: F64) -> Outcome {
+fn locate_on_grid(layout: [Point], picks: [Pick], grid_step: F64) -> EventOutcome {
   locate_uniform(Setup { ..setup_with(layout), grid_step }, picks)
 }
 
@@ -629,7 +629,7 @@ test "a crack whose grid point is too far from its picks is inconsistent, inside
 }
 
 // Says what's due of a crack at a grid point, by the rules' own words and in samples.
-fn judge(rounded: Crack, layout: [Point], indexes: [Int]) -> Outcome {
+fn judge(rounded: Crack, layout: [Point], indexes: [Int]) -> EventOutcome {
   Crack { position, time } = rounded
   errors = List.filled_by(layout.size, sensor => {
     F64(indexes[sensor]) - onset(layout[sensor], position) - (time - crack_time) / 1e-7
@@ -654,7 +654,7 @@ test "a grid keeps every refusal, and judges every other crack at its grid point
 
   step = 0.008 * rng.float() + 1e-6
   due = match locate_on_grid(layout, picks, 0.0) {
-    :refused(reason) => Outcome.refused(reason)
+    :refused(reason) => EventOutcome.refused(reason)
     :located(fitted) => {
       judge(
         Crack { ..fitted, position: grid.nearest_point(fitted.position, step) },

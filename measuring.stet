@@ -3,11 +3,11 @@
 must not panic
 
 import ./acoustics { Speeds }
-import ./speed_fitting { Evidence, Fit, Ray }
+import ./speed_fitting { SurveyEvidence, SpeedFit, SurveyPath }
 import ./speed_searching
 
-pub type Outcome = measured(Speeds) | refused(Refusal)
-pub type Refusal = too_few_picks | inconsistent | ambiguous
+pub type SurveyOutcome = measured(Speeds) | refused(SurveyRefusal)
+pub type SurveyRefusal = too_few_picks | inconsistent | ambiguous
 
 const min_paths = 5
 
@@ -27,7 +27,7 @@ const time_rounding = 1e-9
 
 // Says whether an outcome is the one that the rules give for the fits that the search finds. Its
 // limits are written out, so that a change to one of the constants above is caught.
-spec fn Outcome.is_due(self, evidence: Evidence) -> Bool {
+spec fn SurveyOutcome.is_due(self, evidence: SurveyEvidence) -> Bool {
   opaque
 
   if evidence.paths.size < 5 { return self is :refused(:too_few_picks) }
@@ -43,7 +43,7 @@ spec fn Outcome.is_due(self, evidence: Evidence) -> Bool {
   self is :measured(speeds) and identical(speeds, best.speeds)
 }
 
-spec fn is_supported(evidence: Evidence, speeds: Speeds) -> Bool {
+spec fn is_supported(evidence: SurveyEvidence, speeds: Speeds) -> Bool {
   agreeing = evidence.count_agreeing(speeds)
   agreeing >= 5
     and 2 * agreeing > evidence.paths.size
@@ -51,7 +51,7 @@ spec fn is_supported(evidence: Evidence, speeds: Speeds) -> Bool {
     and is_physical(evidence, speeds)
 }
 
-spec fn is_close_second(evidence: Evidence, fit: Fit, best: Fit) -> Bool {
+spec fn is_close_second(evidence: SurveyEvidence, fit: SpeedFit, best: SpeedFit) -> Bool {
   fit.cost <= 1.1 * best.cost + 0.5 and any path in evidence.agreeing(best.speeds) {
     gap = fit.speeds.travel_time(path.offset) - best.speeds.travel_time(path.offset)
     gap.abs() > 2.0 * evidence.tolerance
@@ -66,12 +66,12 @@ spec fn spans_without_any_one(angles: [F64]) -> Bool {
 }
 
 // Counts the paths that could share one time after firing with `first`, if that's the earliest.
-pub spec fn count_sharing_time(evidence: Evidence, first: Ray) -> Int {
+pub spec fn count_sharing_time(evidence: SurveyEvidence, first: SurveyPath) -> Int {
   span = 2.0 * evidence.tolerance * (1.0 + 1e-9)
   evidence.paths.count(path => first.elapsed <= path.elapsed <= first.elapsed + span)
 }
 
-pub fn measure(evidence: Evidence) -> Outcome {
+pub fn measure(evidence: SurveyEvidence) -> SurveyOutcome {
   claim (result is :refused(:too_few_picks)) == (evidence.paths.size < 5)
   claim if result is :measured(speeds) {
     agreeing = evidence.count_agreeing(speeds)
@@ -107,7 +107,7 @@ pub fn measure(evidence: Evidence) -> Outcome {
   :measured(best.speeds)
 }
 
-fn is_rival(evidence: Evidence, fit: Fit, best: Fit) -> Bool {
+fn is_rival(evidence: SurveyEvidence, fit: SpeedFit, best: SpeedFit) -> Bool {
   claim result == is_close_second(evidence, fit, best)
 
   if not (fit.cost <= rival_factor * best.cost + rival_margin) { return false }
@@ -119,7 +119,7 @@ fn is_rival(evidence: Evidence, fit: Fit, best: Fit) -> Bool {
 }
 
 // Returns the most paths whose picks are within the tolerance of one time after firing.
-fn count_crosstalk(evidence: Evidence) -> Int {
+fn count_crosstalk(evidence: SurveyEvidence) -> Int {
   claim result <= evidence.paths.size
   claim every first in evidence.paths { count_sharing_time(evidence, first) <= result }
 
@@ -152,11 +152,11 @@ fn count_between(sorted_times: [F64], first: F64, last: F64) -> Int {
 
 // Over a narrow span of angles, a speed can run away just because the paths say little about it.
 // That's no fault of the picks.
-fn is_physical(evidence: Evidence, speeds: Speeds) -> Bool {
+fn is_physical(evidence: SurveyEvidence, speeds: Speeds) -> Bool {
   speeds.are_valid() and (is_narrow(evidence, speeds) or not evidence.is_runaway(speeds))
 }
 
-fn is_narrow(evidence: Evidence, speeds: Speeds) -> Bool {
+fn is_narrow(evidence: SurveyEvidence, speeds: Speeds) -> Bool {
   span_of(agreeing_degrees(evidence, speeds)) < min_span_degrees
 }
 
@@ -180,6 +180,6 @@ fn span_without(angles: [F64], left_out: Size) -> F64 {
 
 fn span_of(angles: [F64]) -> F64 { (angles.max() else 0.0) - (angles.min() else 0.0) }
 
-fn agreeing_degrees(evidence: Evidence, speeds: Speeds) -> List<F64> {
+fn agreeing_degrees(evidence: SurveyEvidence, speeds: Speeds) -> List<F64> {
   evidence.agreeing(speeds).map(path => path.degrees())
 }

@@ -6,7 +6,7 @@ import ./synthetic {
 
 const loaded = Speeds { along: 5000.0, across: 4000.0 }
 
-fn is_loaded(outcome: Outcome) -> Bool {
+fn is_loaded(outcome: SurveyOutcome) -> Bool {
   outcome is :measured(speeds) and is_near_speeds(speeds, loaded, 1e-3)
 }
 
@@ -48,18 +48,18 @@ test "unrelated picks give no speeds" (seed: u64) {
 }
 
 // Returns a path at this angle to the axis, which `loaded` crosses in `seconds`.
-fn path_at(degrees: F64, seconds: F64) -> Ray {
+fn path_at(degrees: F64, seconds: F64) -> SurveyPath {
   direction = vec3(degrees.to_radians().sin(), 0.0, degrees.to_radians().cos())
   offset = direction.scale(seconds / loaded.travel_time(direction))
-  Ray { offset, elapsed: seconds, delay: 0.0 }
+  SurveyPath { offset, elapsed: seconds, delay: 0.0 }
 }
 
 test "the agreeing paths' angles have to span 30 degrees" {
   low = each(0.0, 25.0, 59.0)
   span = each(29.99, 30.01)
   paths = List.filled_by(8, index => path_at(low + span * F64(index % 2), 2e-6 * F64(index + 3)))
-  wrong = [0.0, 90.0].map(degrees => Ray { ..path_at(degrees, 1e-5), elapsed: 5e-5 })
-  outcome = measure(Evidence { paths: paths + wrong, tolerance: 5e-7 })
+  wrong = [0.0, 90.0].map(degrees => SurveyPath { ..path_at(degrees, 1e-5), elapsed: 5e-5 })
+  outcome = measure(SurveyEvidence { paths: paths + wrong, tolerance: 5e-7 })
   expect if span < 30.0 { outcome == :refused(:ambiguous) } else { is_loaded(outcome) }
 }
 
@@ -88,7 +88,7 @@ test "it's crosstalk if one time explains as many paths as the speeds do, wherev
     path_at(15.0 * F64(index), F64(first + gap * (index % 2)) * 1e-7 - 2e-5)
   })
 
-  outcome = measure(Evidence { paths, tolerance: 5e-7 })
+  outcome = measure(SurveyEvidence { paths, tolerance: 5e-7 })
   expect if gap == 10 { outcome == :refused(:inconsistent) } else { is_loaded(outcome) }
 }
 
@@ -96,29 +96,29 @@ test "crosstalk bypasses the delays" {
   // These are recorded at one time, and the delays happen to make them fit.
   together = List.filled_by(6, index => {
     delay = 1e-6 * F64(index)
-    Ray { ..path_at(15.0 * F64(index), 1e-5 - delay), elapsed: 1e-5, delay }
+    SurveyPath { ..path_at(15.0 * F64(index), 1e-5 - delay), elapsed: 1e-5, delay }
   })
 
-  expect measure(Evidence { paths: together, tolerance: 5e-7 }) == :refused(:inconsistent)
+  expect measure(SurveyEvidence { paths: together, tolerance: 5e-7 }) == :refused(:inconsistent)
 
   // These take one time in the rock, and are recorded apart.
   apart = List.filled_by(6, index => {
     delay = 1e-6 * F64(index)
-    Ray { ..path_at(15.0 * F64(index), 1e-5), elapsed: 1e-5 + delay, delay }
+    SurveyPath { ..path_at(15.0 * F64(index), 1e-5), elapsed: 1e-5 + delay, delay }
   })
 
-  expect is_loaded(measure(Evidence { paths: apart, tolerance: 5e-7 }))
+  expect is_loaded(measure(SurveyEvidence { paths: apart, tolerance: 5e-7 }))
 }
 
 test "crosstalk is counted as trying every time would count it" (samples: List<i8>) {
-  paths = samples.map(sample => Ray { ..path_at(0.0, 1e-5), elapsed: F64(sample) * 1e-7 })
+  paths = samples.map(sample => SurveyPath { ..path_at(0.0, 1e-5), elapsed: F64(sample) * 1e-7 })
   counts = List.filled_by(256, at => samples.count(sample => (Int(sample) + 128 - at).abs() <= 5))
-  expect counts.max() == count_crosstalk(Evidence { paths, tolerance: 5e-7 })
+  expect counts.max() == count_crosstalk(SurveyEvidence { paths, tolerance: 5e-7 })
 }
 
 test "one path off a ring's plane is ambiguous, but two that agree set the speed along the axis" {
   var evidence = exact_survey(ring(4, 0.03), loaded)
-  stray = Ray { ..path_at(0.0, 1e-5), elapsed: 2e-5 }
+  stray = SurveyPath { ..path_at(0.0, 1e-5), elapsed: 2e-5 }
   evidence.paths.push(stray)
   expect measure(evidence) == :refused(:ambiguous)
 
@@ -133,23 +133,23 @@ test "the paths have to span 30 degrees without the one at either end, whatever 
   var paths =
     List.filled_by(6, index => path_at(30.0 + span * F64(index % 2), 2e-6 * F64(index + 3)))
   paths.insert(each(0, 3, 6), path_at(lone, 2e-5))
-  paths.push(Ray { ..path_at(lone, 1e-5), elapsed: 5e-5 })
-  outcome = measure(Evidence { paths, tolerance: 5e-7 })
+  paths.push(SurveyPath { ..path_at(lone, 1e-5), elapsed: 5e-5 })
+  outcome = measure(SurveyEvidence { paths, tolerance: 5e-7 })
   expect if span < 30.0 { outcome == :refused(:ambiguous) } else { is_loaded(outcome) }
 }
 
 test "paths are left out one at a time, so a lone one at each end is enough" {
   angles = [10.0, 45.0, 45.0, 45.0, 80.0]
   paths = List.filled_by(5, index => path_at(angles[index], 2e-6 * F64(index + 3)))
-  expect is_loaded(measure(Evidence { paths, tolerance: 5e-7 }))
+  expect is_loaded(measure(SurveyEvidence { paths, tolerance: 5e-7 }))
 }
 
 test "a survey whose lone path needs an infinite speed keeps its reason" {
   // The whole ring's paths are enough for a fit by themselves, and four aren't.
-  (in_ring, reason) = each((4, Refusal.inconsistent), (12, Refusal.ambiguous))
+  (in_ring, reason) = each((4, SurveyRefusal.inconsistent), (12, SurveyRefusal.ambiguous))
   var evidence = exact_survey(ring(4, 0.03), loaded)
   evidence.paths.truncate(in_ring)
-  evidence.paths.push(Ray { offset: vec3(0.02, 0.0, 0.04), elapsed: 4.9e-6, delay: 0.0 })
+  evidence.paths.push(SurveyPath { offset: vec3(0.02, 0.0, 0.04), elapsed: 4.9e-6, delay: 0.0 })
   expect measure(evidence) == :refused(reason)
 }
 
@@ -181,11 +181,11 @@ test "no sensor that's far too late or early gives an ok survey a wrong speed" (
 
 // Returns a ring's 12 paths, and some along the axis that are on time or `lateness` late. Each of
 // the two groups gives a speed, whose cost is the size of the other group.
-fn split_survey(on_time: Size, late: Size, lateness: F64) -> Evidence {
+fn split_survey(on_time: Size, late: Size, lateness: F64) -> SurveyEvidence {
   var evidence = exact_survey(ring(4, 0.03), loaded)
   axial = path_at(0.0, 2e-5)
   evidence.paths += List.filled(on_time, axial)
-  evidence.paths += List.filled(late, Ray { ..axial, elapsed: 2e-5 + lateness })
+  evidence.paths += List.filled(late, SurveyPath { ..axial, elapsed: 2e-5 + lateness })
   evidence
 }
 
@@ -199,13 +199,13 @@ test "a rival is over twice the limit from the best speeds, on a path that agree
   expect measure(split_survey(11, 10, 1.01e-6)) == :refused(:ambiguous)
 
   var evidence = split_survey(11, 10, 0.99e-6)
-  evidence.paths.push(Ray { ..path_at(0.0, 4e-5), elapsed: 1e-4 })
+  evidence.paths.push(SurveyPath { ..path_at(0.0, 4e-5), elapsed: 1e-4 })
   expect is_loaded(measure(evidence))
 }
 
 test "a rival has to agree with more than half of the paths" {
   var evidence = split_survey(11, 10, 3e-6)
-  impossible = Ray { ..path_at(90.0, 1e-5), elapsed: -1e-5 }
+  impossible = SurveyPath { ..path_at(90.0, 1e-5), elapsed: -1e-5 }
   evidence.paths += List.filled(10, impossible)
   expect measure(evidence) == :refused(:ambiguous)
   evidence.paths.push(impossible)

@@ -9,7 +9,7 @@ import math
 import vectors { vec3 }
 import ./acoustics { Acoustics }
 import ./grid
-import ./locating { Crack, Refusal }
+import ./locating { Crack, EventRefusal }
 import ./picking
 import ./setup { Point, Setup, is_in_sample }
 
@@ -73,7 +73,7 @@ pub data Location {
 }
 
 // One event's results, with a pick and a timing error for each sensor.
-pub data Report { picks: List<Pick>, timing_errors: List<TimingError>, location: Location }
+pub data EventReport { picks: List<Pick>, timing_errors: List<TimingError>, location: Location }
 
 table absence_status(absence: picking.Absence) -> Status {
   :not_finite => :not_finite
@@ -81,7 +81,7 @@ table absence_status(absence: picking.Absence) -> Status {
   :no_arrival => :no_arrival
 }
 
-table refusal_status(refusal: Refusal) -> Status {
+table refusal_status(refusal: EventRefusal) -> Status {
   :too_few_picks  => :too_few_picks
   :inconsistent   => :inconsistent
   :outside_sample => :outside_sample
@@ -128,7 +128,7 @@ spec fn Location.is_blank(self) -> Bool {
     and @position.z.is_nan()
 }
 
-spec fn Location.tells(self, outcome: locating.Outcome) -> Bool {
+spec fn Location.tells(self, outcome: locating.EventOutcome) -> Bool {
   match outcome {
     :located(crack) => {
       @status == Status.ok.code()
@@ -142,7 +142,7 @@ spec fn Location.tells(self, outcome: locating.Outcome) -> Bool {
   }
 }
 
-spec fn Report.has_right_timing_error(
+spec fn EventReport.has_right_timing_error(
   self,
   setup: Setup,
   acoustics: Acoustics,
@@ -162,7 +162,7 @@ spec fn Report.has_right_timing_error(
 }
 
 // An event is each sensor's trace, one after the other.
-pub fn analyze(setup: Setup, acoustics: Acoustics, event: [F32]) -> Report {
+pub fn analyze(setup: Setup, acoustics: Acoustics, event: [F32]) -> EventReport {
   proved require setup.can_pick()
   require acoustics.delays.size == setup.sensors.size
   require i128(event.size) == i128(setup.sensors.size) * i128(setup.trace_size)
@@ -229,14 +229,14 @@ pub fn analyze(setup: Setup, acoustics: Acoustics, event: [F32]) -> Report {
           == locating.count_burst(setup, onsets, onsets[sensor])
       }
 
-      Report { picks, location: report_crack(crack, timing_errors), timing_errors }
+      EventReport { picks, location: report_crack(crack, timing_errors), timing_errors }
     }
     :refused(refusal) => report_refusal(picks, refusal_status(refusal))
   }
 }
 
 // Picks an event that has no time on the test's clock, and so no speeds to locate it by.
-pub fn refuse_untimed(setup: Setup, event: [F32]) -> Report {
+pub fn refuse_untimed(setup: Setup, event: [F32]) -> EventReport {
   proved require setup.can_pick()
   require i128(event.size) == i128(setup.sensors.size) * i128(setup.trace_size)
   spec picked = result.picks.count(pick => pick.status == Status.ok.code())
@@ -314,7 +314,7 @@ pub fn root_mean_square(errors: [TimingError]) -> F64 {
   (math.sum_of(errors, error => error.seconds * error.seconds) / F64(errors.size)).sqrt()
 }
 
-fn report_refusal(take picks: List<Pick>, status: Status) -> Report {
+fn report_refusal(take picks: List<Pick>, status: Status) -> EventReport {
   nan = F64.nan()
   location = Location {
     status: status.code(),
@@ -324,5 +324,5 @@ fn report_refusal(take picks: List<Pick>, status: Status) -> Report {
     sensors_used: 0,
   }
 
-  Report { timing_errors: List.filled(picks.size, no_timing_error), picks, location }
+  EventReport { timing_errors: List.filled(picks.size, no_timing_error), picks, location }
 }

@@ -3,7 +3,7 @@ import ./synthetic { Lab, add_ringing, crack_time, noise, onset, record, rings, 
 const crack = vec3(0.005, -0.01, 0.06)
 const sensors = rings(4)
 
-fn analyze_uniform(setup: Setup, event: [F32]) -> Report {
+fn analyze_uniform(setup: Setup, event: [F32]) -> EventReport {
   analyze(setup, setup.uniform_acoustics(), event)
 }
 
@@ -18,7 +18,7 @@ fn damaged_event() -> List<F32> {
 }
 
 test "a clean event is picked and located from all of its sensors" {
-  Report { picks, timing_errors, location } =
+  EventReport { picks, timing_errors, location } =
     analyze_uniform(setup_with(sensors), record(sensors, crack, 1))
   expect every sensor, pick in picks {
     pick.status == Status.ok.code() and F64(pick.index).is_near(onset(sensors[sensor], crack), 2.0)
@@ -39,7 +39,8 @@ test "each absent pick has its reason, and no timing error" {
 }
 
 test "a dropped sensor keeps its pick and its timing error, but isn't in the RMS" {
-  Report { picks, timing_errors, location } = analyze_uniform(setup_with(sensors), damaged_event())
+  EventReport { picks, timing_errors, location } =
+    analyze_uniform(setup_with(sensors), damaged_event())
   expect (location.position - crack).length() < 0.001
   expect location.sensors_used == 8
   expect timing_errors.map(error => error.is_used) == [0, 0, 0, 0, 1, 1, 1, 1, 1, 1, 1, 1]
@@ -62,7 +63,7 @@ test "a refused event keeps its picks, and has no number that could pass for a l
     (synthetic.ring(8, 0.03), vec3(0.01, 0.0, 0.05), Status.ambiguous),
   )
 
-  Report { picks, timing_errors, location } =
+  EventReport { picks, timing_errors, location } =
     analyze_uniform(setup_with(layout), record(layout, source, 1))
   expect location.status == reason.code() and location.sensors_used == 0
   Point { x, y, z } = location.position

@@ -8,7 +8,7 @@ must not panic
 
 import random
 import vectors { Vec4 }
-import ./fitting { Arrival, Evidence, Fit, Source }
+import ./fitting { Arrival, EventEvidence, SourceFit, Source }
 import ./linear
 
 // Four arrivals, which are just enough to give a source.
@@ -26,13 +26,13 @@ const max_starts = 8
 
 // Returns refined fits from separate starts, the best first. Several may have ended in one place.
 // There are none if no four of the arrivals give a source.
-pub fn find_fits(evidence: Evidence) -> List<Fit> {
-  var guesses = List<Fit>()
+pub fn find_fits(evidence: EventEvidence) -> List<SourceFit> {
+  var guesses = List<SourceFit>()
   for quartet in choose_quartets(evidence.arrivals) {
     for source in exact_sources(quartet) { guesses.push(evidence.score(source)) }
   }
 
-  var fits = List<Fit>()
+  var fits = List<SourceFit>()
   for _ in 0..max_starts {
     best = guesses.min_by(guess => guess.cost) else break
     position = best.source.position

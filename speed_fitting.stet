@@ -10,7 +10,7 @@ import ./acoustics { Speeds }
 import ./linear
 
 // A path from a firing sensor to one that heard it.
-pub data Ray {
+pub data SurveyPath {
   offset: Vec3<F64>,
   // The seconds from the firing to the pick, as recorded.
   elapsed: F64,
@@ -19,10 +19,10 @@ pub data Ray {
 }
 
 // Two speeds, and how badly they explain the paths.
-pub data Fit { speeds: Speeds, cost: F64 }
+pub data SpeedFit { speeds: Speeds, cost: F64 }
 
 // One survey's paths. A path agrees with speeds if it's at most `tolerance` seconds early or late.
-pub data Evidence { paths: List<Ray>, tolerance: F64 }
+pub data SurveyEvidence { paths: List<SurveyPath>, tolerance: F64 }
 
 // A fit settles in a handful of steps, unless paths near the tolerance keep joining and leaving.
 const max_steps = 500
@@ -34,22 +34,24 @@ const settled_step = 1e-9
 const max_halvings = 10
 
 // Returns how many seconds later the pick came than these speeds predict.
-pub fn Ray.timing_error(self, speeds: Speeds) -> F64 {
+pub fn SurveyPath.timing_error(self, speeds: Speeds) -> F64 {
   @elapsed - (@delay + speeds.travel_time(@offset))
 }
 
-pub fn Ray.agrees(self, speeds: Speeds, tolerance: F64) -> Bool {
+pub fn SurveyPath.agrees(self, speeds: Speeds, tolerance: F64) -> Bool {
   @timing_error(speeds).abs() <= tolerance
 }
 
 // Returns the angle to the sample's axis, from 0 to 90.
-pub fn Ray.degrees(self) -> F64 { @offset.xy().length().atan2(@offset.z.abs()).to_degrees() }
+pub fn SurveyPath.degrees(self) -> F64 { @offset.xy().length().atan2(@offset.z.abs()).to_degrees() }
 
 // Returns the squares of the distances along the axis and across it.
-pub fn Ray.squares(self) -> Vec2<F64> { vec2(@offset.z * @offset.z, @offset.xy().length_squared()) }
+pub fn SurveyPath.squares(self) -> Vec2<F64> {
+  vec2(@offset.z * @offset.z, @offset.xy().length_squared())
+}
 
 // Returns how the travel time changes with a step.
-fn Ray.gradient(self, speeds: Speeds) -> Vec2<F64> {
+fn SurveyPath.gradient(self, speeds: Speeds) -> Vec2<F64> {
   squared_times = @squares().over(vec2(speeds.along.powi(2), speeds.across.powi(2)))
   squared_times.scale(0.5 / speeds.travel_time(@offset))
 }
@@ -64,27 +66,27 @@ fn after_step(speeds: Speeds, step: Vec2<F64>) -> Speeds? {
   if moved.are_valid() { moved } else { none }
 }
 
-pub fn Evidence.agreeing(self, speeds: Speeds) -> List<Ray> {
+pub fn SurveyEvidence.agreeing(self, speeds: Speeds) -> List<SurveyPath> {
   @paths.filter(path => path.agrees(speeds, @tolerance))
 }
 
-pub fn Evidence.count_agreeing(self, speeds: Speeds) -> Size {
+pub fn SurveyEvidence.count_agreeing(self, speeds: Speeds) -> Size {
   @paths.count(path => path.agrees(speeds, @tolerance))
 }
 
 // Adds up the squared timing errors, in tolerances. A path that doesn't agree costs 1, however far
 // off it is, so it has no pull on the speeds.
-pub fn Evidence.score(self, speeds: Speeds) -> Fit {
+pub fn SurveyEvidence.score(self, speeds: Speeds) -> SpeedFit {
   var cost = 0.0
   for path in @paths {
     cost += (path.timing_error(speeds) / @tolerance).powi(2).min_ignoring_nan(1.0)
   }
 
-  Fit { speeds, cost }
+  SpeedFit { speeds, cost }
 }
 
 // Goes downhill from `start` by Gauss-Newton steps. Paths may drop out or join in on the way.
-pub fn Evidence.refine(self, start: Speeds) -> Fit {
+pub fn SurveyEvidence.refine(self, start: Speeds) -> SpeedFit {
   var fit = @score(start)
   for _ in 0..max_steps {
     Steps { separate, together } = @steps_from(fit.speeds)
@@ -97,11 +99,11 @@ pub fn Evidence.refine(self, start: Speeds) -> Fit {
 
 // Says whether a refined fit was heading for an infinite speed, so that no speeds fit its paths
 // best.
-pub fn Evidence.is_runaway(self, speeds: Speeds) -> Bool {
+pub fn SurveyEvidence.is_runaway(self, speeds: Speeds) -> Bool {
   after_step(speeds, @steps_from(speeds).separate) is none
 }
 
-fn Evidence.improve_along(self, fit: Fit, step: Vec2<F64>) -> Fit? {
+fn SurveyEvidence.improve_along(self, fit: SpeedFit, step: Vec2<F64>) -> SpeedFit? {
   if step.length() <= settled_step { return none }
   for halvings in 0..=max_halvings {
     speeds = after_step(fit.speeds, step.scale((0.5).powi(halvings))) else continue
@@ -116,7 +118,7 @@ fn Evidence.improve_along(self, fit: Fit, step: Vec2<F64>) -> Fit? {
 // the speeds, but can still move them together.
 data Steps { separate: Vec2<F64>, together: Vec2<F64> }
 
-fn Evidence.steps_from(self, speeds: Speeds) -> Steps {
+fn SurveyEvidence.steps_from(self, speeds: Speeds) -> Steps {
   var along = Vec2<F64>.zero(), across = Vec2<F64>.zero(), target = Vec2<F64>.zero()
   for path in @agreeing(speeds) {
     gradient = path.gradient(speeds)

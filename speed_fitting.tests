@@ -52,6 +52,6 @@ test "a fit runs away if going along the axis takes less than no time" {
 
 test "a path's angle to the axis is the same going up or down" {
   (x, y, z, degrees) = each((0.0, 0.0, 1.0, 0.0), (3.0, -4.0, 5.0, 45.0), (-1.0, 0.0, 0.0, 90.0))
-  path = Ray { offset: vec3(x, y, each(z, -z)), elapsed: 0.0, delay: 0.0 }
+  path = SurveyPath { offset: vec3(x, y, each(z, -z)), elapsed: 0.0, delay: 0.0 }
   expect path.degrees().is_near(degrees, 1e-12)
 }

@@ -3,7 +3,7 @@ import ./synthetic { exact_survey, is_near_speeds, ring, rings, seeds, speeds_ap
 
 const loaded = Speeds { along: 5000.0, across: 4000.0 }
 
-fn best_speeds(evidence: Evidence) -> Speeds { find_fits(evidence)[0].speeds }
+fn best_speeds(evidence: SurveyEvidence) -> Speeds { find_fits(evidence)[0].speeds }
 
 test "speeds are found with no first guess, however slow, fast or unequal they are" {
   speeds = Speeds { along: each(300.0, 2500.0, 9000.0), across: each(300.0, 2500.0, 9000.0) }
@@ -41,8 +41,8 @@ test "if the best speeds for all five paths agree with each of them, they're fou
     speeds = speeds_apart(edit rng)
     var paths = rng.sample(exact_survey(two_rings, speeds).paths, 5)
     for edit path in paths { path.elapsed += 1e-6 * (rng.float() - 0.5) }
-    evidence = Evidence { paths, tolerance: 5e-7 }
-    for_all = Evidence { paths, tolerance: 1e-4 }.refine(speeds).speeds
+    evidence = SurveyEvidence { paths, tolerance: 5e-7 }
+    for_all = SurveyEvidence { paths, tolerance: 1e-4 }.refine(speeds).speeds
     if evidence.agreeing(for_all).size < 5 { continue }
     expect find_fits(evidence).any(fit => evidence.agreeing(fit.speeds).size == 5)
   }

@@ -3,10 +3,10 @@
 must not panic
 
 import ./acoustics { Speeds, unknown_speeds }
-import ./measuring { Refusal }
+import ./measuring { SurveyRefusal }
 import ./reporting { Pick, Status, TimingError, no_timing_error }
 import ./setup { Setup }
-import ./speed_fitting { Evidence, Ray }
+import ./speed_fitting { SurveyEvidence, SurveyPath }
 
 // One firing of a sensor.
 pub data Shot {
@@ -27,9 +27,9 @@ pub data Measurement {
 }
 
 // A survey's results, with a timing error for each sensor of each shot.
-pub data Report { timing_errors: List<TimingError>, measurement: Measurement }
+pub data SurveyReport { timing_errors: List<TimingError>, measurement: Measurement }
 
-table refusal_status(refusal: Refusal) -> Status {
+table refusal_status(refusal: SurveyRefusal) -> Status {
   :too_few_picks => :too_few_picks
   :inconsistent  => :inconsistent
   :ambiguous     => :ambiguous
@@ -56,7 +56,7 @@ spec fn Picked.is_path(self, trace: Int) -> Bool {
   @picks[trace].status == Status.ok.code() and trace % sensors != @shots[trace / sensors].sensor
 }
 
-spec fn Report.has_right_timing_error(self, survey: Picked, trace: Int) -> Bool {
+spec fn SurveyReport.has_right_timing_error(self, survey: Picked, trace: Int) -> Bool {
   reported = @timing_errors[trace]
   if not survey.is_path(trace) or @measurement.status != Status.ok.code() {
     return reported.is_blank()
@@ -76,7 +76,7 @@ spec fn Measurement.is_blank(self) -> Bool {
   @paths_used == 0 and @speeds.along.is_nan() and @speeds.across.is_nan() and @rms_error.is_nan()
 }
 
-spec fn Measurement.tells(self, outcome: measuring.Outcome) -> Bool {
+spec fn Measurement.tells(self, outcome: measuring.SurveyOutcome) -> Bool {
   match outcome {
     :measured(speeds) => @status == Status.ok.code() and identical(@speeds, speeds)
     :refused(:too_few_picks) => @status == Status.too_few_picks.code()
@@ -85,7 +85,7 @@ spec fn Measurement.tells(self, outcome: measuring.Outcome) -> Bool {
   }
 }
 
-pub fn Picked.report(self) -> Report {
+pub fn Picked.report(self) -> SurveyReport {
   proved require @is_whole()
   spec path_count = range_list(0, @picks.size).count(trace => @is_path(trace))
   spec found = result.measurement
@@ -129,12 +129,12 @@ pub fn Picked.report(self) -> Report {
         paths_used: 0,
       }
 
-      Report { timing_errors: List.filled(paths.size, no_timing_error), measurement }
+      SurveyReport { timing_errors: List.filled(paths.size, no_timing_error), measurement }
     }
   }
 }
 
-fn Picked.paths_by_trace(self) -> List<Ray?> {
+fn Picked.paths_by_trace(self) -> List<SurveyPath?> {
   proved require @is_whole()
 
   claim result.size == @picks.size
@@ -143,25 +143,25 @@ fn Picked.paths_by_trace(self) -> List<Ray?> {
   List.filled_by(@picks.size, trace => @path_at(trace))
 }
 
-fn Picked.path_at(self, trace: Size) -> Ray? {
+fn Picked.path_at(self, trace: Size) -> SurveyPath? {
   proved require @is_whole(), trace < @picks.size
 
   shot = @shots[trace / @setup.sensors.size]
   sensor = trace % @setup.sensors.size
   pick = @picks[trace]
   if pick.status != Status.ok.code() or sensor == shot.sensor { return none }
-  Ray {
+  SurveyPath {
     offset: @setup.sensors[sensor] - @setup.sensors[shot.sensor],
     elapsed: F64(pick.index) * @setup.sample_interval - shot.time,
     delay: @delays[shot.sensor] + @delays[sensor],
   }
 }
 
-fn gather_evidence(setup: Setup, paths: [Ray?]) -> Evidence {
-  Evidence { paths: paths.filter_map(path => path), tolerance: setup.max_timing_error }
+fn gather_evidence(setup: Setup, paths: [SurveyPath?]) -> SurveyEvidence {
+  SurveyEvidence { paths: paths.filter_map(path => path), tolerance: setup.max_timing_error }
 }
 
-fn report_speeds(paths: [Ray?], speeds: Speeds, tolerance: F64) -> Report {
+fn report_speeds(paths: [SurveyPath?], speeds: Speeds, tolerance: F64) -> SurveyReport {
   claim result.measurement.paths_used
     == paths.filter_map(path => path).count(path => path.agrees(speeds, tolerance))
 
@@ -170,16 +170,16 @@ fn report_speeds(paths: [Ray?], speeds: Speeds, tolerance: F64) -> Report {
   proof used_are_agreeing(paths, speeds, tolerance)
   rms_error = reporting.root_mean_square(used)
   measurement = Measurement { status: Status.ok.code(), speeds, rms_error, paths_used: used.size }
-  Report { timing_errors, measurement }
+  SurveyReport { timing_errors, measurement }
 }
 
-fn report_timing_error(path: Ray?, speeds: Speeds, tolerance: F64) -> TimingError {
-  ray = path else return no_timing_error
-  is_used: u8 = if ray.agrees(speeds, tolerance) { 1 } else { 0 }
-  TimingError { seconds: ray.timing_error(speeds), is_used }
+fn report_timing_error(maybe_path: SurveyPath?, speeds: Speeds, tolerance: F64) -> TimingError {
+  path = maybe_path else return no_timing_error
+  is_used: u8 = if path.agrees(speeds, tolerance) { 1 } else { 0 }
+  TimingError { seconds: path.timing_error(speeds), is_used }
 }
 
-proof fn used_are_agreeing(paths: [Ray?], speeds: Speeds, tolerance: F64) {
+proof fn used_are_agreeing(paths: [SurveyPath?], speeds: Speeds, tolerance: F64) {
   claim paths
       .map(path => report_timing_error(path, speeds, tolerance))
       .count(error => error.is_used == 1)

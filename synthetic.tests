@@ -7,8 +7,8 @@ import ./acoustics { Speeds }
 import ./history { Survey }
 import ./picking { Picker }
 import ./setup { Setup }
-import ./speed_fitting { Ray }
-import ./fitting { Arrival, Evidence, Source }
+import ./speed_fitting { SurveyEvidence, SurveyPath }
+import ./fitting { Arrival, EventEvidence, Source }
 
 pub fn noise(size: Size, seed: u64) -> List<F32> {
   var rng = random.new(seed)
@@ -73,12 +73,12 @@ pub fn point_inside(edit rng: random.Rng) -> Vec3<F64> {
   vec3(distance * angle.cos(), distance * angle.sin(), 0.002 + (height - 0.004) * rng.float())
 }
 
-pub fn exact_evidence(sensors: [Vec3<F64>], source: Source) -> Evidence {
+pub fn exact_evidence(sensors: [Vec3<F64>], source: Source) -> EventEvidence {
   arrivals = sensors.map(sensor => {
     Arrival { sensor, time: source.time + (sensor - source.position).length() }
   })
 
-  Evidence { arrivals, tolerance: 0.005 }
+  EventEvidence { arrivals, tolerance: 0.005 }
 }
 
 pub fn is_same(a: Source, b: Source) -> Bool {
@@ -217,28 +217,28 @@ pub fn traces_picked_at(indexes: [Int]) -> List<F32> {
 }
 
 // Returns a path from each sensor to each other one.
-pub fn exact_survey(sensors: [Vec3<F64>], speeds: Speeds) -> speed_fitting.Evidence {
+pub fn exact_survey(sensors: [Vec3<F64>], speeds: Speeds) -> SurveyEvidence {
   paths = sensors.flat_map(from => {
     sensors.filter(to => to != from).map(to => {
-      Ray { offset: to - from, elapsed: true_travel_time(speeds, from, to), delay: 0.0 }
+      SurveyPath { offset: to - from, elapsed: true_travel_time(speeds, from, to), delay: 0.0 }
     })
   })
 
-  speed_fitting.Evidence { paths, tolerance: 5e-7 }
+  SurveyEvidence { paths, tolerance: 5e-7 }
 }
 
 pub fn is_near_speeds(a: Speeds, b: Speeds, tolerance: F64) -> Bool {
   a.along.is_near(b.along, tolerance) and a.across.is_near(b.across, tolerance)
 }
 
-fn squared_errors(paths: [Ray], speeds: Speeds) -> F64 {
+fn squared_errors(paths: [SurveyPath], speeds: Speeds) -> F64 {
   math.sum_of(paths, path => {
     (path.elapsed - path.delay - true_travel_time(speeds, Vec3<F64>.zero(), path.offset)).powi(2)
   })
 }
 
 // Says whether changing the speeds by a hundredth of a meter per second only makes the fit worse.
-pub fn is_least_squares(paths: [Ray], speeds: Speeds) -> Bool {
+pub fn is_least_squares(paths: [SurveyPath], speeds: Speeds) -> Bool {
   least = squared_errors(paths, speeds)
   nudges = [-0.01, 0.0, 0.01]
   every along in nudges {
