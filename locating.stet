@@ -5,7 +5,7 @@ must not panic
 import ./acoustics { Acoustics, Speeds }
 import ./fitting { Arrival, EventEvidence, SourceFit, Source }
 import ./grid
-import ./picking { Pick }
+import ./picking { Onset }
 import ./searching
 import ./setup { Point, Setup }
 
@@ -43,19 +43,19 @@ spec fn is_close_second(fit: SourceFit, best: SourceFit, tolerance: F64) -> Bool
 
 // Says whether an outcome is the one that NOTES.md's rules give for the fits that the search finds.
 // Its limits are written out, so that a change to one of the constants above is caught.
-spec fn EventOutcome.is_due(self, setup: Setup, acoustics: Acoustics, picks: [Pick]) -> Bool {
+spec fn EventOutcome.is_due(self, setup: Setup, acoustics: Acoustics, onsets: [Onset]) -> Bool {
   opaque
 
-  picked = picks.count(pick => pick is :at(_))
+  picked = onsets.count(onset => onset is :at(_))
   if picked < 5 { return self is :refused(:too_few_picks) }
 
-  evidence = gather_evidence(setup, acoustics, picks)
+  evidence = gather_evidence(setup, acoustics, onsets)
   found = searching.find_fits(evidence)
   if found.size == 0 { return self is :refused(:ambiguous) }
 
   supported = found.filter(fit => is_quorum(evidence.count_agreeing(fit.source), picked))
   best = supported.first() else return self is :refused(:inconsistent)
-  simultaneous = count_simultaneous(setup, picks)
+  simultaneous = count_simultaneous(setup, onsets)
   if simultaneous >= evidence.count_agreeing(best.source) { return self is :refused(:inconsistent) }
 
   others = supported.filter(fit => is_close_second(fit, best, evidence.tolerance))
@@ -69,7 +69,7 @@ spec fn EventOutcome.is_due(self, setup: Setup, acoustics: Acoustics, picks: [Pi
   if others.size > 0 or not is_sharp { return self is :refused(:ambiguous) }
 
   crack = Crack { position, time: best.source.time / speeds.across }
-  used = crack.count_used(setup, acoustics, picks)
+  used = crack.count_used(setup, acoustics, onsets)
   if not is_quorum(used, picked) or simultaneous >= used { return self is :refused(:inconsistent) }
 
   if setup.grid_step == 0.0 {
@@ -77,24 +77,24 @@ spec fn EventOutcome.is_due(self, setup: Setup, acoustics: Acoustics, picks: [Pi
   }
 
   rounded = Crack { position: grid.round_position(setup, position), time: crack.time }
-  kept = rounded.count_used(setup, acoustics, picks)
+  kept = rounded.count_used(setup, acoustics, onsets)
   if not is_quorum(kept, picked) or simultaneous >= kept { return self is :refused(:inconsistent) }
   if not setup.contains(rounded.position) { return self is :refused(:outside_sample) }
   self is :located(reported) and identical(reported, rounded)
 }
 
-pub fn locate(setup: Setup, acoustics: Acoustics, picks: [Pick]) -> EventOutcome {
-  require picks.size == setup.sensors.size, acoustics.delays.size == picks.size
-  spec picked = picks.count(pick => pick is :at(_))
+pub fn locate(setup: Setup, acoustics: Acoustics, onsets: [Onset]) -> EventOutcome {
+  require onsets.size == setup.sensors.size, acoustics.delays.size == onsets.size
+  spec picked = onsets.count(onset => onset is :at(_))
 
   claim (result is :refused(:too_few_picks)) == (picked < 5)
   claim if result is :located(crack) {
-    setup.contains(crack.position) and is_quorum(crack.count_used(setup, acoustics, picks), picked)
+    setup.contains(crack.position) and is_quorum(crack.count_used(setup, acoustics, onsets), picked)
   }
 
   claim if result is :located(crack) {
-    every first in picks {
-      count_burst(setup, picks, first) < crack.count_used(setup, acoustics, picks)
+    every first in onsets {
+      count_burst(setup, onsets, first) < crack.count_used(setup, acoustics, onsets)
     }
   }
 
@@ -103,9 +103,9 @@ pub fn locate(setup: Setup, acoustics: Acoustics, picks: [Pick]) -> EventOutcome
   }
 
   // No event is refused without its cause, and none is located despite one.
-  claim result.is_due(setup, acoustics, picks)
+  claim result.is_due(setup, acoustics, onsets)
 
-  evidence = gather_evidence(setup, acoustics, picks)
+  evidence = gather_evidence(setup, acoustics, onsets)
   if evidence.arrivals.size < min_sensors { return :refused(:too_few_picks) }
 
   found = searching.find_fits(evidence)
@@ -119,7 +119,7 @@ pub fn locate(setup: Setup, acoustics: Acoustics, picks: [Pick]) -> EventOutcome
 
   // Electrical interference reaches every channel at once, and the sensors that are equally far
   // from some point then agree on it. A crack there is told from it by explaining more picks.
-  simultaneous = count_simultaneous(setup, picks)
+  simultaneous = count_simultaneous(setup, onsets)
   if evidence.count_agreeing(best.source) <= simultaneous { return :refused(:inconsistent) }
 
   // With a rival inside the sample, the source can't be said to be outside it.
@@ -138,25 +138,25 @@ pub fn locate(setup: Setup, acoustics: Acoustics, picks: [Pick]) -> EventOutcome
 
   // The fit worked in lengths. This counts again in seconds, which is what the caller is given.
   needed = max(quorum, simultaneous + 1)
-  if crack.count_used(setup, acoustics, picks) < needed { return :refused(:inconsistent) }
+  if crack.count_used(setup, acoustics, onsets) < needed { return :refused(:inconsistent) }
   if setup.grid_step == 0.0 { return :located(crack) }
 
   // The rules are about the position that's reported, and rounding can take a crack away from its
   // picks or out of the sample. The grid comes last, so that it changes no other refusal.
   rounded = Crack { ..crack, position: grid.round_position(setup, position) }
-  if rounded.count_used(setup, acoustics, picks) < needed { return :refused(:inconsistent) }
+  if rounded.count_used(setup, acoustics, onsets) < needed { return :refused(:inconsistent) }
   if not setup.contains(rounded.position) { return :refused(:outside_sample) }
   :located(rounded)
 }
 
 // A grid changes no refusal, and only rounds the position of the crack that's found without it.
-pub proof fn grid_only_rounds(setup: Setup, acoustics: Acoustics, picks: [Pick], step: F64) {
-  require picks.size == setup.sensors.size, acoustics.delays.size == picks.size
+pub proof fn grid_only_rounds(setup: Setup, acoustics: Acoustics, onsets: [Onset], step: F64) {
+  require onsets.size == setup.sensors.size, acoustics.delays.size == onsets.size
   require setup.grid_step == 0.0, step > 0.0
 
-  spec plain = locate(setup, acoustics, picks)
+  spec plain = locate(setup, acoustics, onsets)
   spec with_grid = Setup { ..setup, grid_step: step }
-  spec gridded = locate(with_grid, acoustics, picks)
+  spec gridded = locate(with_grid, acoustics, onsets)
 
   claim if plain is :refused(_) { identical(gridded, plain) }
   claim if gridded is :located(rounded) {
@@ -168,15 +168,15 @@ pub proof fn grid_only_rounds(setup: Setup, acoustics: Acoustics, picks: [Pick],
 
 // The search knows only one speed and no delays, so it's given the stretched sample, and times
 // without the delays. The rules for rivals and dilution then measure by travel time.
-fn gather_evidence(setup: Setup, acoustics: Acoustics, picks: [Pick]) -> EventEvidence {
-  require picks.size == setup.sensors.size, acoustics.delays.size == picks.size
+fn gather_evidence(setup: Setup, acoustics: Acoustics, onsets: [Onset]) -> EventEvidence {
+  require onsets.size == setup.sensors.size, acoustics.delays.size == onsets.size
 
-  claim result.arrivals.size == picks.count(pick => pick is :at(_))
+  claim result.arrivals.size == onsets.count(onset => onset is :at(_))
 
   speeds = acoustics.speeds
   var arrivals = List<Arrival>()
-  for sensor, pick in picks {
-    :at(index) = pick else continue
+  for sensor, onset in onsets {
+    :at(index) = onset else continue
     time = (F64(index) * setup.sample_interval - acoustics.delays[sensor]) * speeds.across
     arrivals.push(Arrival { sensor: speeds.stretch(setup.sensors[sensor]), time })
   }
@@ -185,22 +185,22 @@ fn gather_evidence(setup: Setup, acoustics: Acoustics, picks: [Pick]) -> EventEv
 }
 
 // Returns the most picks that are within the timing limit of one instant.
-fn count_simultaneous(setup: Setup, picks: [Pick]) -> Size {
-  claim every first in picks { count_burst(setup, picks, first) <= result }
+fn count_simultaneous(setup: Setup, onsets: [Onset]) -> Size {
+  claim every first in onsets { count_burst(setup, onsets, first) <= result }
 
-  picks.map(first => count_burst(setup, picks, first)).max() else 0
+  onsets.map(first => count_burst(setup, onsets, first)).max() else 0
 }
 
 // Counts the picks that could share an instant with `first`, if that's the earliest of them.
-pub fn count_burst(setup: Setup, picks: [Pick], first: Pick) -> Size {
+pub fn count_burst(setup: Setup, onsets: [Onset], first: Onset) -> Size {
   :at(start) = first else return 0
 
   // A pick may be early or late for an instant, just as it may for a source.
   span = 2.0 * setup.max_timing_error * (1.0 + span_rounding)
 
   // The indexes are subtracted first, so that rounding is the same all along the trace.
-  picks.count(pick => {
-    pick is :at(index) and start <= index and F64(index - start) * setup.sample_interval <= span
+  onsets.count(onset => {
+    onset is :at(index) and start <= index and F64(index - start) * setup.sample_interval <= span
   })
 }
 
@@ -219,11 +219,11 @@ pub fn Crack.timing_error(
   setup: Setup,
   acoustics: Acoustics,
   sensor: Size,
-  pick: Pick,
+  onset: Onset,
 ) -> F64? {
   require sensor < setup.sensors.size, sensor < acoustics.delays.size
 
-  :at(index) = pick else return none
+  :at(index) = onset else return none
   travel_time = acoustics.speeds.travel_time(setup.sensors[sensor] - @position)
   F64(index) * setup.sample_interval - acoustics.delays[sensor] - (@time + travel_time)
 }
@@ -233,18 +233,18 @@ pub fn Crack.uses_sensor(
   setup: Setup,
   acoustics: Acoustics,
   sensor: Size,
-  pick: Pick,
+  onset: Onset,
 ) -> Bool {
   require sensor < setup.sensors.size, sensor < acoustics.delays.size
 
-  @timing_error(setup, acoustics, sensor, pick) is some(error)
+  @timing_error(setup, acoustics, sensor, onset) is some(error)
     and error.abs() <= setup.max_timing_error
 }
 
-pub fn Crack.count_used(self, setup: Setup, acoustics: Acoustics, picks: [Pick]) -> Size {
-  require picks.size == setup.sensors.size, acoustics.delays.size == picks.size
+pub fn Crack.count_used(self, setup: Setup, acoustics: Acoustics, onsets: [Onset]) -> Size {
+  require onsets.size == setup.sensors.size, acoustics.delays.size == onsets.size
 
   List
-    .filled_by(picks.size, sensor => @uses_sensor(setup, acoustics, sensor, picks[sensor]))
+    .filled_by(onsets.size, sensor => @uses_sensor(setup, acoustics, sensor, onsets[sensor]))
     .count(is_used => is_used)
 }

@@ -2,8 +2,8 @@ import math
 import random
 import vectors { vec3 }
 import ./synthetic {
-  Lab, crack_time, onset, point_inside, random_delays, ring, rings, seeds, setup_with, speeds_apart,
-  true_travel_time, two_ring_setup, two_rings,
+  Lab, crack_time, point_inside, random_delays, ring, rings, seeds, setup_with, speeds_apart,
+  true_index, true_travel_time, two_ring_setup, two_rings,
 }
 
 const crack = vec3(0.005, -0.01, 0.06)
@@ -12,25 +12,25 @@ const sensors = rings(4)
 // Five of `sensors` that are spread around the sample.
 const spread = [0, 2, 5, 9, 11]
 
-fn locate_uniform(setup: Setup, picks: [Pick]) -> EventOutcome {
-  locate(setup, setup.uniform_acoustics(), picks)
+fn locate_uniform(setup: Setup, onsets: [Onset]) -> EventOutcome {
+  locate(setup, setup.uniform_acoustics(), onsets)
 }
 
-fn pick_at(index: F64) -> Pick {
+fn onset_at(index: F64) -> Onset {
   :at(index.round().to_int(0, 599) else panic("it's in the trace"))
 }
 
-fn picks_of(source: Point, layout: [Point]) -> List<Pick> {
-  layout.map(sensor => pick_at(onset(sensor, source)))
+fn onsets_of(source: Point, layout: [Point]) -> List<Onset> {
+  layout.map(sensor => onset_at(true_index(sensor, source)))
 }
 
-fn shift(edit pick: Pick, samples: Int) {
-  if pick is :at(index) { pick = :at(index + samples) }
+fn shift(edit onset: Onset, samples: Int) {
+  if onset is :at(index) { onset = :at(index + samples) }
 }
 
-fn keep_only(picks: [Pick], kept: [Int]) -> List<Pick> {
-  List.filled_by(picks.size, sensor => if kept.has(sensor) {
-    picks[sensor]
+fn keep_only(onsets: [Onset], kept: [Int]) -> List<Onset> {
+  List.filled_by(onsets.size, sensor => if kept.has(sensor) {
+    onsets[sensor]
   } else {
     :absent(:flat)
   })
@@ -49,21 +49,22 @@ fn locate_finely(source: Point, layout: [Point], max_timing_error: F64) -> Event
     max_timing_error,
   }
 
-  picks = layout.map(sensor => {
-    Pick.at(
-      (onset(sensor, source) * 1000.0).round().to_int(0, 599_999) else panic("it's in the trace")
+  onsets = layout.map(sensor => {
+    Onset.at(
+      (true_index(sensor, source) * 1000.0).round().to_int(0, 599_999)
+        else panic("it's in the trace")
     )
   })
 
-  locate_uniform(setup, picks)
+  locate_uniform(setup, onsets)
 }
 
-fn squared_errors(candidate: Crack, picks: [Pick]) -> F64 {
+fn squared_errors(candidate: Crack, onsets: [Onset]) -> F64 {
   setup = setup_with(sensors)
   acoustics = setup.uniform_acoustics()
   var total = 0.0
-  for sensor, pick in picks {
-    error = candidate.timing_error(setup, acoustics, sensor, pick) else panic("it's picked")
+  for sensor, onset in onsets {
+    error = candidate.timing_error(setup, acoustics, sensor, onset) else panic("it's picked")
     total += error * error
   }
 
@@ -81,37 +82,37 @@ test "fine picks put a crack anywhere in the sample within 2 micrometers and 0.4
 test "picks at 10 MHz are explained at least as well as the true crack does" (seed: u64) {
   var rng = random.new(seed)
   truth = Crack { position: point_inside(edit rng), time: crack_time }
-  picks = picks_of(truth.position, sensors)
-  expect locate_uniform(setup_with(sensors), picks) is :located(found)
-    and squared_errors(found, picks) <= squared_errors(truth, picks)
+  onsets = onsets_of(truth.position, sensors)
+  expect locate_uniform(setup_with(sensors), onsets) is :located(found)
+    and squared_errors(found, onsets) <= squared_errors(truth, onsets)
 }
 
 test "five picks give a location, and no four of them do" {
-  picks = picks_of(crack, sensors)
-  expect is_within(locate_uniform(setup_with(sensors), keep_only(picks, spread)), 0.001, crack)
+  onsets = onsets_of(crack, sensors)
+  expect is_within(locate_uniform(setup_with(sensors), keep_only(onsets, spread)), 0.001, crack)
   left_out = spread[each(0..5)]
-  four = keep_only(picks, spread.filter(sensor => sensor != left_out))
+  four = keep_only(onsets, spread.filter(sensor => sensor != left_out))
   expect locate_uniform(setup_with(sensors), four) == :refused(:too_few_picks)
 }
 
 test "five picks of which one is wrong give no location" {
-  var picks = keep_only(picks_of(crack, sensors), spread)
-  shift(edit picks[spread[each(0..5)]], 200)
-  expect locate_uniform(setup_with(sensors), picks) == :refused(:inconsistent)
+  var onsets = keep_only(onsets_of(crack, sensors), spread)
+  shift(edit onsets[spread[each(0..5)]], 200)
+  expect locate_uniform(setup_with(sensors), onsets) == :refused(:inconsistent)
 }
 
 test "a wrong pick is dropped, and its timing error says how wrong it was" {
   setup = setup_with(sensors)
   wrong = each(0..12)
   samples = each(-60, 12, 250)
-  var picks = picks_of(crack, sensors)
-  shift(edit picks[wrong], samples)
+  var onsets = onsets_of(crack, sensors)
+  shift(edit onsets[wrong], samples)
 
-  :located(found) = locate_uniform(setup, picks) else panic("eleven sensors agree")
+  :located(found) = locate_uniform(setup, onsets) else panic("eleven sensors agree")
   expect (found.position - crack).length() < 0.0005
-  expect found.count_used(setup, setup.uniform_acoustics(), picks) == 11
-  expect not found.uses_sensor(setup, setup.uniform_acoustics(), wrong, picks[wrong])
-  expect found.timing_error(setup, setup.uniform_acoustics(), wrong, picks[wrong]) is some(error)
+  expect found.count_used(setup, setup.uniform_acoustics(), onsets) == 11
+  expect not found.uses_sensor(setup, setup.uniform_acoustics(), wrong, onsets[wrong])
+  expect found.timing_error(setup, setup.uniform_acoustics(), wrong, onsets[wrong]) is some(error)
     and error.is_near(F64(samples) * 1e-7, 1e-7)
 }
 
@@ -120,12 +121,12 @@ test "with jitter and a quarter of the picks wrong, nearly every crack is found,
   for seed in seeds(200) {
     var rng = random.new(seed)
     source = point_inside(edit rng)
-    var picks = sensors.map(sensor => pick_at(onset(sensor, source) + rng.normal()))
+    var onsets = sensors.map(sensor => onset_at(true_index(sensor, source) + rng.normal()))
     for wrong in rng.sample(List.filled_by(12, sensor => sensor), 3) {
-      shift(edit picks[wrong], rng.between(15, 100) * if rng.chance(0.3) { -1 } else { 1 })
+      shift(edit onsets[wrong], rng.between(15, 100) * if rng.chance(0.3) { -1 } else { 1 })
     }
 
-    outcome = locate_uniform(setup_with(sensors), picks)
+    outcome = locate_uniform(setup_with(sensors), onsets)
     if outcome is :refused(_) { continue }
     expect is_within(outcome, 0.005, source)
     found_count += 1
@@ -135,18 +136,18 @@ test "with jitter and a quarter of the picks wrong, nearly every crack is found,
 }
 
 test "more than half of the picks have to agree" {
-  var picks = picks_of(crack, sensors)
-  for wrong in [1, 3, 4, 7, 8] { shift(edit picks[wrong], 100 + 20 * wrong) }
-  expect is_within(locate_uniform(setup_with(sensors), picks), 0.001, crack)
-  shift(edit picks[10], -150)
-  expect locate_uniform(setup_with(sensors), picks) == :refused(:inconsistent)
+  var onsets = onsets_of(crack, sensors)
+  for wrong in [1, 3, 4, 7, 8] { shift(edit onsets[wrong], 100 + 20 * wrong) }
+  expect is_within(locate_uniform(setup_with(sensors), onsets), 0.001, crack)
+  shift(edit onsets[10], -150)
+  expect locate_uniform(setup_with(sensors), onsets) == :refused(:inconsistent)
 }
 
 test "unrelated picks seldom give a location" {
   located = seeds(200).count(seed => {
     var rng = random.new(seed)
-    picks = sensors.map(_ => Pick.at(rng.between(200, 400)))
-    locate_uniform(setup_with(sensors), picks) is :located(_)
+    onsets = sensors.map(_ => Onset.at(rng.between(200, 400)))
+    locate_uniform(setup_with(sensors), onsets) is :located(_)
   })
 
   expect located <= 2
@@ -154,18 +155,19 @@ test "unrelated picks seldom give a location" {
 
 test "a sound from the press is refused, and not moved into the sample" {
   source = each(vec3(0.0, 0.01, 0.11), vec3(0.01, 0.0, -0.005), vec3(0.021, 0.021, 0.04))
-  expect locate_uniform(setup_with(sensors), picks_of(source, sensors)) == :refused(:outside_sample)
+  expect locate_uniform(setup_with(sensors), onsets_of(source, sensors))
+    == :refused(:outside_sample)
 }
 
 test "one ring can't tell above from below" {
   layout = ring(8, 0.05)
   source = each(vec3(0.01, 0.005, 0.07), vec3(0.0, 0.0, 0.07))
-  expect locate_uniform(setup_with(layout), picks_of(source, layout)) == :refused(:ambiguous)
+  expect locate_uniform(setup_with(layout), onsets_of(source, layout)) == :refused(:ambiguous)
 }
 
 test "one line of sensors can't tell the direction" {
   layout = List.filled_by(6, index => vec3(0.025, 0.0, 0.01 + 0.015 * F64(index)))
-  expect locate_uniform(setup_with(layout), picks_of(crack, layout)) == :refused(:ambiguous)
+  expect locate_uniform(setup_with(layout), onsets_of(crack, layout)) == :refused(:ambiguous)
 }
 
 test "a small patch of sensors can't tell the distance" {
@@ -177,9 +179,9 @@ test "the order of the sensors doesn't matter" (seed: u64) {
   var rng = random.new(seed), layout = copy sensors
   rng.shuffle(edit layout)
   :located(found) =
-    locate_uniform(setup_with(sensors), picks_of(crack, sensors)) else panic("it's clean")
+    locate_uniform(setup_with(sensors), onsets_of(crack, sensors)) else panic("it's clean")
   expect is_within(
-    locate_uniform(setup_with(layout), picks_of(crack, layout)),
+    locate_uniform(setup_with(layout), onsets_of(crack, layout)),
     1e-7,
     found.position,
   )
@@ -191,19 +193,19 @@ const capped = two_rings + [vec3(0.0, 0.0, 0.0), vec3(0.0, 0.0, 0.1)]
 test "interference on every channel at once isn't taken for a crack at the center" {
   layout = each(copy capped[..], copy sensors[..])
   spread_in_samples = each(1, 2)
-  picks = List.filled_by(layout.size, sensor => Pick.at(300 + sensor % spread_in_samples))
-  expect locate_uniform(setup_with(layout), picks) == :refused(:inconsistent)
+  onsets = List.filled_by(layout.size, sensor => Onset.at(300 + sensor % spread_in_samples))
+  expect locate_uniform(setup_with(layout), onsets) == :refused(:inconsistent)
 }
 
 test "a real crack at the center is located only if the end caps hear it" {
   center = vec3(0.0, 0.0, 0.05)
-  expect is_within(locate_uniform(setup_with(capped), picks_of(center, capped)), 1e-6, center)
-  expect locate_uniform(setup_with(two_rings), picks_of(center, two_rings))
+  expect is_within(locate_uniform(setup_with(capped), onsets_of(center, capped)), 1e-6, center)
+  expect locate_uniform(setup_with(two_rings), onsets_of(center, two_rings))
     == :refused(:inconsistent)
 }
 
-fn Lab.picks_of(self, source: Point) -> List<Pick> {
-  @sensors().map(sensor => pick_at(@onset(sensor, source)))
+fn Lab.onsets_of(self, source: Point) -> List<Onset> {
+  @sensors().map(sensor => onset_at(@true_index(sensor, source)))
 }
 
 test "in every lab, a crack is placed within three samples' travel, and timed to two samples" {
@@ -212,7 +214,7 @@ test "in every lab, a crack is placed within three samples' travel, and timed to
   for seed in seeds(20) {
     var rng = random.new(seed)
     source = lab.stretch(point_inside(edit rng))
-    outcome = locate_uniform(lab.setup(layout), lab.picks_of(source))
+    outcome = locate_uniform(lab.setup(layout), lab.onsets_of(source))
     expect is_within(outcome, 3.0 * lab.step(), source)
     expect outcome is :located(found) and (found.time / lab.sample_interval).is_near(200.0, 2.0)
   }
@@ -223,19 +225,19 @@ test "in every lab, its own limit decides whether a pick is kept, and a dropped 
   layout = lab.sensors()
   setup = lab.setup(layout)
   sign = each(-1, 1)
-  var picks = lab.picks_of(lab.stretch(crack))
+  var onsets = lab.onsets_of(lab.stretch(crack))
 
-  shift(edit picks[4], sign * lab.slack_samples)
-  :located(pulled) = locate_uniform(setup, picks) else panic("all twelve sensors agree")
-  expect pulled.count_used(setup, setup.uniform_acoustics(), picks) == 12
+  shift(edit onsets[4], sign * lab.slack_samples)
+  :located(pulled) = locate_uniform(setup, onsets) else panic("all twelve sensors agree")
+  expect pulled.count_used(setup, setup.uniform_acoustics(), onsets) == 12
 
-  shift(edit picks[4], sign * lab.slack_samples)
-  :located(found) = locate_uniform(setup, picks) else panic("eleven sensors agree")
-  expect found.count_used(setup, setup.uniform_acoustics(), picks) == 11
+  shift(edit onsets[4], sign * lab.slack_samples)
+  :located(found) = locate_uniform(setup, onsets) else panic("eleven sensors agree")
+  expect found.count_used(setup, setup.uniform_acoustics(), onsets) == 11
 
-  picks[4] = :absent(:flat)
-  expect is_within(locate_uniform(setup, picks), 1e-7, found.position)
-  expect not is_within(locate_uniform(setup, picks), 0.3 * lab.step(), pulled.position)
+  onsets[4] = :absent(:flat)
+  expect is_within(locate_uniform(setup, onsets), 1e-7, found.position)
+  expect not is_within(locate_uniform(setup, onsets), 0.3 * lab.step(), pulled.position)
 }
 
 test "in every lab, the sample ends at its own wall and its own top" {
@@ -246,8 +248,8 @@ test "in every lab, the sample ends at its own wall and its own top" {
     (vec3(0.0, 0.0, 0.097), vec3(0.0, 0.0, 0.103)),
   )
 
-  expect locate_uniform(lab.setup(layout), lab.picks_of(lab.stretch(inside))) is :located(_)
-  expect locate_uniform(lab.setup(layout), lab.picks_of(lab.stretch(outside)))
+  expect locate_uniform(lab.setup(layout), lab.onsets_of(lab.stretch(inside))) is :located(_)
+  expect locate_uniform(lab.setup(layout), lab.onsets_of(lab.stretch(outside)))
     == :refused(:outside_sample)
 }
 
@@ -257,8 +259,8 @@ test "a lab that's larger or slower gives the same outcome, to scale" (seed: u64
   var rng = random.new(seed)
   layout = rng.sample(sensors, rng.between(5, 12))
   source = point_inside(edit rng).scale(1.1)
-  var picks = layout.map(sensor => pick_at(onset(sensor, source) + 2.0 * rng.normal()))
-  shift(edit picks[0], rng.between(0, 30))
+  var onsets = layout.map(sensor => onset_at(true_index(sensor, source) + 2.0 * rng.normal()))
+  shift(edit onsets[0], rng.between(0, 30))
 
   (longer, later) = each((1.0, 4.0), (16.0, 1.0), (0.125, 0.03125))
   usual = setup_with(layout)
@@ -273,21 +275,21 @@ test "a lab that's larger or slower gives the same outcome, to scale" (seed: u64
     max_timing_error: usual.max_timing_error * later,
   }
 
-  expected: EventOutcome = match locate_uniform(usual, picks) {
+  expected: EventOutcome = match locate_uniform(usual, onsets) {
     :located(found) => {
       :located(Crack { position: found.position.scale(longer), time: found.time * later })
     }
     :refused(reason) => :refused(reason)
   }
 
-  expect locate_uniform(scaled, picks) == expected
+  expect locate_uniform(scaled, onsets) == expected
 }
 
 // The two fit equally well, so only rounding says which is best.
 test "a crack whose mirror image is outside the sample is ambiguous, and isn't said to be outside" {
   layout = ring(8, 0.08)
   source = vec3(0.001 * F64(each(10..20)), 0.005, each(0.05, 0.055))
-  expect locate_uniform(setup_with(layout), picks_of(source, layout)) == :refused(:ambiguous)
+  expect locate_uniform(setup_with(layout), onsets_of(source, layout)) == :refused(:ambiguous)
 }
 
 test "a sound is outside the sample if its mirror image is too" {
@@ -339,11 +341,11 @@ test "a layout may magnify timing errors up to ten times" {
 
 test "it's interference if as many picks are within the timing limit of an instant as agree" {
   layout = capped[..9]
-  ring_picks = List.filled(8, Pick.at(300))
-  stray = Pick.at(300 + each(9, 11) * each(-1, 1))
-  expect locate_uniform(setup_with(layout), ring_picks + [stray]) == :refused(:inconsistent)
+  ring_onsets = List.filled(8, Onset.at(300))
+  stray = Onset.at(300 + each(9, 11) * each(-1, 1))
+  expect locate_uniform(setup_with(layout), ring_onsets + [stray]) == :refused(:inconsistent)
 
-  outcome = locate_uniform(setup_with(layout), ring_picks + [Pick.at(336)])
+  outcome = locate_uniform(setup_with(layout), ring_onsets + [Onset.at(336)])
   expect is_within(outcome, 5e-5, vec3(0.0, 0.0, 0.05))
 }
 
@@ -358,13 +360,13 @@ test "a rival is found although several better guesses lead elsewhere" {
     ),
   )
 
-  expect locate_uniform(setup_with(layout), indexes.map(index => Pick.at(index)))
+  expect locate_uniform(setup_with(layout), indexes.map(index => Onset.at(index)))
     == :refused(:ambiguous)
 }
 
 test "interference whose picks fall on both sides of its instant isn't a crack" {
-  picks = [297, 303, 300, 300, 300, 300, 300, 300, 297, 303].map(index => Pick.at(index))
-  expect locate_uniform(setup_with(capped), picks) == :refused(:inconsistent)
+  onsets = [297, 303, 300, 300, 300, 300, 300, 300, 297, 303].map(index => Onset.at(index))
+  expect locate_uniform(setup_with(capped), onsets) == :refused(:inconsistent)
 }
 
 test "a reported crack explains more of the picks than one instant does" (seed: u64) {
@@ -372,13 +374,13 @@ test "a reported crack explains more of the picks than one instant does" (seed: 
   setup = setup_with(layout)
   var rng = random.new(seed)
   burst_size = layout.size - rng.below(3)
-  var picks = List.filled_by(layout.size, sensor => {
-    Pick.at(if sensor < burst_size { rng.between(295, 305) } else { rng.between(200, 400) })
+  var onsets = List.filled_by(layout.size, sensor => {
+    Onset.at(if sensor < burst_size { rng.between(295, 305) } else { rng.between(200, 400) })
   })
 
-  rng.shuffle(edit picks)
-  if locate_uniform(setup, picks) is :located(found) {
-    expect found.count_used(setup, setup.uniform_acoustics(), picks) > burst_size
+  rng.shuffle(edit onsets)
+  if locate_uniform(setup, onsets) is :located(found) {
+    expect found.count_used(setup, setup.uniform_acoustics(), onsets) > burst_size
   }
 }
 
@@ -388,14 +390,14 @@ test "a real crack near the center isn't interference, despite jitter and a wron
   layout = each(copy capped[..], copy sensors[..])
   var rng = random.new(seed)
   source = vec3(0.0, 0.0, 0.045) + point_inside(edit rng).scale(0.1)
-  var picks = picks_of(source, layout)
-  for edit pick in picks { shift(edit pick, rng.between(-1, 1)) }
-  shift(edit picks[rng.below(layout.size)], rng.between(50, 100))
-  expect is_within(locate_uniform(setup_with(layout), picks), 0.002, source)
+  var onsets = onsets_of(source, layout)
+  for edit onset in onsets { shift(edit onset, rng.between(-1, 1)) }
+  shift(edit onsets[rng.below(layout.size)], rng.between(50, 100))
+  expect is_within(locate_uniform(setup_with(layout), onsets), 0.002, source)
 }
 
 fn locate_indexes(layout: [Point], indexes: [Int]) -> EventOutcome {
-  locate_uniform(setup_with(layout), indexes.map(index => Pick.at(index)))
+  locate_uniform(setup_with(layout), indexes.map(index => Onset.at(index)))
 }
 
 test "with two rings, a burst isn't a crack at the center, even beside a stray pick" {
@@ -405,24 +407,24 @@ test "with two rings, a burst isn't a crack at the center, even beside a stray p
 
 test "with two rings, a crack on the axis is located only if they hear it at different instants" {
   setup = setup_with(two_rings)
-  picks = List.filled(4, Pick.at(272)) + List.filled(4, Pick.at(257))
-  outcome = locate_uniform(setup, picks)
+  onsets = List.filled(4, Onset.at(272)) + List.filled(4, Onset.at(257))
+  outcome = locate_uniform(setup, onsets)
   expect is_within(outcome, 5e-5, vec3(0.0, 0.0, 0.0561))
   expect outcome is :located(found)
-    and found.count_used(setup, setup.uniform_acoustics(), picks) == 8
+    and found.count_used(setup, setup.uniform_acoustics(), onsets) == 8
   expect locate_indexes(two_rings, List.filled(4, 268) + List.filled(4, 260))
     == :refused(:inconsistent)
 }
 
 test "a sensor in an end cap tells a crack at the center from a burst, unless it's dead" {
   setup = setup_with(capped[..9])
-  var picks = List.filled(8, Pick.at(264)) + [Pick.at(300)]
-  outcome = locate_uniform(setup, picks)
+  var onsets = List.filled(8, Onset.at(264)) + [Onset.at(300)]
+  outcome = locate_uniform(setup, onsets)
   expect is_within(outcome, 5e-5, vec3(0.0, 0.0, 0.05))
   expect outcome is :located(found)
-    and found.count_used(setup, setup.uniform_acoustics(), picks) == 9
-  picks[8] = :absent(:flat)
-  expect locate_uniform(setup, picks) == :refused(:inconsistent)
+    and found.count_used(setup, setup.uniform_acoustics(), onsets) == 9
+  onsets[8] = :absent(:flat)
+  expect locate_uniform(setup, onsets) == :refused(:inconsistent)
 }
 
 test "picks that are just the timing limit from an instant are a burst, wherever in the trace" {
@@ -435,14 +437,14 @@ test "picks that are just the timing limit from an instant are a burst, wherever
 
 test "a burst that's just twice the limit wide isn't a crack at 50 MHz, and a wider one is" {
   setup = Setup { ..two_ring_setup(), sample_interval: 2e-8, max_timing_error: 0.45e-6 }
-  upper = List.filled(4, Pick.at(1500))
-  expect locate_uniform(setup, List.filled(4, Pick.at(1545)) + upper) == :refused(:inconsistent)
+  upper = List.filled(4, Onset.at(1500))
+  expect locate_uniform(setup, List.filled(4, Onset.at(1545)) + upper) == :refused(:inconsistent)
 
-  picks = List.filled(4, Pick.at(1546)) + upper
-  outcome = locate_uniform(setup, picks)
+  onsets = List.filled(4, Onset.at(1546)) + upper
+  outcome = locate_uniform(setup, onsets)
   expect is_within(outcome, 5e-6, vec3(0.0, 0.0, 0.0537))
   expect outcome is :located(found)
-    and found.count_used(setup, setup.uniform_acoustics(), picks) == 8
+    and found.count_used(setup, setup.uniform_acoustics(), onsets) == 8
 }
 
 test "at every rate and limit, picks are one burst up to twice the limit apart, and no further" {
@@ -454,19 +456,19 @@ test "at every rate and limit, picks are one burst up to twice the limit apart, 
       max_timing_error: F64(gap) / 2.0 / megahertz * 1e-6,
     }
 
-    picks = [Pick.at(300), Pick.at(300 + gap), Pick.at(301 + gap)]
-    expect count_burst(setup, picks, picks[0]) == 2
+    onsets = [Onset.at(300), Onset.at(300 + gap), Onset.at(301 + gap)]
+    expect count_burst(setup, onsets, onsets[0]) == 2
 
     tighter = Setup { ..setup, max_timing_error: setup.max_timing_error * (1.0 - 1e-14) }
-    expect count_burst(tighter, picks, picks[0]) == 1
+    expect count_burst(tighter, onsets, onsets[0]) == 1
   }
 }
 
 test "with two rings, about one real crack in a thousand is lost as interference" {
   lost = seeds(2000).count(seed => {
     var rng = random.new(seed)
-    picks = picks_of(point_inside(edit rng), two_rings)
-    locate_uniform(setup_with(two_rings), picks) == :refused(:inconsistent)
+    onsets = onsets_of(point_inside(edit rng), two_rings)
+    locate_uniform(setup_with(two_rings), onsets) == :refused(:inconsistent)
   })
 
   expect lost <= 6
@@ -475,13 +477,13 @@ test "with two rings, about one real crack in a thousand is lost as interference
 // The tests below have two speeds, and sensors with delays.
 
 fn locate_through(setup: Setup, acoustics: Acoustics, source: Point) -> EventOutcome {
-  picks = List.filled_by(setup.sensors.size, sensor => {
+  onsets = List.filled_by(setup.sensors.size, sensor => {
     travel_time = true_travel_time(acoustics.speeds, source, setup.sensors[sensor])
     index = (crack_time + travel_time + acoustics.delays[sensor]) / setup.sample_interval
-    Pick.at(index.round().to_int(0, setup.trace_size - 1) else panic("it's in the trace"))
+    Onset.at(index.round().to_int(0, setup.trace_size - 1) else panic("it's in the trace"))
   })
 
-  locate(setup, acoustics, picks)
+  locate(setup, acoustics, onsets)
 }
 
 fn fine_setup(layout: [Point], max_timing_error: F64) -> Setup {
@@ -562,8 +564,8 @@ test "how much a layout magnifies errors is measured by travel time" {
 
 // The tests below have a grid.
 
-fn locate_on_grid(layout: [Point], picks: [Pick], grid_step: F64) -> EventOutcome {
-  locate_uniform(Setup { ..setup_with(layout), grid_step }, picks)
+fn locate_on_grid(layout: [Point], onsets: [Onset], grid_step: F64) -> EventOutcome {
+  locate_uniform(Setup { ..setup_with(layout), grid_step }, onsets)
 }
 
 test "a crack whose grid point is past the wall or the top is outside the sample" {
@@ -622,9 +624,9 @@ test "at any size and step, a grid point on the surface is reported, and is neve
 }
 
 test "a crack whose grid point is too far from its picks is inconsistent, inside the sample or not" {
-  picks = picks_of(vec3(0.016, 0.016, 0.045), sensors)
-  expect locate_on_grid(sensors, picks, 0.0) is :located(_)
-  expect locate_on_grid(sensors, picks, each(0.03, 0.05, 1.0, F64.max_value()))
+  onsets = onsets_of(vec3(0.016, 0.016, 0.045), sensors)
+  expect locate_on_grid(sensors, onsets, 0.0) is :located(_)
+  expect locate_on_grid(sensors, onsets, each(0.03, 0.05, 1.0, F64.max_value()))
     == :refused(:inconsistent)
 }
 
@@ -632,7 +634,7 @@ test "a crack whose grid point is too far from its picks is inconsistent, inside
 fn judge(rounded: Crack, layout: [Point], indexes: [Int]) -> EventOutcome {
   Crack { position, time } = rounded
   errors = List.filled_by(layout.size, sensor => {
-    F64(indexes[sensor]) - onset(layout[sensor], position) - (time - crack_time) / 1e-7
+    F64(indexes[sensor]) - true_index(layout[sensor], position) - (time - crack_time) / 1e-7
   })
 
   used = errors.count(error => error.abs() <= 5.0)
@@ -645,15 +647,15 @@ fn judge(rounded: Crack, layout: [Point], indexes: [Int]) -> EventOutcome {
 test "a grid keeps every refusal, and judges every other crack at its grid point" (seed: u64) {
   var rng = random.new(seed)
   layout = each(two_rings, sensors)
-  var picks = picks_of(point_inside(edit rng).scale(1.15), layout)
-  for edit pick in picks {
-    shift(edit pick, rng.below(if rng.chance(0.15) { 60 } else { 4 }))
+  var onsets = onsets_of(point_inside(edit rng).scale(1.15), layout)
+  for edit onset in onsets {
+    shift(edit onset, rng.below(if rng.chance(0.15) { 60 } else { 4 }))
   }
 
-  indexes = picks.filter_map(pick => if pick is :at(index) { index } else { none })
+  indexes = onsets.filter_map(onset => if onset is :at(index) { index } else { none })
 
   step = 0.008 * rng.float() + 1e-6
-  due = match locate_on_grid(layout, picks, 0.0) {
+  due = match locate_on_grid(layout, onsets, 0.0) {
     :refused(reason) => EventOutcome.refused(reason)
     :located(fitted) => {
       judge(
@@ -664,5 +666,5 @@ test "a grid keeps every refusal, and judges every other crack at its grid point
     }
   }
 
-  expect locate_on_grid(layout, picks, step) == due
+  expect locate_on_grid(layout, onsets, step) == due
 }

@@ -11,7 +11,8 @@ import sorted
 import sorted/numbers
 import ./baseline { Baseline }
 
-pub type Pick = at(Size) | absent(Absence)
+// Where a trace's signal begins, or why it has none. C is given this as a `reporting.Pick`.
+pub type Onset = at(Size) | absent(Absence)
 pub type Absence = not_finite | flat | no_arrival
 
 // How to tell signal from noise.
@@ -105,7 +106,7 @@ pub spec fn Picker.hears_nothing_before(self, trace: [F32], end: Int) -> Bool {
   @is_quiet_before(@all_offsets(trace, noise), noise, end)
 }
 
-pub fn Picker.pick(self, trace: [F32]) -> Pick {
+pub fn Picker.pick(self, trace: [F32]) -> Onset {
   require @suits(trace.size)
 
   // Each reason is given exactly when it's true, so every other trace gets a pick.
@@ -124,7 +125,7 @@ pub fn Picker.pick(self, trace: [F32]) -> Pick {
   noise = @measure_noise(trace[..@noise_size])
   offsets = @read_to_trigger(trace, noise) else return :absent(:no_arrival)
   first = max(offsets.size - @window_size - @noise_size, 0)
-  :at(first + @find_onset(offsets[first..], noise))
+  :at(first + @find_signal_start(offsets[first..], noise))
 }
 
 // Takes out a clear bend, which would pass for louder noise. The baseline that follows it only
@@ -258,19 +259,19 @@ fn Picker.read_to_trigger(self, trace: [F32], noise: Noise) -> List<F64>? {
 
 // Returns where the signal begins, in offsets that end in signal. This is Page's cumulative sum:
 // a sample counts for signal by as much as its power is over half of a loud one's, and against it
-// by as much as it's under, and the onset is where the total from there to the end is highest.
-fn Picker.find_onset(self, offsets: [F64], noise: Noise) -> Size {
+// by as much as it's under, and the start is where the total from there to the end is highest.
+fn Picker.find_signal_start(self, offsets: [F64], noise: Noise) -> Size {
   require offsets.size > 0
 
   claim result < offsets.size
 
-  var onset = offsets.size - 1, highest = 0.0, total = 0.0
+  var start = offsets.size - 1, highest = 0.0, total = 0.0
   for index, offset in reverse offsets {
     total += @power(offset, noise) - 0.5
-    if total > highest { (onset, highest) = (index, total) }
+    if total > highest { (start, highest) = (index, total) }
   }
 
-  onset
+  start
 }
 
 // Returns a sample's power as a fraction of a loud one's. All loud samples count the same, so that

@@ -2,7 +2,7 @@ import math { tau }
 import random
 import ./synthetic { add_drift, add_hum, add_ringing, alternating, noise, seeds }
 
-fn pick(trace: [F32]) -> Pick { Picker {}.pick(trace) }
+fn pick(trace: [F32]) -> Onset { Picker {}.pick(trace) }
 
 fn is_picked_near(trace: [F32], onset: Int, slack: Int) -> Bool {
   pick(trace) is :at(index) and (index - onset).abs() <= slack

@@ -10,7 +10,7 @@ import vectors { vec3 }
 import ./acoustics { Acoustics }
 import ./grid
 import ./locating { Crack, EventRefusal }
-import ./picking
+import ./picking { Onset }
 import ./setup { Point, Setup, is_in_sample }
 
 // The values of a pick's status, a location's and a survey's. Add new ones at the end, since C may
@@ -267,7 +267,7 @@ pub fn pick_traces(setup: Setup, count: Size, waveforms: [F32]) -> List<Pick> {
   })
 }
 
-fn pick_each_trace(setup: Setup, event: [F32]) -> List<picking.Pick> {
+fn pick_each_trace(setup: Setup, event: [F32]) -> List<Onset> {
   proved require setup.can_pick()
   require i128(event.size) == i128(setup.sensors.size) * i128(setup.trace_size)
 
@@ -276,7 +276,7 @@ fn pick_each_trace(setup: Setup, event: [F32]) -> List<picking.Pick> {
   })
 }
 
-fn report_pick(onset: picking.Pick) -> Pick {
+fn report_pick(onset: Onset) -> Pick {
   match onset {
     :at(index) => Pick { status: Status.ok.code(), index }
     :absent(absence) => Pick { status: absence_status(absence).code(), index: -1 }
@@ -288,7 +288,7 @@ fn report_timing_error(
   acoustics: Acoustics,
   crack: Crack,
   sensor: Size,
-  onset: picking.Pick,
+  onset: Onset,
 ) -> TimingError {
   require sensor < setup.sensors.size, sensor < acoustics.delays.size
 

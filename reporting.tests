@@ -1,4 +1,6 @@
-import ./synthetic { Lab, add_ringing, crack_time, noise, onset, record, rings, setup_with, speed }
+import ./synthetic {
+  Lab, add_ringing, crack_time, noise, record, rings, setup_with, speed, true_index,
+}
 
 const crack = vec3(0.005, -0.01, 0.06)
 const sensors = rings(4)
@@ -21,7 +23,8 @@ test "a clean event is picked and located from all of its sensors" {
   EventReport { picks, timing_errors, location } =
     analyze_uniform(setup_with(sensors), record(sensors, crack, 1))
   expect every sensor, pick in picks {
-    pick.status == Status.ok.code() and F64(pick.index).is_near(onset(sensors[sensor], crack), 2.0)
+    pick.status == Status.ok.code()
+      and F64(pick.index).is_near(true_index(sensors[sensor], crack), 2.0)
   }
 
   expect location.status == Status.ok.code()

@@ -103,7 +103,7 @@ pub fn setup_with(sensors: [Vec3<F64>]) -> Setup {
 pub const crack_time = 2e-5
 
 // Returns how many samples into its trace a sensor hears a crack.
-pub fn onset(sensor: Vec3<F64>, crack: Vec3<F64>) -> F64 {
+pub fn true_index(sensor: Vec3<F64>, crack: Vec3<F64>) -> F64 {
   (crack_time + (sensor - crack).length() / speed) / 1e-7
 }
 
@@ -112,7 +112,7 @@ pub fn record(sensors: [Vec3<F64>], crack: Vec3<F64>, seed: u64) -> List<F32> {
   var event = List<F32>()
   for index, sensor in sensors {
     var trace = noise(600, seed +% u64(index))
-    add_ringing(edit trace, onset(sensor, crack), 40.0)
+    add_ringing(edit trace, true_index(sensor, crack), 40.0)
     event.extend(trace)
   }
 
@@ -151,7 +151,7 @@ pub fn Lab.setup(self, sensors: [Vec3<F64>]) -> Setup {
 pub fn Lab.step(self) -> F64 { @speed * @sample_interval }
 
 // Returns how many samples into its trace a sensor hears a crack that happens at sample 200.
-pub fn Lab.onset(self, sensor: Vec3<F64>, crack: Vec3<F64>) -> F64 {
+pub fn Lab.true_index(self, sensor: Vec3<F64>, crack: Vec3<F64>) -> F64 {
   200.0 + (sensor - crack).length() / @step()
 }
 
@@ -159,7 +159,7 @@ pub fn Lab.record(self, crack: Vec3<F64>) -> List<F32> {
   var event = List<F32>()
   for index, sensor in @sensors() {
     var trace = noise(800, u64(index))
-    add_ringing(edit trace, @onset(sensor, crack), 40.0)
+    add_ringing(edit trace, @true_index(sensor, crack), 40.0)
     event.extend(trace)
   }
 
