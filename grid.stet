@@ -53,9 +53,9 @@ pub fn round_position(setup: Setup, position: Vec3<F64>) -> Vec3<F64> {
   Vec3 { x, y, z } = nearest_point(position, setup.grid_step)
   prove if x.is_finite() and y.is_finite() { identical(x * 1.0, x) and identical(y * 1.0, y) }
   prove if z.is_finite() { identical(z * 1.0, z) }
-  across = least_shrinking(factor => is_within_wall(x * factor, y * factor, setup.radius))
-  along = least_shrinking(factor => z * factor <= setup.height)
-  vec3(x * across, y * across, z * along)
+  xy_factor = least_shrinking(factor => is_within_wall(x * factor, y * factor, setup.radius))
+  z_factor = least_shrinking(factor => z * factor <= setup.height)
+  vec3(x * xy_factor, y * xy_factor, z * z_factor)
 }
 
 // Returns the factor nearest to 1 that brings a point inside, or 1 if no rounding explains the gap.

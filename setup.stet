@@ -53,22 +53,22 @@ pub table BadArgument | description: Str {
 // Says what the argument should have been.
 export fn BadArgument.describe(self) -> Str { @description }
 
-spec fn is_measurement(number: F64) -> Bool { 0.0 < number < F64.infinity() }
+spec fn is_finite_and_positive(number: F64) -> Bool { 0.0 < number < F64.infinity() }
 
 // Says whether the field that a BadArgument names is wrong, by that case's description.
 pub spec fn Setup.has_fault(self, fault: BadArgument) -> Bool {
   match fault {
-    :radius => not is_measurement(@radius)
-    :height => not is_measurement(@height)
-    :speed => not is_measurement(@speed)
+    :radius => not is_finite_and_positive(@radius)
+    :height => not is_finite_and_positive(@height)
+    :speed => not is_finite_and_positive(@speed)
     :sensors => any index, sensor in @sensors {
       not sensor.is_finite() or any earlier in @sensors[..index] {
         (earlier - sensor).max_abs_component() <= 1e-6 * sensor.max_abs_component()
       }
     }
     :trace_size => not (1 <= @trace_size <= 1 << 56)
-    :sample_interval => not is_measurement(@sample_interval)
-    :max_timing_error => not is_measurement(@max_timing_error)
+    :sample_interval => not is_finite_and_positive(@sample_interval)
+    :max_timing_error => not is_finite_and_positive(@max_timing_error)
     :picker => {
       Picker { noise_size, window_size, threshold } = @picker
       noise_size < 2
@@ -76,7 +76,7 @@ pub spec fn Setup.has_fault(self, fault: BadArgument) -> Bool {
         or noise_size + window_size > @trace_size
         or not (1.0 < threshold < F64.infinity())
     }
-    :grid_step => not (@grid_step == 0.0 or is_measurement(@grid_step))
+    :grid_step => not (@grid_step == 0.0 or is_finite_and_positive(@grid_step))
     :picks | :timing_errors | :waveforms | :delays | :surveys | :clock_times | :speeds | :shots =>
       false
   }

@@ -119,17 +119,18 @@ fn SurveyEvidence.improve_along(self, fit: SpeedFit, step: Vec2<F64>) -> SpeedFi
 data Steps { separate: Vec2<F64>, together: Vec2<F64> }
 
 fn SurveyEvidence.steps_from(self, speeds: Speeds) -> Steps {
-  var along = Vec2<F64>.zero(), across = Vec2<F64>.zero(), target = Vec2<F64>.zero()
+  // These are the normal equations of the step.
+  var first_row = Vec2<F64>.zero(), second_row = Vec2<F64>.zero(), targets = Vec2<F64>.zero()
   for path in @agreeing(speeds) {
     gradient = path.gradient(speeds)
-    along += gradient.scale(gradient.x)
-    across += gradient.scale(gradient.y)
-    target += gradient.scale(path.timing_error(speeds))
+    first_row += gradient.scale(gradient.x)
+    second_row += gradient.scale(gradient.y)
+    targets += gradient.scale(path.timing_error(speeds))
   }
 
   both = vec2(1.0, 1.0)
   Steps {
-    separate: linear.solve_two(along, across, target),
-    together: both.scale(target.dot(both) / (along + across).dot(both)),
+    separate: linear.solve_two(first_row, second_row, targets),
+    together: both.scale(targets.dot(both) / (first_row + second_row).dot(both)),
   }
 }
