@@ -5,6 +5,7 @@ must not panic
 import ./acoustics { Acoustics, Speeds }
 import ./fitting { Arrival, EventEvidence, SourceFit, Source }
 import ./grid
+import ./interference { count_burst, count_simultaneous }
 import ./picking { Onset }
 import ./searching
 import ./setup { Point, Setup }
@@ -27,10 +28,6 @@ const same_place_tolerances = 2.0
 // Beyond this dilution of precision, a pick that's one sample off moves the source as far as sound
 // goes in many samples. Sensors all around a source give 1 to 3.
 const max_dilution = 10.0
-
-// Rounding the sample interval and the limit can put picks that are just twice the limit apart this
-// fraction further.
-const span_rounding = 2e-15
 
 pub spec fn is_quorum(agreeing: Int, picked: Int) -> Bool {
   agreeing >= 5 and 2 * agreeing > picked
@@ -182,26 +179,6 @@ fn gather_evidence(setup: Setup, acoustics: Acoustics, onsets: [Onset]) -> Event
   }
 
   EventEvidence { arrivals, tolerance: setup.max_timing_error * speeds.across }
-}
-
-// Returns the most picks that are within the timing limit of one instant.
-fn count_simultaneous(setup: Setup, onsets: [Onset]) -> Size {
-  claim every first in onsets { count_burst(setup, onsets, first) <= result }
-
-  onsets.map(first => count_burst(setup, onsets, first)).max() else 0
-}
-
-// Counts the picks that could share an instant with `first`, if that's the earliest of them.
-pub fn count_burst(setup: Setup, onsets: [Onset], first: Onset) -> Size {
-  :at(start) = first else return 0
-
-  // A pick may be early or late for an instant, just as it may for a source.
-  span = 2.0 * setup.max_timing_error * (1.0 + span_rounding)
-
-  // The indexes are subtracted first, so that rounding is the same all along the trace.
-  onsets.count(onset => {
-    onset is :at(index) and start <= index and F64(index - start) * setup.sample_interval <= span
-  })
 }
 
 fn is_pinned_down(evidence: EventEvidence, source: Source) -> Bool {

@@ -9,6 +9,7 @@ import math
 import vectors { vec3 }
 import ./acoustics { Acoustics }
 import ./grid
+import ./interference
 import ./locating { Crack, EventRefusal }
 import ./picking { Onset }
 import ./setup { Point, Setup, is_in_sample }
@@ -226,7 +227,7 @@ pub fn analyze(setup: Setup, acoustics: Acoustics, event: [F32]) -> EventReport 
         == crack.count_used(setup, acoustics, onsets)
       prove every sensor in 0..picks.size {
         picks.count(pick => pick.shares_instant(setup, picks[sensor]))
-          == locating.count_burst(setup, onsets, onsets[sensor])
+          == interference.count_burst(setup, onsets, onsets[sensor])
       }
 
       EventReport { picks, location: report_crack(crack, timing_errors), timing_errors }
