@@ -16,6 +16,9 @@ pub type EventRefusal = too_few_picks | inconsistent | outside_sample | ambiguou
 // The time is in seconds from the first sample of the event's traces.
 pub data Crack { position: Point, time: F64 }
 
+// The source that fits an event best, and the fits at other places that are about as good.
+data Choice { best: Source, rivals: List<SourceFit> }
+
 // Any four picks give a source, so it takes a fifth to check it.
 pub const min_sensors = 5
 
@@ -80,6 +83,7 @@ spec fn EventOutcome.is_due(self, setup: Setup, acoustics: Acoustics, onsets: [O
   self is :located(reported) and identical(reported, rounded)
 }
 
+// If several reasons to refuse an event apply, it gets the one that comes first here.
 pub fn locate(setup: Setup, acoustics: Acoustics, onsets: [Onset]) -> EventOutcome {
   require onsets.size == setup.sensors.size, acoustics.delays.size == onsets.size
   spec picked = onsets.count(onset => onset is :at(_))
@@ -108,42 +112,18 @@ pub fn locate(setup: Setup, acoustics: Acoustics, onsets: [Onset]) -> EventOutco
   found = searching.find_fits(evidence)
   if found.is_empty() { return :refused(:ambiguous) }  // The sensors are in a line, for instance.
 
-  // Among many wrong picks, a few can agree by chance.
-  quorum = max(min_sensors, evidence.arrivals.size / 2 + 1)
-  fits = found.filter(fit => evidence.count_agreeing(fit.source) >= quorum)
-  prove identical(fits, found.filter(fit => is_quorum(evidence.count_agreeing(fit.source), picked)))
-  best = fits.first() else return :refused(:inconsistent)
+  needed = count_needed(setup, onsets, evidence.arrivals.size)
+  choice = choose_source(evidence, found, needed) else return :refused(:inconsistent)
+  if choice.is_outside(setup, acoustics.speeds) { return :refused(:outside_sample) }
+  if choice.is_ambiguous(evidence) { return :refused(:ambiguous) }
 
-  // Electrical interference reaches every channel at once, and the sensors that are equally far
-  // from some point then agree on it. A crack there is told from it by explaining more picks.
-  simultaneous = count_simultaneous(setup, onsets)
-  if evidence.count_agreeing(best.source) <= simultaneous { return :refused(:inconsistent) }
+  fitted = crack_from(choice.best, acoustics.speeds)
+  outcome = fitted.confirm(setup, acoustics, onsets, needed)
+  if outcome is :refused(_) or setup.grid_step == 0.0 { return outcome }
 
-  // With a rival inside the sample, the source can't be said to be outside it.
-  rivals = fits.filter(fit => is_rival(fit, best, evidence.tolerance))
-  prove identical(rivals, fits.filter(fit => is_close_second(fit, best, evidence.tolerance)))
-  speeds = acoustics.speeds
-  if rivals.any(rival => setup.contains(speeds.unstretch(rival.source.position))) {
-    return :refused(:ambiguous)
-  }
-
-  position = speeds.unstretch(best.source.position)
-  crack = Crack { position, time: best.source.time / speeds.across }
-  if not setup.contains(crack.position) { return :refused(:outside_sample) }
-  if not rivals.is_empty() { return :refused(:ambiguous) }
-  if not is_pinned_down(evidence, best.source) { return :refused(:ambiguous) }
-
-  // The fit worked in lengths. This counts again in seconds, which is what the caller is given.
-  needed = max(quorum, simultaneous + 1)
-  if crack.count_used(setup, acoustics, onsets) < needed { return :refused(:inconsistent) }
-  if setup.grid_step == 0.0 { return :located(crack) }
-
-  // The rules are about the position that's reported, and rounding can take a crack away from its
-  // picks or out of the sample. The grid comes last, so that it changes no other refusal.
-  rounded = Crack { ..crack, position: grid.round_position(setup, position) }
-  if rounded.count_used(setup, acoustics, onsets) < needed { return :refused(:inconsistent) }
-  if not setup.contains(rounded.position) { return :refused(:outside_sample) }
-  :located(rounded)
+  // The grid comes last, so that it changes no other refusal.
+  rounded = Crack { ..fitted, position: grid.round_position(setup, fitted.position) }
+  rounded.confirm(setup, acoustics, onsets, needed)
 }
 
 // A grid changes no refusal, and only rounds the position of the crack that's found without it.
@@ -181,13 +161,67 @@ fn gather_evidence(setup: Setup, acoustics: Acoustics, onsets: [Onset]) -> Event
   EventEvidence { arrivals, tolerance: setup.max_timing_error * speeds.across }
 }
 
-fn is_pinned_down(evidence: EventEvidence, source: Source) -> Bool {
-  evidence.dilution(source) is some(dilution) and dilution <= max_dilution
+// Takes a source out of the stretched sample, and turns its time back into seconds.
+fn crack_from(source: Source, speeds: Speeds) -> Crack {
+  Crack { position: speeds.unstretch(source.position), time: source.time / speeds.across }
+}
+
+// Among many wrong picks, a few can agree by chance, so a source needs a majority.
+fn quorum(picked: Size) -> Int { max(min_sensors, picked / 2 + 1) }
+
+// Returns how many picks have to agree with a reported crack. The sensors that are equally far from
+// some point agree on it if they hear interference, so a crack has to explain more than that does.
+fn count_needed(setup: Setup, onsets: [Onset], picked: Size) -> Int {
+  max(quorum(picked), count_simultaneous(setup, onsets) + 1)
+}
+
+// Chooses the best of the fits that have a quorum, unless it has fewer than `needed` picks. A worse
+// fit never takes its place, since the event may be interference.
+fn choose_source(evidence: EventEvidence, found: [SourceFit], needed: Int) -> Choice? {
+  picked = evidence.arrivals.size
+  fits = found.filter(fit => evidence.count_agreeing(fit.source) >= quorum(picked))
+  prove identical(fits, found.filter(fit => is_quorum(evidence.count_agreeing(fit.source), picked)))
+  best = try fits.first()
+  if evidence.count_agreeing(best.source) < needed { return none }
+
+  rivals = fits.filter(fit => is_rival(fit, best, evidence.tolerance))
+  prove identical(rivals, fits.filter(fit => is_close_second(fit, best, evidence.tolerance)))
+  Choice { best: best.source, rivals }
 }
 
 fn is_rival(fit: SourceFit, best: SourceFit, tolerance: F64) -> Bool {
   distance = (fit.source.position - best.source.position).length()
   fit.cost <= best.cost + rival_margin and distance > same_place_tolerances * tolerance
+}
+
+// With a rival inside the sample, the source can't be said to be outside it.
+fn Choice.is_outside(self, setup: Setup, speeds: Speeds) -> Bool {
+  not setup.contains(speeds.unstretch(@best.position))
+    and not @rivals.any(rival => setup.contains(speeds.unstretch(rival.source.position)))
+}
+
+fn Choice.is_ambiguous(self, evidence: EventEvidence) -> Bool {
+  not @rivals.is_empty() or not is_pinned_down(evidence, @best)
+}
+
+fn is_pinned_down(evidence: EventEvidence, source: Source) -> Bool {
+  evidence.dilution(source) is some(dilution) and dilution <= max_dilution
+}
+
+// Checks a crack just as the caller would be given it. The fit worked in lengths and not seconds,
+// and a grid can take a crack away from its picks or out of the sample.
+fn Crack.confirm(
+  self,
+  setup: Setup,
+  acoustics: Acoustics,
+  onsets: [Onset],
+  needed: Int,
+) -> EventOutcome {
+  require onsets.size == setup.sensors.size, acoustics.delays.size == onsets.size
+
+  if @count_used(setup, acoustics, onsets) < needed { return :refused(:inconsistent) }
+  if not setup.contains(@position) { return :refused(:outside_sample) }
+  :located(self)
 }
 
 // Returns how many seconds later the pick is than this crack's sound would get through the sensor.
