@@ -1,4 +1,4 @@
-import ./synthetic { add_drift, add_hum, alternating, noise, seeds }
+import ./synthetic { add_drift, add_hum, alternating, seeds, white_noise }
 
 // Follows a trace whose noise has a deviation of 1, from a steady level of 0.
 fn offsets_of(trace: [F32]) -> List<F64> {
@@ -22,7 +22,7 @@ fn is_followed(trace: [F32], slack: F64) -> Bool {
 }
 
 test "white noise hardly ever moves a steady baseline at all" {
-  expect seeds(100).count(seed => stays_steady(noise(2048, seed))) >= 98
+  expect seeds(100).count(seed => stays_steady(white_noise(2048, seed))) >= 98
 }
 
 test "a straight drift is followed with no lag" {

@@ -2,9 +2,9 @@ import random
 import vectors { Vec3, vec3 }
 import ./reporting { Status }
 import ./synthetic {
-  add_drift, add_ringing, alternating, is_near_speeds, no_delays, noise, point_inside,
-  random_delays, record, ring, rings, setup_with, speeds_apart, survey_at, three_surveys,
-  traces_picked_at, true_travel_time, two_ring_setup, two_rings, upper_ring_delays,
+  add_drift, add_ringing, alternating, is_near_speeds, no_delays, point_inside, random_delays,
+  record, ring, rings, setup_with, speeds_apart, survey_at, three_surveys, traces_picked_at,
+  true_travel_time, two_ring_setup, two_rings, upper_ring_delays, white_noise,
 }
 
 const sensors = rings(3)
@@ -73,7 +73,7 @@ test "a bad event changes nothing for the others, which come out as they do alon
     each(
       List.filled(event_size, F32.nan()),
       List.filled(event_size, F32(0.0)),
-      noise(event_size, 1).map(sample => sample * 3e38),
+      white_noise(event_size, 1).map(sample => sample * 3e38),
       record(sensors, vec3(0.0, 0.0, 0.12), 1),
     )
   )

@@ -1,8 +1,6 @@
 import random
 import vectors { vec3 }
-import ./synthetic {
-  exact_survey, is_least_squares, is_near_speeds, ring, rings, seeds, speeds_apart, two_rings,
-}
+import ./synthetic { exact_survey, is_least_squares, is_near_speeds, ring, speeds_apart, two_rings }
 
 const loaded = Speeds { along: 5000.0, across: 4000.0 }
 

@@ -1,6 +1,6 @@
 import math { tau }
 import random
-import ./synthetic { add_drift, add_hum, add_ringing, alternating, noise, seeds }
+import ./synthetic { add_drift, add_hum, add_ringing, alternating, seeds, white_noise }
 
 fn pick(trace: [F32]) -> Onset { Picker {}.pick(trace) }
 
@@ -9,7 +9,7 @@ fn is_picked_near(trace: [F32], onset: Int, slack: Int) -> Bool {
 }
 
 fn arrival_at(onset: Int, amplitude: F64, seed: u64) -> List<F32> {
-  var trace = noise(600, seed)
+  var trace = white_noise(600, seed)
   add_ringing(edit trace, F64(onset), amplitude)
   trace
 }
@@ -33,7 +33,7 @@ test "noise seldom pulls a sharp arrival's pick early" {
 
 test "an arrival that swells slowly is picked in its first period" {
   good = seeds(200).count(seed => {
-    var trace = noise(600, seed)
+    var trace = white_noise(600, seed)
     for age in 0..300 {
       trace[300 + age] += F32(0.5 * F64(age) * (F64(age) * 0.314).sin())
     }
@@ -72,7 +72,7 @@ test "an arrival that just intrudes on the noise is still picked" {
 }
 
 test "noise alone has no arrival, even with a spike" (seed: u64, at: u8) {
-  var trace = noise(600, seed)
+  var trace = white_noise(600, seed)
   expect pick(trace) == :absent(:no_arrival)
   trace[Int(at)] = 5000.0
   expect pick(trace) == :absent(:no_arrival)
@@ -82,7 +82,7 @@ test "noise alone has no arrival, even with a spike" (seed: u64, at: u8) {
 // does.
 test "noise that rings at the signal's frequency seldom gives a pick" {
   false_picks = seeds(200).count(seed => {
-    var trace = noise(1100, seed)
+    var trace = white_noise(1100, seed)
     for index in 2..trace.size {
       trace[index] += 1.71 * trace[index - 1] - 0.81 * trace[index - 2]
     }
@@ -378,18 +378,9 @@ test "the figures for a drift or hum hold at each noise_size, with or without a 
 }
 
 test "a drift that begins after a long steady stretch isn't an arrival" {
-  var trace = noise(100_000, 1)
+  var trace = white_noise(100_000, 1)
   add_drift(edit trace[95_000..], 30.0)
   expect pick(trace) == :absent(:no_arrival)
-}
-
-test "the slope of the noise isn't measured as noise" {
-  var trace = alternating(128)
-  rise = each(-200.0, 200.0)
-  add_drift(edit trace, rise)
-  Noise { level, slope, deviation } = Picker {}.measure_noise(trace)
-  expect level.is_near(0.0, 1e-5) and slope.is_near(rise / 2048.0, 1e-7)
-  expect deviation.is_near(1.0, 1e-5)
 }
 
 // The tests below keep the cure for a moving baseline from costing anything on a steady one.
@@ -403,7 +394,7 @@ test "on a steady baseline, faint arrivals are picked" {
 test "a faint arrival that rings slowly isn't taken for a hum, if the window suits it" {
   period = each(50, 200, 1000)
   good = seeds(50).count(seed => {
-    var trace = noise(300 + 2 * period, seed)
+    var trace = white_noise(300 + 2 * period, seed)
     add_hum(edit trace[300..], 6.0, F64(period))
     Picker { window_size: period }.pick(trace) is :at(index) and 300 <= index <= 300 + period / 8
   })
@@ -413,7 +404,7 @@ test "a faint arrival that rings slowly isn't taken for a hum, if the window sui
 
 test "on a steady baseline, noise below the signal's frequency seldom gives a pick" {
   false_picks = seeds(200).count(seed => {
-    var trace = noise(2100, seed)
+    var trace = white_noise(2100, seed)
     for index in 1..trace.size { trace[index] += 0.85 * trace[index - 1] }
     pick(trace[52..]) is :at(_)
   })
@@ -423,7 +414,7 @@ test "on a steady baseline, noise below the signal's frequency seldom gives a pi
 
 test "with a long noise_size, at most 1 trace in 50 of noise that wanders gets a pick" {
   false_picks = seeds(500).count(seed => {
-    var trace = noise(3100, seed)
+    var trace = white_noise(3100, seed)
     for index in 1..trace.size { trace[index] += 0.9 * trace[index - 1] }
     Picker { noise_size: 1000 }.pick(trace[100..]) is :at(_)
   })
@@ -435,15 +426,10 @@ test "on a steady baseline, faint arrivals are picked after a long noise_size to
   picker = Picker { noise_size: each(400, 2048) }
   (amplitude, least) = each((5.0, 148), (6.0, 196))
   good = seeds(200).count(seed => {
-    var trace = noise(2400, seed)
+    var trace = white_noise(2400, seed)
     add_ringing(edit trace, 2100.0, amplitude)
     picker.pick(trace) is :at(index) and (index - 2100).abs() <= 3
   })
 
   expect good >= least
-}
-
-test "noise of two levels has no slope, though its halves are out of step" {
-  expect Picker {}.measure_noise(alternating(130))
-    == Noise { level: 0.0, slope: 0.0, deviation: 1.0 }
 }

@@ -1,5 +1,5 @@
 import ./synthetic {
-  Lab, add_ringing, crack_time, noise, record, rings, setup_with, speed, true_index,
+  Lab, add_ringing, crack_time, record, rings, setup_with, speed, true_index, white_noise,
 }
 
 const crack = vec3(0.005, -0.01, 0.06)
@@ -14,7 +14,7 @@ fn damaged_event() -> List<F32> {
   var event = record(sensors, crack, 1)
   event.chunk(0, 600).fill(3.0)
   event[700] = F32.nan()
-  event.chunk(2, 600).copy_from(noise(600, 9))
+  event.chunk(2, 600).copy_from(white_noise(600, 9))
   add_ringing(edit event.chunk(3, 600), 150.0, 40.0)
   event
 }

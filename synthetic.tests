@@ -10,7 +10,7 @@ import ./setup { Setup }
 import ./speed_fitting { SurveyEvidence, SurveyPath }
 import ./fitting { Arrival, EventEvidence, Source }
 
-pub fn noise(size: Size, seed: u64) -> List<F32> {
+pub fn white_noise(size: Size, seed: u64) -> List<F32> {
   var rng = random.new(seed)
   List.filled_by(size, _ => F32(rng.normal()))
 }
@@ -111,7 +111,7 @@ pub fn true_index(sensor: Vec3<F64>, crack: Vec3<F64>) -> F64 {
 pub fn record(sensors: [Vec3<F64>], crack: Vec3<F64>, seed: u64) -> List<F32> {
   var event = List<F32>()
   for index, sensor in sensors {
-    var trace = noise(600, seed +% u64(index))
+    var trace = white_noise(600, seed +% u64(index))
     add_ringing(edit trace, true_index(sensor, crack), 40.0)
     event.extend(trace)
   }
@@ -158,7 +158,7 @@ pub fn Lab.true_index(self, sensor: Vec3<F64>, crack: Vec3<F64>) -> F64 {
 pub fn Lab.record(self, crack: Vec3<F64>) -> List<F32> {
   var event = List<F32>()
   for index, sensor in @sensors() {
-    var trace = noise(800, u64(index))
+    var trace = white_noise(800, u64(index))
     add_ringing(edit trace, @true_index(sensor, crack), 40.0)
     event.extend(trace)
   }
