@@ -9,7 +9,8 @@ import ./picking { Onset }
 import ./setup { Setup }
 
 // Rounding the sample interval and the limit can put picks that are just twice the limit apart this
-// fraction further.
+// fraction further. The gap between two indexes is exact, so this is far smaller than
+// `elapsed_rounding` in crosstalk.stet, which compares times that have already been rounded.
 const interval_rounding = 2e-15
 
 // Returns the most picks that are within the timing limit of one instant.
