@@ -210,9 +210,11 @@ pub fn analyze(setup: Setup, acoustics: Acoustics, event: [F32]) -> EventReport 
   }
 
   // The location, or the reason for having none, is the one that `locate` gives for these picks.
-  claim result.location.tells(locating.locate(setup, acoustics, pick_each_trace(setup, event)))
+  claim result.location.tells(
+    locating.locate(setup, acoustics, find_onsets(setup, setup.sensors.size, event))
+  )
 
-  onsets = pick_each_trace(setup, event)
+  onsets = find_onsets(setup, setup.sensors.size, event)
   picks = onsets.map(report_pick)
   prove picks.count(pick => pick.status == Status.ok.code())
     == onsets.count(onset => onset is :at(_))
@@ -263,18 +265,14 @@ pub fn pick_traces(setup: Setup, count: Size, waveforms: [F32]) -> List<Pick> {
       and pick.is_true_of(setup.picker, waveforms.chunk(trace, setup.trace_size))
   }
 
-  List.filled_by(count, trace => {
-    report_pick(setup.picker.pick(waveforms.chunk(trace, setup.trace_size)))
-  })
+  find_onsets(setup, count, waveforms).map(report_pick)
 }
 
-fn pick_each_trace(setup: Setup, event: [F32]) -> List<Onset> {
+fn find_onsets(setup: Setup, count: Size, waveforms: [F32]) -> List<Onset> {
   proved require setup.can_pick()
-  require i128(event.size) == i128(setup.sensors.size) * i128(setup.trace_size)
+  require i128(waveforms.size) == i128(count) * i128(setup.trace_size)
 
-  List.filled_by(setup.sensors.size, sensor => {
-    setup.picker.pick(event.chunk(sensor, setup.trace_size))
-  })
+  List.filled_by(count, trace => setup.picker.pick(waveforms.chunk(trace, setup.trace_size)))
 }
 
 fn report_pick(onset: Onset) -> Pick {
