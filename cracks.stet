@@ -83,7 +83,7 @@ export fn process_with_surveys(
 
   // What's in the waveforms or the clock times never makes the call fail.
   claim succeeds
-    == (setup.find_error_with_delays(delays) is none
+    == (setup.find_error_ignoring_speed(delays) is none
       and history.is_history(surveys)
       and clock_times.size == locations.size
       and speeds.size == locations.size
@@ -109,7 +109,7 @@ export fn process_with_surveys(
     }
   }
 
-  if setup.find_error_with_delays(delays) is some(error) { fail error }
+  if setup.find_error_ignoring_speed(delays) is some(error) { fail error }
   if not history.is_valid(surveys) { fail :surveys }
   check_sizes(setup, locations.size, waveforms, picks, timing_errors)
   if clock_times.size != locations.size { fail :clock_times }
@@ -205,7 +205,7 @@ export fn measure_survey(
 
   // What's in the waveforms never makes the call fail.
   claim succeeds
-    == (setup.find_error_with_delays(delays) is none
+    == (setup.find_error_ignoring_speed(delays) is none
       and (every shot in shots { 0 <= shot.sensor < sensors and shot.time.is_finite() })
       and picks.size == shots.size * sensors
       and timing_errors.size == picks.size
@@ -220,7 +220,7 @@ export fn measure_survey(
     identical(timing_errors, report.timing_errors) and identical(result, report.measurement)
   }
 
-  if setup.find_error_with_delays(delays) is some(error) { fail error }
+  if setup.find_error_ignoring_speed(delays) is some(error) { fail error }
   if not shots.all(shot => shot.suits(setup)) { fail :shots }
   check_sizes(setup, shots.size, waveforms, picks, timing_errors)
 

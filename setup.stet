@@ -95,21 +95,13 @@ pub fn Setup.find_error(self) -> BadArgument? {
     none => every fault: BadArgument { not @has_fault(fault) }
   }
 
-  if not is_positive(@radius) { return :radius }
-  if not is_positive(@height) { return :height }
+  if @find_cylinder_error() is some(error) { return error }
   if not is_positive(@speed) { return :speed }
-  if not are_distinct_points(@sensors) { return :sensors }
-  trace_size = Size.of(@trace_size) else return :trace_size
-  if trace_size == 0 { return :trace_size }
-  if not is_positive(@sample_interval) { return :sample_interval }
-  if not is_positive(@max_timing_error) { return :max_timing_error }
-  if not @picker.suits(trace_size) { return :picker }
-  if not @grid_step.is_finite() or @grid_step < 0.0 { return :grid_step }
-  none
+  @find_recording_error()
 }
 
 // Checks a setup and its sensors' delays, for a call that ignores the setup's speed.
-pub fn Setup.find_error_with_delays(self, delays: [F64]) -> BadArgument? {
+pub fn Setup.find_error_ignoring_speed(self, delays: [F64]) -> BadArgument? {
   spec has_delays = delays.size == @sensors.size and every delay in delays { delay.is_finite() }
 
   claim if result is none { @can_pick() }
@@ -119,9 +111,27 @@ pub fn Setup.find_error_with_delays(self, delays: [F64]) -> BadArgument? {
     none => has_delays and every fault: BadArgument { fault == :speed or not @has_fault(fault) }
   }
 
-  with_any_speed = Setup { ..self, speed: 1.0 }
-  if with_any_speed.find_error() is some(error) { return error }
+  if @find_cylinder_error() is some(error) { return error }
+  if @find_recording_error() is some(error) { return error }
   if delays.size != @sensors.size or delays.any(delay => not delay.is_finite()) { return :delays }
+  none
+}
+
+fn Setup.find_cylinder_error(self) -> BadArgument? {
+  if not is_positive(@radius) { return :radius }
+  if not is_positive(@height) { return :height }
+  none
+}
+
+// Checks the fields that say how events are recorded, picked and reported.
+fn Setup.find_recording_error(self) -> BadArgument? {
+  if not are_distinct_points(@sensors) { return :sensors }
+  trace_size = Size.of(@trace_size) else return :trace_size
+  if trace_size == 0 { return :trace_size }
+  if not is_positive(@sample_interval) { return :sample_interval }
+  if not is_positive(@max_timing_error) { return :max_timing_error }
+  if not @picker.suits(trace_size) { return :picker }
+  if not @grid_step.is_finite() or @grid_step < 0.0 { return :grid_step }
   none
 }
 
