@@ -42,7 +42,9 @@ export fn process(
   // Each event's results come from the setup and its own waveforms, and from nothing else.
   claim if succeeds {
     every event in 0..locations.size {
-      has_report(setup, waveforms, event, picks, timing_errors, locations)
+      traces = waveforms.chunk(event, sensors * setup.trace_size)
+      report = reporting.analyze(setup, setup.uniform_acoustics(), traces)
+      has_report(setup, event, report, picks, timing_errors, locations)
     }
   }
 
@@ -102,9 +104,7 @@ export fn process_with_surveys(
     every event in 0..locations.size {
       traces = waveforms.chunk(event, sensors * setup.trace_size)
       (report, due) = analyze_at(setup, delays, surveys, clock_times[event], traces)
-      identical(picks.chunk(event, sensors), report.picks)
-        and identical(timing_errors.chunk(event, sensors), report.timing_errors)
-        and identical(locations[event], report.location)
+      has_report(setup, event, report, picks, timing_errors, locations)
         and identical(speeds[event], due)
     }
   }
@@ -243,17 +243,16 @@ fn check_sizes(
   if picks.size.checked_mul(setup.trace_size) != waveforms.size { fail :waveforms }
 }
 
+// Says whether the caller's arrays hold this report in the event's place.
 spec fn has_report(
   setup: Setup,
-  waveforms: [F32],
   event: Int,
+  report: EventReport,
   picks: [Pick],
   timing_errors: [TimingError],
   locations: [Location],
 ) -> Bool {
   sensors = setup.sensors.size
-  traces = waveforms.chunk(event, sensors * setup.trace_size)
-  report = reporting.analyze(setup, setup.uniform_acoustics(), traces)
   identical(picks.chunk(event, sensors), report.picks)
     and identical(timing_errors.chunk(event, sensors), report.timing_errors)
     and identical(locations[event], report.location)
