@@ -2,8 +2,8 @@ import math
 import random
 import vectors { vec3 }
 import ./synthetic {
-  Lab, crack_time, point_inside, random_delays, ring, rings, seeds, setup_with, speeds_apart,
-  true_index, true_travel_time, two_ring_setup, two_rings,
+  Lab, crack_index, crack_time, point_inside, random_delays, ring, rings, seeds, setup_with,
+  speeds_apart, true_index, true_travel_time, two_ring_setup, two_rings,
 }
 
 const crack = vec3(0.005, -0.01, 0.06)
@@ -20,8 +20,8 @@ fn onset_at(index: F64) -> Onset {
   :at(index.round().to_int(0, 599) else panic("it's in the trace"))
 }
 
-fn onsets_of(source: Point, layout: [Point]) -> List<Onset> {
-  layout.map(sensor => onset_at(true_index(sensor, source)))
+fn onsets_of(source: Point, layout: [Point], lab: Lab = :usual) -> List<Onset> {
+  layout.map(sensor => onset_at(true_index(sensor, source, lab)))
 }
 
 fn shift(edit onset: Onset, samples: Int) {
@@ -204,34 +204,30 @@ test "a real crack at the center is located only if the end caps hear it" {
     == :refused(:inconsistent)
 }
 
-fn Lab.onsets_of(self, source: Point) -> List<Onset> {
-  @sensors().map(sensor => onset_at(@true_index(sensor, source)))
-}
-
 test "in every lab, a crack is placed within three samples' travel, and timed to two samples" {
   lab = each(Lab.all)
   layout = lab.sensors()
   for seed in seeds(20) {
     var rng = random.new(seed)
-    source = lab.stretch(point_inside(edit rng))
-    outcome = locate_uniform(lab.setup(layout), lab.onsets_of(source))
+    source = lab.place(point_inside(edit rng))
+    outcome = locate_uniform(setup_with(layout, lab), onsets_of(source, layout, lab))
     expect is_within(outcome, 3.0 * lab.step(), source)
-    expect outcome is :located(found) and (found.time / lab.sample_interval).is_near(200.0, 2.0)
+    expect outcome is :located(found) and (found.time / lab.interval).is_near(crack_index, 2.0)
   }
 }
 
 test "in every lab, its own limit decides whether a pick is kept, and a dropped one has no pull" {
   lab = each(Lab.all)
   layout = lab.sensors()
-  setup = lab.setup(layout)
+  setup = setup_with(layout, lab)
   sign = each(-1, 1)
-  var onsets = lab.onsets_of(lab.stretch(crack))
+  var onsets = onsets_of(lab.place(crack), layout, lab)
 
-  shift(edit onsets[4], sign * lab.slack_samples)
+  shift(edit onsets[4], sign * lab.slack)
   :located(pulled) = locate_uniform(setup, onsets) else panic("all twelve sensors agree")
   expect pulled.count_used(setup, setup.uniform_acoustics(), onsets) == 12
 
-  shift(edit onsets[4], sign * lab.slack_samples)
+  shift(edit onsets[4], sign * lab.slack)
   :located(found) = locate_uniform(setup, onsets) else panic("eleven sensors agree")
   expect found.count_used(setup, setup.uniform_acoustics(), onsets) == 11
 
@@ -248,8 +244,9 @@ test "in every lab, the sample ends at its own wall and its own top" {
     (vec3(0.0, 0.0, 0.097), vec3(0.0, 0.0, 0.103)),
   )
 
-  expect locate_uniform(lab.setup(layout), lab.onsets_of(lab.stretch(inside))) is :located(_)
-  expect locate_uniform(lab.setup(layout), lab.onsets_of(lab.stretch(outside)))
+  expect locate_uniform(setup_with(layout, lab), onsets_of(lab.place(inside), layout, lab))
+    is :located(_)
+  expect locate_uniform(setup_with(layout, lab), onsets_of(lab.place(outside), layout, lab))
     == :refused(:outside_sample)
 }
 
@@ -503,9 +500,9 @@ test "with either speed 30% lower, cracks are located about as often and as well
   layout = each(copy two_rings[..], copy sensors[..])
   uniform = misses(layout, Speeds { along: 5000.0, across: 5000.0 })
   for (along, across) in [(5000.0, 3500.0), (3500.0, 5000.0)] {
-    loaded = misses(layout, Speeds { along, across })
-    expect loaded.size >= uniform.size - 6
-    expect math.sum(loaded) / F64(loaded.size) <= 1.25 * math.sum(uniform) / F64(uniform.size)
+    slowed = misses(layout, Speeds { along, across })
+    expect slowed.size >= uniform.size - 6
+    expect math.sum(slowed) / F64(slowed.size) <= 1.25 * math.sum(uniform) / F64(uniform.size)
   }
 }
 

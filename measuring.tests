@@ -1,8 +1,9 @@
 import random
 import vectors { vec3 }
-import ./synthetic { exact_survey, is_least_squares, is_near_speeds, ring, speeds_apart, two_rings }
-
-const loaded = Speeds { along: 5000.0, across: 4000.0 }
+import ./speed_fitting { SurveyPath }
+import ./synthetic {
+  exact_survey, is_least_squares, is_near_speeds, loaded, ring, speeds_apart, two_rings,
+}
 
 fn is_loaded(outcome: SurveyOutcome) -> Bool {
   outcome is :measured(speeds) and is_near_speeds(speeds, loaded, 1e-3)
@@ -46,18 +47,17 @@ test "unrelated picks give no speeds" (seed: u64) {
 }
 
 // Returns a path at this angle to the axis, which `loaded` crosses in `seconds`.
-fn path_at(degrees: F64, seconds: F64) -> speed_fitting.SurveyPath {
+fn path_at(degrees: F64, seconds: F64) -> SurveyPath {
   direction = vec3(degrees.to_radians().sin(), 0.0, degrees.to_radians().cos())
   offset = direction.scale(seconds / loaded.travel_time(direction))
-  speed_fitting.SurveyPath { offset, elapsed: seconds, delay: 0.0 }
+  SurveyPath { offset, elapsed: seconds, delay: 0.0 }
 }
 
 test "the agreeing paths' angles have to span 30 degrees" {
   low = each(0.0, 25.0, 59.0)
   span = each(29.99, 30.01)
   paths = List.filled_by(8, index => path_at(low + span * F64(index % 2), 2e-6 * F64(index + 3)))
-  wrong =
-    [0.0, 90.0].map(degrees => speed_fitting.SurveyPath { ..path_at(degrees, 1e-5), elapsed: 5e-5 })
+  wrong = [0.0, 90.0].map(degrees => SurveyPath { ..path_at(degrees, 1e-5), elapsed: 5e-5 })
   outcome = measure(SurveyEvidence { paths: paths + wrong, tolerance: 5e-7 })
   expect if span < 30.0 { outcome == :refused(:ambiguous) } else { is_loaded(outcome) }
 }
@@ -95,7 +95,7 @@ test "crosstalk bypasses the delays" {
   // These are recorded at one time, and the delays happen to make them fit.
   together = List.filled_by(6, index => {
     delay = 1e-6 * F64(index)
-    speed_fitting.SurveyPath { ..path_at(15.0 * F64(index), 1e-5 - delay), elapsed: 1e-5, delay }
+    SurveyPath { ..path_at(15.0 * F64(index), 1e-5 - delay), elapsed: 1e-5, delay }
   })
 
   expect measure(SurveyEvidence { paths: together, tolerance: 5e-7 }) == :refused(:inconsistent)
@@ -103,7 +103,7 @@ test "crosstalk bypasses the delays" {
   // These take one time in the rock, and are recorded apart.
   apart = List.filled_by(6, index => {
     delay = 1e-6 * F64(index)
-    speed_fitting.SurveyPath { ..path_at(15.0 * F64(index), 1e-5), elapsed: 1e-5 + delay, delay }
+    SurveyPath { ..path_at(15.0 * F64(index), 1e-5), elapsed: 1e-5 + delay, delay }
   })
 
   expect is_loaded(measure(SurveyEvidence { paths: apart, tolerance: 5e-7 }))
@@ -111,7 +111,7 @@ test "crosstalk bypasses the delays" {
 
 test "one path off a ring's plane is ambiguous, but two that agree set the speed along the axis" {
   var evidence = exact_survey(ring(4, 0.03), loaded)
-  stray = speed_fitting.SurveyPath { ..path_at(0.0, 1e-5), elapsed: 2e-5 }
+  stray = SurveyPath { ..path_at(0.0, 1e-5), elapsed: 2e-5 }
   evidence.paths.push(stray)
   expect measure(evidence) == :refused(:ambiguous)
 
@@ -126,7 +126,7 @@ test "the paths have to span 30 degrees without the one at either end, whatever 
   var paths =
     List.filled_by(6, index => path_at(30.0 + span * F64(index % 2), 2e-6 * F64(index + 3)))
   paths.insert(each(0, 3, 6), path_at(lone, 2e-5))
-  paths.push(speed_fitting.SurveyPath { ..path_at(lone, 1e-5), elapsed: 5e-5 })
+  paths.push(SurveyPath { ..path_at(lone, 1e-5), elapsed: 5e-5 })
   outcome = measure(SurveyEvidence { paths, tolerance: 5e-7 })
   expect if span < 30.0 { outcome == :refused(:ambiguous) } else { is_loaded(outcome) }
 }
@@ -142,11 +142,7 @@ test "a survey whose lone path needs an infinite speed keeps its reason" {
   (in_ring, reason) = each((4, SurveyRefusal.inconsistent), (12, SurveyRefusal.ambiguous))
   var evidence = exact_survey(ring(4, 0.03), loaded)
   evidence.paths.truncate(in_ring)
-  evidence.paths.push(speed_fitting.SurveyPath {
-    offset: vec3(0.02, 0.0, 0.04),
-    elapsed: 4.9e-6,
-    delay: 0.0,
-  })
+  evidence.paths.push(SurveyPath { offset: vec3(0.02, 0.0, 0.04), elapsed: 4.9e-6, delay: 0.0 })
 
   expect measure(evidence) == :refused(reason)
 }
@@ -183,10 +179,7 @@ fn split_survey(on_time: Size, late: Size, lateness: F64) -> SurveyEvidence {
   var evidence = exact_survey(ring(4, 0.03), loaded)
   axial = path_at(0.0, 2e-5)
   evidence.paths += List.filled(on_time, axial)
-  evidence.paths += List.filled(late, speed_fitting.SurveyPath {
-    ..axial,
-    elapsed: 2e-5 + lateness,
-  })
+  evidence.paths += List.filled(late, SurveyPath { ..axial, elapsed: 2e-5 + lateness })
 
   evidence
 }
@@ -201,13 +194,13 @@ test "a rival is over twice the limit from the best speeds, on a path that agree
   expect measure(split_survey(11, 10, 1.01e-6)) == :refused(:ambiguous)
 
   var evidence = split_survey(11, 10, 0.99e-6)
-  evidence.paths.push(speed_fitting.SurveyPath { ..path_at(0.0, 4e-5), elapsed: 1e-4 })
+  evidence.paths.push(SurveyPath { ..path_at(0.0, 4e-5), elapsed: 1e-4 })
   expect is_loaded(measure(evidence))
 }
 
 test "a rival has to agree with more than half of the paths" {
   var evidence = split_survey(11, 10, 3e-6)
-  impossible = speed_fitting.SurveyPath { ..path_at(90.0, 1e-5), elapsed: -1e-5 }
+  impossible = SurveyPath { ..path_at(90.0, 1e-5), elapsed: -1e-5 }
   evidence.paths += List.filled(10, impossible)
   expect measure(evidence) == :refused(:ambiguous)
   evidence.paths.push(impossible)

@@ -1,5 +1,6 @@
 import ./synthetic {
-  Lab, add_ringing, crack_time, record, rings, setup_with, speed, true_index, white_noise,
+  Lab, add_ringing, crack_index, crack_time, record, rings, setup_with, speed, true_index,
+  white_noise,
 }
 
 const crack = vec3(0.005, -0.01, 0.06)
@@ -85,11 +86,12 @@ test "an event whose picks disagree is inconsistent" {
 test "in every lab, a recording gives its crack's place and time" {
   lab = each(Lab.all)
   layout = lab.sensors()
-  location = analyze_uniform(lab.setup(layout), lab.record(lab.stretch(crack))).location
+  event = record(layout, lab.place(crack), 0, lab)
+  location = analyze_uniform(setup_with(layout, lab), event).location
   expect location.status == Status.ok.code() and location.sensors_used == 12
-  expect (location.position - lab.stretch(crack)).length() < 2.0 * lab.step()
-  expect (location.time / lab.sample_interval).is_near(200.0, 2.0)
-  expect location.rms_error < lab.sample_interval
+  expect (location.position - lab.place(crack)).length() < 2.0 * lab.step()
+  expect (location.time / lab.interval).is_near(crack_index, 2.0)
+  expect location.rms_error < lab.interval
 }
 
 test "an event is picked with its setup's settings" {

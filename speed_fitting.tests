@@ -1,10 +1,8 @@
 import random
 import vectors { vec3 }
 import ./synthetic {
-  exact_survey, is_least_squares, is_near_speeds, ring, rings, speeds_apart, two_rings,
+  exact_survey, is_least_squares, is_near_speeds, loaded, ring, rings, speeds_apart, two_rings,
 }
-
-const loaded = Speeds { along: 5000.0, across: 4000.0 }
 
 fn nearby(speeds: Speeds) -> Speeds {
   Speeds { along: 1.03 * speeds.along, across: 0.98 * speeds.across }

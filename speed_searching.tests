@@ -1,7 +1,7 @@
 import vectors { vec3 }
-import ./synthetic { exact_survey, is_near_speeds, ring, rings, seeds, speeds_apart, two_rings }
-
-const loaded = Speeds { along: 5000.0, across: 4000.0 }
+import ./synthetic {
+  exact_survey, is_near_speeds, loaded, ring, rings, seeds, speeds_apart, two_rings,
+}
 
 fn best_speeds(evidence: SurveyEvidence) -> Speeds { find_fits(evidence)[0].speeds }
 

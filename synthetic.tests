@@ -45,10 +45,30 @@ pub fn add_hum(edit trace: [F32], amplitude: F64, period: F64, turn: F64 = 0.0) 
 // The seeds for a test that counts how often something goes right.
 pub fn seeds(count: Size) -> List<u64> { List.filled_by(count, index => u64(index)) }
 
-// The tests' sample, in meters, and its speed of sound, in meters per second.
-pub const radius = 0.025
-pub const height = 0.1
-pub const speed = 5000.0
+// Each lab has its own sample, recorder and limit on timing errors, which is `slack` samples. Most
+// tests use the usual one, where sound goes half a millimeter from one sample to the next.
+pub table Lab | radius: F64 | height: F64 | speed: F64 | interval: F64 | samples: Size
+    | slack: Int {
+  usual       | 0.025  | 0.1  | 5000.0 | 1e-7 | 600 | 5
+  basalt_plug | 0.0125 | 0.04 | 6400.0 | 2e-8 | 800 | 10
+  sandstone   | 0.025  | 0.1  | 2200.0 | 2e-7 | 800 | 4
+  weak_chalk  | 0.05   | 0.25 | 1200.0 | 1e-6 | 800 | 4
+  large_core  | 0.15   | 0.6  | 4300.0 | 4e-7 | 800 | 6
+}
+
+pub const radius = Lab.usual.radius
+pub const height = Lab.usual.height
+pub const speed = Lab.usual.speed
+
+// Returns the point that has the same place in this lab's sample as `point` has in the usual one.
+pub fn Lab.place(self, point: Vec3<F64>) -> Vec3<F64> {
+  vec3(point.x * @radius / radius, point.y * @radius / radius, point.z * @height / height)
+}
+
+// Returns how far sound goes from one sample to the next.
+pub fn Lab.step(self) -> F64 { @speed * @interval }
+
+pub fn Lab.sensors(self) -> List<Vec3<F64>> { rings(4).map(sensor => @place(sensor)) }
 
 // Spaces sensors evenly around the sample at height `z`, starting `turn` of the way around.
 pub fn ring(count: Size, z: F64, turn: F64 = 0.0) -> List<Vec3<F64>> {
@@ -85,86 +105,42 @@ pub fn is_same(a: Source, b: Source) -> Bool {
   (a.position - b.position).length() < 1e-7 and (a.time - b.time).abs() < 1e-7
 }
 
-// Records at 10 MHz, so that sound goes half a millimeter from one sample to the next.
-pub fn setup_with(sensors: [Vec3<F64>]) -> Setup {
+pub fn setup_with(sensors: [Vec3<F64>], lab: Lab = :usual) -> Setup {
   Setup {
-    radius,
-    height,
-    speed,
+    radius: lab.radius,
+    height: lab.height,
+    speed: lab.speed,
     sensors,
-    trace_size: 600,
-    sample_interval: 1e-7,
-    max_timing_error: 5e-7,
+    trace_size: lab.samples,
+    sample_interval: lab.interval,
+    max_timing_error: F64(lab.slack) * lab.interval,
     picker: Picker {},
   }
 }
 
-// When the tests' cracks happen, in seconds from the start of the traces.
+// The tests' cracks happen at this sample, which in the usual lab is this many seconds in.
+pub const crack_index = 200.0
 pub const crack_time = 2e-5
 
 // Returns how many samples into its trace a sensor hears a crack.
-pub fn true_index(sensor: Vec3<F64>, crack: Vec3<F64>) -> F64 {
-  (crack_time + (sensor - crack).length() / speed) / 1e-7
+pub fn true_index(sensor: Vec3<F64>, crack: Vec3<F64>, lab: Lab = :usual) -> F64 {
+  crack_index + (sensor - crack).length() / lab.step()
 }
 
 // Returns each sensor's trace of a crack, one after the other.
-pub fn record(sensors: [Vec3<F64>], crack: Vec3<F64>, seed: u64) -> List<F32> {
+pub fn record(sensors: [Vec3<F64>], crack: Vec3<F64>, seed: u64, lab: Lab = :usual) -> List<F32> {
   var event = List<F32>()
   for index, sensor in sensors {
-    var trace = white_noise(600, seed +% u64(index))
-    add_ringing(edit trace, true_index(sensor, crack), 40.0)
+    var trace = white_noise(lab.samples, seed +% u64(index))
+    add_ringing(edit trace, true_index(sensor, crack, lab), 40.0)
     event.extend(trace)
   }
 
   event
 }
 
-// Labs that differ from `setup_with`'s in the sample, the recorder and the limit on timing errors.
-pub table Lab | radius: F64 | height: F64 | speed: F64 | sample_interval: F64 | slack_samples: Int {
-  basalt_plug | 0.0125      | 0.04        | 6400.0     | 2e-8                 | 10
-  sandstone   | 0.025       | 0.1         | 2200.0     | 2e-7                 | 4
-  weak_chalk  | 0.05        | 0.25        | 1200.0     | 1e-6                 | 4
-  large_core  | 0.15        | 0.6         | 4300.0     | 4e-7                 | 6
-}
-
-// Returns the point that has the same place in this lab's sample as `point` has in the usual one.
-pub fn Lab.stretch(self, point: Vec3<F64>) -> Vec3<F64> {
-  vec3(point.x * @radius / radius, point.y * @radius / radius, point.z * @height / height)
-}
-
-pub fn Lab.sensors(self) -> List<Vec3<F64>> { rings(4).map(sensor => @stretch(sensor)) }
-
-pub fn Lab.setup(self, sensors: [Vec3<F64>]) -> Setup {
-  Setup {
-    radius: @radius,
-    height: @height,
-    speed: @speed,
-    sensors,
-    trace_size: 800,
-    sample_interval: @sample_interval,
-    max_timing_error: F64(@slack_samples) * @sample_interval,
-    picker: Picker {},
-  }
-}
-
-// Returns how far sound goes from one sample to the next.
-pub fn Lab.step(self) -> F64 { @speed * @sample_interval }
-
-// Returns how many samples into its trace a sensor hears a crack that happens at sample 200.
-pub fn Lab.true_index(self, sensor: Vec3<F64>, crack: Vec3<F64>) -> F64 {
-  200.0 + (sensor - crack).length() / @step()
-}
-
-pub fn Lab.record(self, crack: Vec3<F64>) -> List<F32> {
-  var event = List<F32>()
-  for index, sensor in @sensors() {
-    var trace = white_noise(800, u64(index))
-    add_ringing(edit trace, @true_index(sensor, crack), 40.0)
-    event.extend(trace)
-  }
-
-  event
-}
+// The usual sample's speeds under load.
+pub const loaded = Speeds { along: 5000.0, across: 4000.0 }
 
 // Returns speeds of which either is up to 30% below the other.
 pub fn speeds_apart(edit rng: random.Rng) -> Speeds {
@@ -176,7 +152,7 @@ pub fn speeds_apart(edit rng: random.Rng) -> Speeds {
   }
 }
 
-// This is the owner's formula, which is kept apart from the library's way of working it out.
+// This is README.md's formula, which is kept apart from the library's way of working it out.
 pub fn true_travel_time(speeds: Speeds, from: Vec3<F64>, to: Vec3<F64>) -> F64 {
   (h, w) = (to.z - from.z, (to.x - from.x).hypot(to.y - from.y))
   ((h / speeds.along).powi(2) + (w / speeds.across).powi(2)).sqrt()
@@ -197,7 +173,7 @@ pub const three_surveys: List<Survey> = [
   survey_at(400.0, 4500.0, 3000.0),
 ]
 
-// The setup of the owner's cases about surveys.
+// The usual lab with two rings, and traces as long as those of `traces_picked_at`.
 pub fn two_ring_setup() -> Setup { Setup { ..setup_with(two_rings), trace_size: 2048 } }
 
 pub const no_delays = List.filled(8, 0.0)
