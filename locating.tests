@@ -16,8 +16,8 @@ fn locate_uniform(setup: Setup, onsets: [Onset]) -> EventOutcome {
   locate(setup, setup.uniform_acoustics(), onsets)
 }
 
-fn onset_at(index: F64) -> Onset {
-  :at(index.round().to_int(0, 599) else panic("it's in the trace"))
+fn onset_at(index: F64, trace_size: Int = 600) -> Onset {
+  :at(index.round().to_int(0, trace_size - 1) else panic("it's in the trace"))
 }
 
 fn onsets_of(source: Point, layout: [Point], lab: Lab = :usual) -> List<Onset> {
@@ -40,25 +40,6 @@ fn is_within(outcome: EventOutcome, meters: F64, source: Point) -> Bool {
   outcome is :located(found) and (found.position - source).length() <= meters
 }
 
-// Samples a thousand times as often, so that rounding to a sample hardly moves a pick.
-fn locate_finely(source: Point, layout: [Point], max_timing_error: F64) -> EventOutcome {
-  setup = Setup {
-    ..setup_with(layout),
-    trace_size: 600_000,
-    sample_interval: 1e-10,
-    max_timing_error,
-  }
-
-  onsets = layout.map(sensor => {
-    Onset.at(
-      (true_index(sensor, source) * 1000.0).round().to_int(0, 599_999)
-        else panic("it's in the trace")
-    )
-  })
-
-  locate_uniform(setup, onsets)
-}
-
 fn squared_errors(candidate: Crack, onsets: [Onset]) -> F64 {
   setup = setup_with(sensors)
   acoustics = setup.uniform_acoustics()
@@ -74,7 +55,7 @@ fn squared_errors(candidate: Crack, onsets: [Onset]) -> F64 {
 test "fine picks put a crack anywhere in the sample within 2 micrometers and 0.4 ns" (seed: u64) {
   var rng = random.new(seed)
   source = point_inside(edit rng)
-  outcome = locate_finely(source, sensors, 5e-7)
+  outcome = locate_sound(fine_setup(sensors, 5e-7), source)
   expect is_within(outcome, 2e-6, source)
   expect outcome is :located(found) and found.time.is_near(crack_time, 4e-10)
 }
@@ -172,7 +153,7 @@ test "one line of sensors can't tell the direction" {
 
 test "a small patch of sensors can't tell the distance" {
   layout = ring(36, 0.01)[..3] + ring(36, 0.015)[..3] + ring(36, 0.02)[..2]
-  expect locate_finely(vec3(-0.005, 0.0, 0.04), layout, 1e-8) == :refused(:ambiguous)
+  expect locate_sound(fine_setup(layout, 1e-8), vec3(-0.005, 0.0, 0.04)) == :refused(:ambiguous)
 }
 
 test "the order of the sensors doesn't matter" (seed: u64) {
@@ -291,7 +272,8 @@ test "a crack whose mirror image is outside the sample is ambiguous, and isn't s
 
 test "a sound is outside the sample if its mirror image is too" {
   layout = ring(8, 0.05)
-  expect locate_finely(vec3(0.03, 0.005, 0.07), layout, 5e-7) == :refused(:outside_sample)
+  expect locate_sound(fine_setup(layout, 5e-7), vec3(0.03, 0.005, 0.07))
+    == :refused(:outside_sample)
 }
 
 // The tests below stand on either side of each limit that NOTES.md gives.
@@ -300,9 +282,9 @@ test "a mirror image is another place once it's more than twice the timing limit
   layout = ring(8, 0.05)
   (source, mirrored) = (vec3(0.022, 0.0, 0.054), vec3(0.022, 0.0, 0.046))
   half_gap_time = 0.004 / synthetic.speed
-  expect locate_finely(source, layout, 0.99 * half_gap_time) == :refused(:ambiguous)
+  expect locate_sound(fine_setup(layout, 0.99 * half_gap_time), source) == :refused(:ambiguous)
 
-  outcome = locate_finely(source, layout, 1.01 * half_gap_time)
+  outcome = locate_sound(fine_setup(layout, 1.01 * half_gap_time), source)
   expect is_within(outcome, 1e-5, source) or is_within(outcome, 1e-5, mirrored)
 }
 
@@ -315,8 +297,8 @@ test "another place fits about as well if it costs up to half of a dropped senso
 
   // A cost goes as one over the square of the limit, so this limit makes the mirror's cost 1.
   limit = evidence.tolerance * mirror.cost.sqrt() / synthetic.speed
-  expect locate_finely(source, layout, limit / (0.49).sqrt()) == :refused(:ambiguous)
-  expect is_within(locate_finely(source, layout, limit / (0.51).sqrt()), 1e-5, source)
+  expect locate_sound(fine_setup(layout, limit / (0.49).sqrt()), source) == :refused(:ambiguous)
+  expect is_within(locate_sound(fine_setup(layout, limit / (0.51).sqrt()), source), 1e-5, source)
 }
 
 // Works out from the geometry how many times two rings of four, at these heights, magnify timing
@@ -331,9 +313,9 @@ test "a layout may magnify timing errors up to ten times" {
   layout = ring(4, 0.01) + ring(4, 0.04, 0.125)
   (near, far) = (vec3(0.0, 0.0, 0.0857), vec3(0.0, 0.0, 0.086))
   expect 9.9 < magnification_on_axis(near.z, 0.01, 0.04) < 10.0
-  expect is_within(locate_finely(near, layout, 1e-8), 1e-5, near)
+  expect is_within(locate_sound(fine_setup(layout, 1e-8), near), 1e-5, near)
   expect 10.0 < magnification_on_axis(far.z, 0.01, 0.04) < 10.1
-  expect locate_finely(far, layout, 1e-8) == :refused(:ambiguous)
+  expect locate_sound(fine_setup(layout, 1e-8), far) == :refused(:ambiguous)
 }
 
 test "it's interference if as many picks are within the timing limit of an instant as agree" {
@@ -357,13 +339,12 @@ test "a rival is found although several better guesses lead elsewhere" {
     ),
   )
 
-  expect locate_uniform(setup_with(layout), indexes.map(index => Onset.at(index)))
-    == :refused(:ambiguous)
+  expect locate_indexes(layout, indexes) == :refused(:ambiguous)
 }
 
 test "interference whose picks fall on both sides of its instant isn't a crack" {
-  onsets = [297, 303, 300, 300, 300, 300, 300, 300, 297, 303].map(index => Onset.at(index))
-  expect locate_uniform(setup_with(capped), onsets) == :refused(:inconsistent)
+  indexes = [297, 303, 300, 300, 300, 300, 300, 300, 297, 303]
+  expect locate_indexes(capped, indexes) == :refused(:inconsistent)
 }
 
 test "a reported crack explains more of the picks than one instant does" (seed: u64) {
@@ -456,16 +437,19 @@ test "with two rings, about one real crack in a thousand is lost as interference
 
 // The tests below have two speeds, and sensors with delays.
 
-fn locate_through(setup: Setup, acoustics: Acoustics, source: Point) -> EventOutcome {
+// Locates a source from the picks that it gives, in uniform rock unless `through` says otherwise.
+fn locate_sound(setup: Setup, source: Point, through: Acoustics? = none) -> EventOutcome {
+  acoustics = through else setup.uniform_acoustics()
   onsets = List.filled_by(setup.sensors.size, sensor => {
     travel_time = true_travel_time(acoustics.speeds, source, setup.sensors[sensor])
     index = (crack_time + travel_time + acoustics.delays[sensor]) / setup.sample_interval
-    Onset.at(index.round().to_int(0, setup.trace_size - 1) else panic("it's in the trace"))
+    onset_at(index, setup.trace_size)
   })
 
   locate(setup, acoustics, onsets)
 }
 
+// Samples a thousand times as often, so that rounding to a sample hardly moves a pick.
 fn fine_setup(layout: [Point], max_timing_error: F64) -> Setup {
   Setup { ..setup_with(layout), trace_size: 900_000, sample_interval: 1e-10, max_timing_error }
 }
@@ -480,7 +464,7 @@ test "with two speeds and delays, fine picks put a crack within 2 micrometers an
   var rng = random.new(seed)
   source = point_inside(edit rng)
   acoustics = Acoustics { speeds: speeds_apart(edit rng), delays: random_delays(12, edit rng) }
-  outcome = locate_through(fine_setup(sensors, 5e-7), acoustics, source)
+  outcome = locate_sound(fine_setup(sensors, 5e-7), source, acoustics)
   expect is_within(outcome, 2e-6, source)
   expect outcome is :located(found) and found.time.is_near(crack_time, 4e-10)
 }
@@ -491,7 +475,7 @@ fn misses(layout: [Point], speeds: Speeds) -> List<F64> {
     var rng = random.new(seed)
     source = point_inside(edit rng)
     acoustics = Acoustics { speeds, delays: random_delays(layout.size, edit rng) }
-    :located(found) = locate_through(setup_with(layout), acoustics, source) else return none
+    :located(found) = locate_sound(setup_with(layout), source, acoustics) else return none
     (found.position - source).length()
   })
 }
@@ -509,8 +493,8 @@ test "with either speed 30% lower, cracks are located about as often and as well
 test "the sample ends at its own top, whichever speed is lower" {
   acoustics = each(without_delays(5000.0, 3500.0), without_delays(3500.0, 5000.0))
   setup = fine_setup(two_rings, 5e-7)
-  expect locate_through(setup, acoustics, vec3(0.01, 0.0, 0.0999)) is :located(_)
-  expect locate_through(setup, acoustics, vec3(0.01, 0.0, 0.1001)) == :refused(:outside_sample)
+  expect locate_sound(setup, vec3(0.01, 0.0, 0.0999), acoustics) is :located(_)
+  expect locate_sound(setup, vec3(0.01, 0.0, 0.1001), acoustics) == :refused(:outside_sample)
 }
 
 test "a mirror image is inside or outside by where it really is" {
@@ -518,8 +502,8 @@ test "a mirror image is inside or outside by where it really is" {
   (low, high) = (ring(8, 0.105), ring(8, 0.11))
   source = vec3(0.001 * F64(each(10..20)), 0.005, 0.115)
   acoustics = each(without_delays(5000.0, 3500.0), without_delays(3500.0, 5000.0))
-  expect locate_through(fine_setup(low, 5e-7), acoustics, source) == :refused(:ambiguous)
-  expect locate_through(fine_setup(high, 5e-7), acoustics, source) == :refused(:outside_sample)
+  expect locate_sound(fine_setup(low, 5e-7), source, acoustics) == :refused(:ambiguous)
+  expect locate_sound(fine_setup(high, 5e-7), source, acoustics) == :refused(:outside_sample)
 }
 
 test "the distance to a mirror image is measured by travel time" {
@@ -527,9 +511,9 @@ test "the distance to a mirror image is measured by travel time" {
   source = vec3(0.022, 0.0, 0.054)
   acoustics = each(without_delays(5000.0, 4500.0), without_delays(3500.0, 5000.0))
   half_gap_time = 0.004 / acoustics.speeds.along
-  expect locate_through(fine_setup(layout, 0.99 * half_gap_time), acoustics, source)
+  expect locate_sound(fine_setup(layout, 0.99 * half_gap_time), source, acoustics)
     == :refused(:ambiguous)
-  expect locate_through(fine_setup(layout, 1.01 * half_gap_time), acoustics, source) is :located(_)
+  expect locate_sound(fine_setup(layout, 1.01 * half_gap_time), source, acoustics) is :located(_)
 }
 
 test "how much a layout magnifies errors is measured by travel time" {
@@ -538,8 +522,8 @@ test "how much a layout magnifies errors is measured by travel time" {
   layout = ring(4, 0.01 * factor) + ring(4, 0.04 * factor, 0.125)
   setup = fine_setup(layout, 1e-8)
   acoustics = without_delays(5000.0 * factor, 5000.0)
-  expect locate_through(setup, acoustics, vec3(0.0, 0.0, 0.0857 * factor)) is :located(_)
-  expect locate_through(setup, acoustics, vec3(0.0, 0.0, 0.086 * factor)) == :refused(:ambiguous)
+  expect locate_sound(setup, vec3(0.0, 0.0, 0.0857 * factor), acoustics) is :located(_)
+  expect locate_sound(setup, vec3(0.0, 0.0, 0.086 * factor), acoustics) == :refused(:ambiguous)
 }
 
 // The tests below have a grid.
@@ -551,10 +535,8 @@ fn locate_on_grid(layout: [Point], onsets: [Onset], grid_step: F64) -> EventOutc
 test "a crack whose grid point is past the wall or the top is outside the sample" {
   (source, step) = each((vec3(0.0206, 0.0136, 0.06), 0.001), (vec3(0.0, 0.0, 0.0999), 0.0015))
   setup = fine_setup(sensors, 5e-7)
-  acoustics = setup.uniform_acoustics()
-  expect is_within(locate_through(setup, acoustics, source), 1e-5, source)
-  expect locate_through(Setup { ..setup, grid_step: step }, acoustics, source)
-    == :refused(:outside_sample)
+  expect is_within(locate_sound(setup, source), 1e-5, source)
+  expect locate_sound(Setup { ..setup, grid_step: step }, source) == :refused(:outside_sample)
 }
 
 test "a crack may be rounded onto the surface from inside, but not from outside" {
@@ -565,9 +547,8 @@ test "a crack may be rounded onto the surface from inside, but not from outside"
   )
 
   setup = Setup { ..fine_setup(sensors, 5e-7), grid_step: 0.001 }
-  acoustics = setup.uniform_acoustics()
-  expect is_within(locate_through(setup, acoustics, surface - outward), 0.0, surface)
-  expect locate_through(setup, acoustics, surface + outward) == :refused(:outside_sample)
+  expect is_within(locate_sound(setup, surface - outward), 0.0, surface)
+  expect locate_sound(setup, surface + outward) == :refused(:outside_sample)
 }
 
 // Sizes are whole numbers of micrometers, so the test knows what's on the surface with no rounding.
@@ -591,16 +572,14 @@ test "at any size and step, a grid point on the surface is reported, and is neve
   // Sound is as slow as the sample is small, so the picks are as fine as ever.
   speed = synthetic.speed * radius / 0.025
   setup = Setup { ..fine_setup(layout, 1e-6), radius, height, speed, grid_step: step }
-  :located(found) = locate_through(setup, setup.uniform_acoustics(), source) else {
-    panic("its grid point is on the surface")
-  }
+  :located(found) = locate_sound(setup, source) else { panic("its grid point is on the surface") }
 
   at = found.position
   expect (at - surface).length() <= 4.0 * F64.epsilon() * surface.length()
   expect math.exact_dot([at.x, at.y, radius], [at.x, at.y, -radius]) <= 0.0 and at.z <= height
 
   smaller = Setup { ..setup, radius: radius * (1.0 - 1e-14), height: height * (1.0 - 1e-14) }
-  expect locate_through(smaller, setup.uniform_acoustics(), source) == :refused(:outside_sample)
+  expect locate_sound(smaller, source) == :refused(:outside_sample)
 }
 
 test "a crack whose grid point is too far from its picks is inconsistent, inside the sample or not" {
