@@ -4,8 +4,8 @@ import ./synthetic { add_drift, add_hum, add_ringing, alternating, seeds, white_
 
 fn pick(trace: [F32]) -> Onset { Picker {}.pick(trace) }
 
-fn is_picked_near(trace: [F32], onset: Int, slack: Int) -> Bool {
-  pick(trace) is :at(index) and (index - onset).abs() <= slack
+fn is_picked_near(trace: [F32], onset: Int, slack: Int, picker: Picker = Picker {}) -> Bool {
+  picker.pick(trace) is :at(index) and (index - onset).abs() <= slack
 }
 
 fn arrival_at(onset: Int, amplitude: F64, seed: u64) -> List<F32> {
@@ -135,7 +135,7 @@ test "the least settings are allowed, and work" {
 
 test "a short pre-trigger is enough if noise_size says so" {
   picker = Picker { noise_size: 40 }
-  expect picker.pick(arrival_at(60, 50.0, 1)) is :at(index) and (index - 60).abs() <= 3
+  expect is_picked_near(arrival_at(60, 50.0, 1), 60, 3, picker)
 }
 
 test "all of a long noise_size is measured, so noise that swells isn't an arrival" {
@@ -180,7 +180,7 @@ test "a spike in a twentieth of the noise doesn't hide the arrival" {
   (noise_size, spike_size) = each((40, 2), (128, 7), (280, 14))
   var trace = arrival_at(300, 20.0, 1)
   trace[10..10 + spike_size].fill(5000.0)
-  expect Picker { noise_size }.pick(trace) is :at(index) and (index - 300).abs() <= 3
+  expect is_picked_near(trace, 300, 3, Picker { noise_size })
 }
 
 test "two spikes in the noise don't make a later wave the first arrival" {
@@ -208,7 +208,7 @@ test "spikes of any heights in up to an eighth of the noise leave the pick in pl
     trace[rng.below(noise_size)] = F32(sign * (10.0).pow(decades * rng.float()))
   }
 
-  expect Picker { noise_size }.pick(trace) is :at(index) and (index - 300).abs() <= 3
+  expect is_picked_near(trace, 300, 3, Picker { noise_size })
 }
 
 test "a wide spike of only ten deviations doesn't hide a faint arrival" {
@@ -238,25 +238,19 @@ test "without noise, every picker that's allowed picks the first sample that mov
   expect picker.pick(stretches([(300, 0.0), (300, each(1e-40, 1.0, 3e38))])) == :at(300)
 }
 
-fn expect_only_an_arrival_is_picked(take trace: List<F32>) {
-  expect pick(trace) == :absent(:no_arrival)
-  add_ringing(edit trace, 499.5, 60.0)
-  expect is_picked_near(trace, 500, 3)
-}
-
 test "a drift isn't an arrival, and doesn't hide one" {
   var trace = alternating(2048)
   add_drift(edit trace, 30.0)
-  expect_only_an_arrival_is_picked(trace)
+  expect_only_first_arrival_is_picked(trace, 500)
 }
 
 test "a hum isn't an arrival, and doesn't hide one, even with spikes on it" {
   var trace = alternating(2048)
   add_hum(edit trace, 30.0, 2000.0)
-  expect_only_an_arrival_is_picked(trace)
+  expect_only_first_arrival_is_picked(trace, 500)
   trace[60] = 5000.0
   trace[300] = 5000.0
-  expect_only_an_arrival_is_picked(trace)
+  expect_only_first_arrival_is_picked(trace, 500)
 }
 
 fn add_spike(edit trace: [F32], height: F64) {
@@ -270,11 +264,19 @@ fn add_wave(edit trace: [F32], amplitude: F64) {
   }
 }
 
-fn Picker.expect_first_wave_is_picked(self, take trace: List<F32>, onset: Int) {
-  expect @pick(trace) == :absent(:no_arrival)
+// Checks that a background gets no pick by itself, and doesn't hide an arrival at `onset`, whether
+// that rings up from zero, starts at its peak, or has a stronger wave behind it.
+fn expect_only_first_arrival_is_picked(background: [F32], onset: Int, picker: Picker = Picker {}) {
+  expect picker.pick(background) == :absent(:no_arrival)
+
+  var with_ringing = copy background
+  add_ringing(edit with_ringing, F64(onset) - 0.5, 60.0)
+  expect is_picked_near(with_ringing, onset, 3, picker)
+
+  var with_waves = copy background
   for (start, amplitude) in [(onset, 20.0), (onset + 60, 100.0)] {
-    add_wave(edit trace[start..], amplitude)
-    expect @pick(trace) is :at(index) and (index - onset).abs() <= 3
+    add_wave(edit with_waves[start..], amplitude)
+    expect is_picked_near(with_waves, onset, 3, picker)
   }
 }
 
@@ -282,14 +284,15 @@ test "a hum and a low spike in the noise don't together hide an arrival" {
   var trace = alternating(2048)
   add_hum(edit trace, 30.0, 2000.0)
   add_spike(edit trace[70..82], 15.0)
-  Picker {}.expect_first_wave_is_picked(trace, 1000)
+  expect_only_first_arrival_is_picked(trace, 1000)
 }
 
 test "a hum in a long noise_size doesn't hide an arrival, with or without a spike" {
   var trace = alternating(2048)
   add_hum(edit trace, 30.0, 2000.0)
   add_spike(edit trace[70..82], each(0.0, 15.0))
-  Picker { noise_size: each(768, 1000, 1500) }.expect_first_wave_is_picked(trace, 1600)
+  picker = Picker { noise_size: each(768, 1000, 1500) }
+  expect_only_first_arrival_is_picked(trace, 1600, picker)
 }
 
 // The slowly moving baselines that README.md promises to handle, at their limits and within them.
@@ -359,7 +362,7 @@ fn Picker.expect_promised_figures(self, wander: Wander, spike_height: F64, spike
 
     onset = @noise_size + rng.between(32, 1800)
     add_ringing(edit trace[..onset + 100], F64(onset) - rng.float(), 20.0)
-    good += Int(@pick(trace) is :at(index) and (index - onset).abs() <= 3)
+    good += Int(is_picked_near(trace, onset, 3, self))
   }
 
   expect false_picks <= 2
@@ -428,7 +431,7 @@ test "on a steady baseline, faint arrivals are picked after a long noise_size to
   good = seeds(200).count(seed => {
     var trace = white_noise(2400, seed)
     add_ringing(edit trace, 2100.0, amplitude)
-    picker.pick(trace) is :at(index) and (index - 2100).abs() <= 3
+    is_picked_near(trace, 2100, 3, picker)
   })
 
   expect good >= least
