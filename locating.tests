@@ -12,9 +12,8 @@ const sensors = rings(4)
 // Five of `sensors` that are spread around the sample.
 const spread = [0, 2, 5, 9, 11]
 
-fn locate_uniform(setup: Setup, onsets: [Onset]) -> EventOutcome {
-  locate(setup, setup.uniform_acoustics(), onsets)
-}
+// The two rings are equally far from the center, and could outvote the sensors in the end caps.
+const capped = two_rings + [vec3(0.0, 0.0, 0.0), vec3(0.0, 0.0, 0.1)]
 
 fn onset_at(index: F64, trace_size: Int = 600) -> Onset {
   :at(index.round().to_int(0, trace_size - 1) else panic("it's in the trace"))
@@ -36,8 +35,43 @@ fn keep_only(onsets: [Onset], kept: [Int]) -> List<Onset> {
   })
 }
 
+// Samples a thousand times as often, so that rounding to a sample hardly moves a pick.
+fn fine_setup(layout: [Point], max_timing_error: F64) -> Setup {
+  Setup { ..setup_with(layout), trace_size: 900_000, sample_interval: 1e-10, max_timing_error }
+}
+
+fn locate_uniform(setup: Setup, onsets: [Onset]) -> EventOutcome {
+  locate(setup, setup.uniform_acoustics(), onsets)
+}
+
+fn locate_indexes(layout: [Point], indexes: [Int]) -> EventOutcome {
+  locate_uniform(setup_with(layout), indexes.map(index => Onset.at(index)))
+}
+
+// Locates a source from the picks that it gives, in uniform rock unless `through` says otherwise.
+fn locate_sound(setup: Setup, source: Point, through: Acoustics? = none) -> EventOutcome {
+  acoustics = through else setup.uniform_acoustics()
+  onsets = List.filled_by(setup.sensors.size, sensor => {
+    travel_time = true_travel_time(acoustics.speeds, source, setup.sensors[sensor])
+    index = (crack_time + travel_time + acoustics.delays[sensor]) / setup.sample_interval
+    onset_at(index, setup.trace_size)
+  })
+
+  locate(setup, acoustics, onsets)
+}
+
 fn is_within(outcome: EventOutcome, meters: F64, source: Point) -> Bool {
   outcome is :located(found) and (found.position - source).length() <= meters
+}
+
+// The tests below check how accurate a location is.
+
+test "fine picks put a crack anywhere in the sample within 2 micrometers and 0.4 ns" (seed: u64) {
+  var rng = random.new(seed)
+  source = point_inside(edit rng)
+  outcome = locate_sound(fine_setup(sensors, 5e-7), source)
+  expect is_within(outcome, 2e-6, source)
+  expect outcome is :located(found) and found.time.is_near(crack_time, 4e-10)
 }
 
 fn squared_errors(candidate: Crack, onsets: [Onset]) -> F64 {
@@ -52,14 +86,6 @@ fn squared_errors(candidate: Crack, onsets: [Onset]) -> F64 {
   total
 }
 
-test "fine picks put a crack anywhere in the sample within 2 micrometers and 0.4 ns" (seed: u64) {
-  var rng = random.new(seed)
-  source = point_inside(edit rng)
-  outcome = locate_sound(fine_setup(sensors, 5e-7), source)
-  expect is_within(outcome, 2e-6, source)
-  expect outcome is :located(found) and found.time.is_near(crack_time, 4e-10)
-}
-
 test "picks at 10 MHz are explained at least as well as the true crack does" (seed: u64) {
   var rng = random.new(seed)
   truth = Crack { position: point_inside(edit rng), time: crack_time }
@@ -67,6 +93,64 @@ test "picks at 10 MHz are explained at least as well as the true crack does" (se
   expect locate_uniform(setup_with(sensors), onsets) is :located(found)
     and squared_errors(found, onsets) <= squared_errors(truth, onsets)
 }
+
+test "the order of the sensors doesn't matter" (seed: u64) {
+  var rng = random.new(seed), layout = copy sensors
+  rng.shuffle(edit layout)
+  :located(found) =
+    locate_uniform(setup_with(sensors), onsets_of(crack, sensors)) else panic("it's clean")
+  expect is_within(
+    locate_uniform(setup_with(layout), onsets_of(crack, layout)),
+    1e-7,
+    found.position,
+  )
+}
+
+test "in every lab, a crack is placed within three samples' travel, and timed to two samples" {
+  lab = each(Lab.all)
+  layout = lab.sensors()
+  for seed in seeds(20) {
+    var rng = random.new(seed)
+    source = lab.place(point_inside(edit rng))
+    outcome = locate_uniform(setup_with(layout, lab), onsets_of(source, layout, lab))
+    expect is_within(outcome, 3.0 * lab.step(), source)
+    expect outcome is :located(found) and (found.time / lab.interval).is_near(crack_index, 2.0)
+  }
+}
+
+// Scaling by a power of two doesn't round, so this is exact. A length, a time or a speed that's
+// written into the code breaks it.
+test "a lab that's larger or slower gives the same outcome, to scale" (seed: u64) {
+  var rng = random.new(seed)
+  layout = rng.sample(sensors, rng.between(5, 12))
+  source = point_inside(edit rng).scale(1.1)
+  var onsets = layout.map(sensor => onset_at(true_index(sensor, source) + 2.0 * rng.normal()))
+  shift(edit onsets[0], rng.between(0, 30))
+
+  (longer, later) = each((1.0, 4.0), (16.0, 1.0), (0.125, 0.03125))
+  usual = setup_with(layout)
+  scaled_layout = layout.map(sensor => sensor.scale(longer))
+  scaled = Setup {
+    ..usual,
+    radius: usual.radius * longer,
+    height: usual.height * longer,
+    speed: usual.speed * longer / later,
+    sensors: scaled_layout,
+    sample_interval: usual.sample_interval * later,
+    max_timing_error: usual.max_timing_error * later,
+  }
+
+  expected: EventOutcome = match locate_uniform(usual, onsets) {
+    :located(found) => {
+      :located(Crack { position: found.position.scale(longer), time: found.time * later })
+    }
+    :refused(reason) => :refused(reason)
+  }
+
+  expect locate_uniform(scaled, onsets) == expected
+}
+
+// The tests below have picks that are missing or wrong.
 
 test "five picks give a location, and no four of them do" {
   onsets = onsets_of(crack, sensors)
@@ -95,6 +179,26 @@ test "a wrong pick is dropped, and its timing error says how wrong it was" {
   expect not found.uses_sensor(setup, setup.uniform_acoustics(), wrong, onsets[wrong])
   expect found.timing_error(setup, setup.uniform_acoustics(), wrong, onsets[wrong]) is some(error)
     and error.is_near(F64(samples) * 1e-7, 1e-7)
+}
+
+test "in every lab, its own limit decides whether a pick is kept, and a dropped one has no pull" {
+  lab = each(Lab.all)
+  layout = lab.sensors()
+  setup = setup_with(layout, lab)
+  sign = each(-1, 1)
+  var onsets = onsets_of(lab.place(crack), layout, lab)
+
+  shift(edit onsets[4], sign * lab.slack)
+  :located(pulled) = locate_uniform(setup, onsets) else panic("all twelve sensors agree")
+  expect pulled.count_used(setup, setup.uniform_acoustics(), onsets) == 12
+
+  shift(edit onsets[4], sign * lab.slack)
+  :located(found) = locate_uniform(setup, onsets) else panic("eleven sensors agree")
+  expect found.count_used(setup, setup.uniform_acoustics(), onsets) == 11
+
+  onsets[4] = :absent(:flat)
+  expect is_within(locate_uniform(setup, onsets), 1e-7, found.position)
+  expect not is_within(locate_uniform(setup, onsets), 0.3 * lab.step(), pulled.position)
 }
 
 test "with jitter and a quarter of the picks wrong, nearly every crack is found, and none misplaced" {
@@ -134,48 +238,23 @@ test "unrelated picks seldom give a location" {
   expect located <= 2
 }
 
-test "a sound from the press is refused, and not moved into the sample" {
-  source = each(vec3(0.0, 0.01, 0.11), vec3(0.01, 0.0, -0.005), vec3(0.021, 0.021, 0.04))
-  expect locate_uniform(setup_with(sensors), onsets_of(source, sensors))
-    == :refused(:outside_sample)
-}
-
-test "one ring can't tell above from below" {
-  layout = ring(8, 0.05)
-  source = each(vec3(0.01, 0.005, 0.07), vec3(0.0, 0.0, 0.07))
-  expect locate_uniform(setup_with(layout), onsets_of(source, layout)) == :refused(:ambiguous)
-}
-
-test "one line of sensors can't tell the direction" {
-  layout = List.filled_by(6, index => vec3(0.025, 0.0, 0.01 + 0.015 * F64(index)))
-  expect locate_uniform(setup_with(layout), onsets_of(crack, layout)) == :refused(:ambiguous)
-}
-
-test "a small patch of sensors can't tell the distance" {
-  layout = ring(36, 0.01)[..3] + ring(36, 0.015)[..3] + ring(36, 0.02)[..2]
-  expect locate_sound(fine_setup(layout, 1e-8), vec3(-0.005, 0.0, 0.04)) == :refused(:ambiguous)
-}
-
-test "the order of the sensors doesn't matter" (seed: u64) {
-  var rng = random.new(seed), layout = copy sensors
-  rng.shuffle(edit layout)
-  :located(found) =
-    locate_uniform(setup_with(sensors), onsets_of(crack, sensors)) else panic("it's clean")
-  expect is_within(
-    locate_uniform(setup_with(layout), onsets_of(crack, layout)),
-    1e-7,
-    found.position,
-  )
-}
-
-// The two rings are equally far from the center, and could outvote the sensors in the end caps.
-const capped = two_rings + [vec3(0.0, 0.0, 0.0), vec3(0.0, 0.0, 0.1)]
+// The tests below tell cracks from interference.
 
 test "interference on every channel at once isn't taken for a crack at the center" {
   layout = each(copy capped[..], copy sensors[..])
   spread_in_samples = each(1, 2)
   onsets = List.filled_by(layout.size, sensor => Onset.at(300 + sensor % spread_in_samples))
   expect locate_uniform(setup_with(layout), onsets) == :refused(:inconsistent)
+}
+
+test "interference whose picks fall on both sides of its instant isn't a crack" {
+  indexes = [297, 303, 300, 300, 300, 300, 300, 300, 297, 303]
+  expect locate_indexes(capped, indexes) == :refused(:inconsistent)
+}
+
+test "with two rings, a burst isn't a crack at the center, even beside a stray pick" {
+  indexes = each([299, 301, 300, 300, 301, 299, 300, 300], [300, 300, 300, 300, 300, 300, 300, 420])
+  expect locate_indexes(two_rings, indexes) == :refused(:inconsistent)
 }
 
 test "a real crack at the center is located only if the end caps hear it" {
@@ -185,137 +264,26 @@ test "a real crack at the center is located only if the end caps hear it" {
     == :refused(:inconsistent)
 }
 
-test "in every lab, a crack is placed within three samples' travel, and timed to two samples" {
-  lab = each(Lab.all)
-  layout = lab.sensors()
-  for seed in seeds(20) {
-    var rng = random.new(seed)
-    source = lab.place(point_inside(edit rng))
-    outcome = locate_uniform(setup_with(layout, lab), onsets_of(source, layout, lab))
-    expect is_within(outcome, 3.0 * lab.step(), source)
-    expect outcome is :located(found) and (found.time / lab.interval).is_near(crack_index, 2.0)
-  }
+test "a sensor in an end cap tells a crack at the center from a burst, unless it's dead" {
+  setup = setup_with(capped[..9])
+  var onsets = List.filled(8, Onset.at(264)) + [Onset.at(300)]
+  outcome = locate_uniform(setup, onsets)
+  expect is_within(outcome, 5e-5, vec3(0.0, 0.0, 0.05))
+  expect outcome is :located(found)
+    and found.count_used(setup, setup.uniform_acoustics(), onsets) == 9
+  onsets[8] = :absent(:flat)
+  expect locate_uniform(setup, onsets) == :refused(:inconsistent)
 }
 
-test "in every lab, its own limit decides whether a pick is kept, and a dropped one has no pull" {
-  lab = each(Lab.all)
-  layout = lab.sensors()
-  setup = setup_with(layout, lab)
-  sign = each(-1, 1)
-  var onsets = onsets_of(lab.place(crack), layout, lab)
-
-  shift(edit onsets[4], sign * lab.slack)
-  :located(pulled) = locate_uniform(setup, onsets) else panic("all twelve sensors agree")
-  expect pulled.count_used(setup, setup.uniform_acoustics(), onsets) == 12
-
-  shift(edit onsets[4], sign * lab.slack)
-  :located(found) = locate_uniform(setup, onsets) else panic("eleven sensors agree")
-  expect found.count_used(setup, setup.uniform_acoustics(), onsets) == 11
-
-  onsets[4] = :absent(:flat)
-  expect is_within(locate_uniform(setup, onsets), 1e-7, found.position)
-  expect not is_within(locate_uniform(setup, onsets), 0.3 * lab.step(), pulled.position)
-}
-
-test "in every lab, the sample ends at its own wall and its own top" {
-  lab = each(Lab.all)
-  layout = lab.sensors()
-  (inside, outside) = each(
-    (vec3(0.0, 0.024, 0.04), vec3(0.0, 0.026, 0.04)),
-    (vec3(0.0, 0.0, 0.097), vec3(0.0, 0.0, 0.103)),
-  )
-
-  expect locate_uniform(setup_with(layout, lab), onsets_of(lab.place(inside), layout, lab))
-    is :located(_)
-  expect locate_uniform(setup_with(layout, lab), onsets_of(lab.place(outside), layout, lab))
-    == :refused(:outside_sample)
-}
-
-// Scaling by a power of two doesn't round, so this is exact. A length, a time or a speed that's
-// written into the code breaks it.
-test "a lab that's larger or slower gives the same outcome, to scale" (seed: u64) {
-  var rng = random.new(seed)
-  layout = rng.sample(sensors, rng.between(5, 12))
-  source = point_inside(edit rng).scale(1.1)
-  var onsets = layout.map(sensor => onset_at(true_index(sensor, source) + 2.0 * rng.normal()))
-  shift(edit onsets[0], rng.between(0, 30))
-
-  (longer, later) = each((1.0, 4.0), (16.0, 1.0), (0.125, 0.03125))
-  usual = setup_with(layout)
-  scaled_layout = layout.map(sensor => sensor.scale(longer))
-  scaled = Setup {
-    ..usual,
-    radius: usual.radius * longer,
-    height: usual.height * longer,
-    speed: usual.speed * longer / later,
-    sensors: scaled_layout,
-    sample_interval: usual.sample_interval * later,
-    max_timing_error: usual.max_timing_error * later,
-  }
-
-  expected: EventOutcome = match locate_uniform(usual, onsets) {
-    :located(found) => {
-      :located(Crack { position: found.position.scale(longer), time: found.time * later })
-    }
-    :refused(reason) => :refused(reason)
-  }
-
-  expect locate_uniform(scaled, onsets) == expected
-}
-
-// The two fit equally well, so only rounding says which is best.
-test "a crack whose mirror image is outside the sample is ambiguous, and isn't said to be outside" {
-  layout = ring(8, 0.08)
-  source = vec3(0.001 * F64(each(10..20)), 0.005, each(0.05, 0.055))
-  expect locate_uniform(setup_with(layout), onsets_of(source, layout)) == :refused(:ambiguous)
-}
-
-test "a sound is outside the sample if its mirror image is too" {
-  layout = ring(8, 0.05)
-  expect locate_sound(fine_setup(layout, 5e-7), vec3(0.03, 0.005, 0.07))
-    == :refused(:outside_sample)
-}
-
-// The tests below stand on either side of each limit that NOTES.md gives.
-
-test "a mirror image is another place once it's more than twice the timing limit's travel away" {
-  layout = ring(8, 0.05)
-  (source, mirrored) = (vec3(0.022, 0.0, 0.054), vec3(0.022, 0.0, 0.046))
-  half_gap_time = 0.004 / synthetic.speed
-  expect locate_sound(fine_setup(layout, 0.99 * half_gap_time), source) == :refused(:ambiguous)
-
-  outcome = locate_sound(fine_setup(layout, 1.01 * half_gap_time), source)
-  expect is_within(outcome, 1e-5, source) or is_within(outcome, 1e-5, mirrored)
-}
-
-test "another place fits about as well if it costs up to half of a dropped sensor more" {
-  // A ring that isn't quite flat leaves a second-best place near the mirror image.
-  layout = ring(4, 0.04975) + ring(4, 0.05025, 0.125)
-  source = vec3(0.022, 0.0, 0.06)
-  evidence = synthetic.exact_evidence(layout, Source { position: source, time: 0.0 })
-  mirror = evidence.refine(evidence.score(Source { position: vec3(0.022, 0.0, 0.04), time: 0.0 }))
-
-  // A cost goes as one over the square of the limit, so this limit makes the mirror's cost 1.
-  limit = evidence.tolerance * mirror.cost.sqrt() / synthetic.speed
-  expect locate_sound(fine_setup(layout, limit / (0.49).sqrt()), source) == :refused(:ambiguous)
-  expect is_within(locate_sound(fine_setup(layout, limit / (0.51).sqrt()), source), 1e-5, source)
-}
-
-// Works out from the geometry how many times two rings of four, at these heights, magnify timing
-// errors for a source on the axis. There, x and y are independent of each other, and of z and time.
-fn magnification_on_axis(z: F64, low: F64, high: F64) -> F64 {
-  a = synthetic.radius.atan2(z - low)
-  b = synthetic.radius.atan2(z - high)
-  (1.0 / (a.sin().powi(2) + b.sin().powi(2)) + 0.5 / (a.cos() - b.cos()).powi(2)).sqrt()
-}
-
-test "a layout may magnify timing errors up to ten times" {
-  layout = ring(4, 0.01) + ring(4, 0.04, 0.125)
-  (near, far) = (vec3(0.0, 0.0, 0.0857), vec3(0.0, 0.0, 0.086))
-  expect 9.9 < magnification_on_axis(near.z, 0.01, 0.04) < 10.0
-  expect is_within(locate_sound(fine_setup(layout, 1e-8), near), 1e-5, near)
-  expect 10.0 < magnification_on_axis(far.z, 0.01, 0.04) < 10.1
-  expect locate_sound(fine_setup(layout, 1e-8), far) == :refused(:ambiguous)
+test "with two rings, a crack on the axis is located only if they hear it at different instants" {
+  setup = setup_with(two_rings)
+  onsets = List.filled(4, Onset.at(272)) + List.filled(4, Onset.at(257))
+  outcome = locate_uniform(setup, onsets)
+  expect is_within(outcome, 5e-5, vec3(0.0, 0.0, 0.0561))
+  expect outcome is :located(found)
+    and found.count_used(setup, setup.uniform_acoustics(), onsets) == 8
+  expect locate_indexes(two_rings, List.filled(4, 268) + List.filled(4, 260))
+    == :refused(:inconsistent)
 }
 
 test "it's interference if as many picks are within the timing limit of an instant as agree" {
@@ -328,23 +296,24 @@ test "it's interference if as many picks are within the timing limit of an insta
   expect is_within(outcome, 5e-5, vec3(0.0, 0.0, 0.05))
 }
 
-// These came from simulated cracks with a sample of jitter. The most promising guesses all lead to
-// one place, and only the seventh or the eighth start leads to the other.
-test "a rival is found although several better guesses lead elsewhere" {
-  (layout, indexes) = each(
-    (ring(4, 0.048) + ring(4, 0.052, 0.125), copy [302, 287, 237, 266, 302, 267, 252, 290][..]),
-    (
-      ring(8, 0.05) + [vec3(0.025, 0.0, 0.08)],
-      copy [294, 291, 300, 312, 325, 326, 319, 307, 241][..],
-    ),
-  )
-
-  expect locate_indexes(layout, indexes) == :refused(:ambiguous)
+test "picks that are just the timing limit from an instant are a burst, wherever in the trace" {
+  instant = each(280..320)
+  expect locate_indexes(two_rings, List.filled(4, instant + 5) + List.filled(4, instant - 5))
+    == :refused(:inconsistent)
+  expect locate_indexes(two_rings, List.filled(4, instant + 6) + List.filled(4, instant - 5))
+    is :located(_)
 }
 
-test "interference whose picks fall on both sides of its instant isn't a crack" {
-  indexes = [297, 303, 300, 300, 300, 300, 300, 300, 297, 303]
-  expect locate_indexes(capped, indexes) == :refused(:inconsistent)
+test "a burst that's just twice the limit wide isn't a crack at 50 MHz, and a wider one is" {
+  setup = Setup { ..two_ring_setup(), sample_interval: 2e-8, max_timing_error: 0.45e-6 }
+  upper = List.filled(4, Onset.at(1500))
+  expect locate_uniform(setup, List.filled(4, Onset.at(1545)) + upper) == :refused(:inconsistent)
+
+  onsets = List.filled(4, Onset.at(1546)) + upper
+  outcome = locate_uniform(setup, onsets)
+  expect is_within(outcome, 5e-6, vec3(0.0, 0.0, 0.0537))
+  expect outcome is :located(found)
+    and found.count_used(setup, setup.uniform_acoustics(), onsets) == 8
 }
 
 test "a reported crack explains more of the picks than one instant does" (seed: u64) {
@@ -374,57 +343,6 @@ test "a real crack near the center isn't interference, despite jitter and a wron
   expect is_within(locate_uniform(setup_with(layout), onsets), 0.002, source)
 }
 
-fn locate_indexes(layout: [Point], indexes: [Int]) -> EventOutcome {
-  locate_uniform(setup_with(layout), indexes.map(index => Onset.at(index)))
-}
-
-test "with two rings, a burst isn't a crack at the center, even beside a stray pick" {
-  indexes = each([299, 301, 300, 300, 301, 299, 300, 300], [300, 300, 300, 300, 300, 300, 300, 420])
-  expect locate_indexes(two_rings, indexes) == :refused(:inconsistent)
-}
-
-test "with two rings, a crack on the axis is located only if they hear it at different instants" {
-  setup = setup_with(two_rings)
-  onsets = List.filled(4, Onset.at(272)) + List.filled(4, Onset.at(257))
-  outcome = locate_uniform(setup, onsets)
-  expect is_within(outcome, 5e-5, vec3(0.0, 0.0, 0.0561))
-  expect outcome is :located(found)
-    and found.count_used(setup, setup.uniform_acoustics(), onsets) == 8
-  expect locate_indexes(two_rings, List.filled(4, 268) + List.filled(4, 260))
-    == :refused(:inconsistent)
-}
-
-test "a sensor in an end cap tells a crack at the center from a burst, unless it's dead" {
-  setup = setup_with(capped[..9])
-  var onsets = List.filled(8, Onset.at(264)) + [Onset.at(300)]
-  outcome = locate_uniform(setup, onsets)
-  expect is_within(outcome, 5e-5, vec3(0.0, 0.0, 0.05))
-  expect outcome is :located(found)
-    and found.count_used(setup, setup.uniform_acoustics(), onsets) == 9
-  onsets[8] = :absent(:flat)
-  expect locate_uniform(setup, onsets) == :refused(:inconsistent)
-}
-
-test "picks that are just the timing limit from an instant are a burst, wherever in the trace" {
-  instant = each(280..320)
-  expect locate_indexes(two_rings, List.filled(4, instant + 5) + List.filled(4, instant - 5))
-    == :refused(:inconsistent)
-  expect locate_indexes(two_rings, List.filled(4, instant + 6) + List.filled(4, instant - 5))
-    is :located(_)
-}
-
-test "a burst that's just twice the limit wide isn't a crack at 50 MHz, and a wider one is" {
-  setup = Setup { ..two_ring_setup(), sample_interval: 2e-8, max_timing_error: 0.45e-6 }
-  upper = List.filled(4, Onset.at(1500))
-  expect locate_uniform(setup, List.filled(4, Onset.at(1545)) + upper) == :refused(:inconsistent)
-
-  onsets = List.filled(4, Onset.at(1546)) + upper
-  outcome = locate_uniform(setup, onsets)
-  expect is_within(outcome, 5e-6, vec3(0.0, 0.0, 0.0537))
-  expect outcome is :located(found)
-    and found.count_used(setup, setup.uniform_acoustics(), onsets) == 8
-}
-
 test "with two rings, about one real crack in a thousand is lost as interference" {
   lost = seeds(2000).count(seed => {
     var rng = random.new(seed)
@@ -435,24 +353,114 @@ test "with two rings, about one real crack in a thousand is lost as interference
   expect lost <= 6
 }
 
+// The tests below have sounds from outside the sample.
+
+test "a sound from the press is refused, and not moved into the sample" {
+  source = each(vec3(0.0, 0.01, 0.11), vec3(0.01, 0.0, -0.005), vec3(0.021, 0.021, 0.04))
+  expect locate_uniform(setup_with(sensors), onsets_of(source, sensors))
+    == :refused(:outside_sample)
+}
+
+test "in every lab, the sample ends at its own wall and its own top" {
+  lab = each(Lab.all)
+  layout = lab.sensors()
+  (inside, outside) = each(
+    (vec3(0.0, 0.024, 0.04), vec3(0.0, 0.026, 0.04)),
+    (vec3(0.0, 0.0, 0.097), vec3(0.0, 0.0, 0.103)),
+  )
+
+  expect locate_uniform(setup_with(layout, lab), onsets_of(lab.place(inside), layout, lab))
+    is :located(_)
+  expect locate_uniform(setup_with(layout, lab), onsets_of(lab.place(outside), layout, lab))
+    == :refused(:outside_sample)
+}
+
+test "a sound is outside the sample if its mirror image is too" {
+  layout = ring(8, 0.05)
+  expect locate_sound(fine_setup(layout, 5e-7), vec3(0.03, 0.005, 0.07))
+    == :refused(:outside_sample)
+}
+
+// The tests below have picks that fit more than one place.
+
+test "one ring can't tell above from below" {
+  layout = ring(8, 0.05)
+  source = each(vec3(0.01, 0.005, 0.07), vec3(0.0, 0.0, 0.07))
+  expect locate_uniform(setup_with(layout), onsets_of(source, layout)) == :refused(:ambiguous)
+}
+
+test "one line of sensors can't tell the direction" {
+  layout = List.filled_by(6, index => vec3(0.025, 0.0, 0.01 + 0.015 * F64(index)))
+  expect locate_uniform(setup_with(layout), onsets_of(crack, layout)) == :refused(:ambiguous)
+}
+
+test "a small patch of sensors can't tell the distance" {
+  layout = ring(36, 0.01)[..3] + ring(36, 0.015)[..3] + ring(36, 0.02)[..2]
+  expect locate_sound(fine_setup(layout, 1e-8), vec3(-0.005, 0.0, 0.04)) == :refused(:ambiguous)
+}
+
+// The two fit equally well, so only rounding says which is best.
+test "a crack whose mirror image is outside the sample is ambiguous, and isn't said to be outside" {
+  layout = ring(8, 0.08)
+  source = vec3(0.001 * F64(each(10..20)), 0.005, each(0.05, 0.055))
+  expect locate_uniform(setup_with(layout), onsets_of(source, layout)) == :refused(:ambiguous)
+}
+
+test "a mirror image is another place once it's more than twice the timing limit's travel away" {
+  layout = ring(8, 0.05)
+  (source, mirrored) = (vec3(0.022, 0.0, 0.054), vec3(0.022, 0.0, 0.046))
+  half_gap_time = 0.004 / synthetic.speed
+  expect locate_sound(fine_setup(layout, 0.99 * half_gap_time), source) == :refused(:ambiguous)
+
+  outcome = locate_sound(fine_setup(layout, 1.01 * half_gap_time), source)
+  expect is_within(outcome, 1e-5, source) or is_within(outcome, 1e-5, mirrored)
+}
+
+test "another place fits about as well if it costs up to half of a dropped sensor more" {
+  // A ring that isn't quite flat leaves a second-best place near the mirror image.
+  layout = ring(4, 0.04975) + ring(4, 0.05025, 0.125)
+  source = vec3(0.022, 0.0, 0.06)
+  evidence = synthetic.exact_evidence(layout, Source { position: source, time: 0.0 })
+  mirror = evidence.refine(evidence.score(Source { position: vec3(0.022, 0.0, 0.04), time: 0.0 }))
+
+  // A cost goes as one over the square of the limit, so this limit makes the mirror's cost 1.
+  limit = evidence.tolerance * mirror.cost.sqrt() / synthetic.speed
+  expect locate_sound(fine_setup(layout, limit / (0.49).sqrt()), source) == :refused(:ambiguous)
+  expect is_within(locate_sound(fine_setup(layout, limit / (0.51).sqrt()), source), 1e-5, source)
+}
+
+// These came from simulated cracks with a sample of jitter. The most promising guesses all lead to
+// one place, and only the seventh or the eighth start leads to the other.
+test "a rival is found although several better guesses lead elsewhere" {
+  (layout, indexes) = each(
+    (ring(4, 0.048) + ring(4, 0.052, 0.125), copy [302, 287, 237, 266, 302, 267, 252, 290][..]),
+    (
+      ring(8, 0.05) + [vec3(0.025, 0.0, 0.08)],
+      copy [294, 291, 300, 312, 325, 326, 319, 307, 241][..],
+    ),
+  )
+
+  expect locate_indexes(layout, indexes) == :refused(:ambiguous)
+}
+
+// Works out from the geometry how many times two rings of four, at these heights, magnify timing
+// errors for a source on the axis. There, x and y are independent of each other, and of z and time.
+fn magnification_on_axis(z: F64, low: F64, high: F64) -> F64 {
+  a = synthetic.radius.atan2(z - low)
+  b = synthetic.radius.atan2(z - high)
+  (1.0 / (a.sin().powi(2) + b.sin().powi(2)) + 0.5 / (a.cos() - b.cos()).powi(2)).sqrt()
+}
+
+test "a layout may magnify timing errors up to ten times" {
+  layout = ring(4, 0.01) + ring(4, 0.04, 0.125)
+  (near, far) = (vec3(0.0, 0.0, 0.0857), vec3(0.0, 0.0, 0.086))
+  expect 9.9 < magnification_on_axis(near.z, 0.01, 0.04) < 10.0
+  expect is_within(locate_sound(fine_setup(layout, 1e-8), near), 1e-5, near)
+  expect 10.0 < magnification_on_axis(far.z, 0.01, 0.04) < 10.1
+  expect locate_sound(fine_setup(layout, 1e-8), far) == :refused(:ambiguous)
+}
+
 // The tests below have two speeds, and sensors with delays.
-
-// Locates a source from the picks that it gives, in uniform rock unless `through` says otherwise.
-fn locate_sound(setup: Setup, source: Point, through: Acoustics? = none) -> EventOutcome {
-  acoustics = through else setup.uniform_acoustics()
-  onsets = List.filled_by(setup.sensors.size, sensor => {
-    travel_time = true_travel_time(acoustics.speeds, source, setup.sensors[sensor])
-    index = (crack_time + travel_time + acoustics.delays[sensor]) / setup.sample_interval
-    onset_at(index, setup.trace_size)
-  })
-
-  locate(setup, acoustics, onsets)
-}
-
-// Samples a thousand times as often, so that rounding to a sample hardly moves a pick.
-fn fine_setup(layout: [Point], max_timing_error: F64) -> Setup {
-  Setup { ..setup_with(layout), trace_size: 900_000, sample_interval: 1e-10, max_timing_error }
-}
 
 fn without_delays(along: F64, across: F64) -> Acoustics {
   Acoustics { speeds: Speeds { along, across }, delays: List.filled(8, 0.0) }
