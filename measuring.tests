@@ -9,6 +9,15 @@ fn is_loaded(outcome: SurveyOutcome) -> Bool {
   outcome is :measured(speeds) and is_near_speeds(speeds, loaded, 1e-3)
 }
 
+// Returns a path at this angle to the axis, which `loaded` crosses in `seconds`.
+fn path_at(degrees: F64, seconds: F64) -> SurveyPath {
+  direction = vec3(degrees.to_radians().sin(), 0.0, degrees.to_radians().cos())
+  offset = direction.scale(seconds / loaded.travel_time(direction))
+  SurveyPath { offset, elapsed: seconds, delay: 0.0 }
+}
+
+// The tests below have wrong paths.
+
 test "with jitter and a quarter of the paths wrong, the speeds are the best for the good ones" (
   seed: u64,
 ) {
@@ -46,39 +55,7 @@ test "unrelated picks give no speeds" (seed: u64) {
   expect measure(evidence) == :refused(:inconsistent)
 }
 
-// Returns a path at this angle to the axis, which `loaded` crosses in `seconds`.
-fn path_at(degrees: F64, seconds: F64) -> SurveyPath {
-  direction = vec3(degrees.to_radians().sin(), 0.0, degrees.to_radians().cos())
-  offset = direction.scale(seconds / loaded.travel_time(direction))
-  SurveyPath { offset, elapsed: seconds, delay: 0.0 }
-}
-
-test "the agreeing paths' angles have to span 30 degrees" {
-  low = each(0.0, 25.0, 59.0)
-  span = each(29.99, 30.01)
-  paths = List.filled_by(8, index => path_at(low + span * F64(index % 2), 2e-6 * F64(index + 3)))
-  wrong = [0.0, 90.0].map(degrees => SurveyPath { ..path_at(degrees, 1e-5), elapsed: 5e-5 })
-  outcome = measure(SurveyEvidence { paths: paths + wrong, tolerance: 5e-7 })
-  expect if span < 30.0 { outcome == :refused(:ambiguous) } else { is_loaded(outcome) }
-}
-
-test "a ring that isn't quite flat is ambiguous, whatever its jitter suggests" (seed: u64) {
-  var rng = random.new(seed)
-  unevenness = each(1e-17, 1e-4, 2e-3)
-  layout = ring(6, 0.05).map(sensor => sensor + vec3(0.0, 0.0, unevenness * rng.float()))
-  var evidence = exact_survey(layout, loaded)
-  for edit path in evidence.paths { path.elapsed += 1e-7 * rng.normal() }
-  expect measure(evidence) == :refused(:ambiguous)
-}
-
-test "paths whose best speed would be infinite are inconsistent" {
-  var evidence = exact_survey(two_rings, Speeds { along: 1e9, across: 4000.0 })
-  for edit path in evidence.paths {
-    if path.offset.z != 0.0 { path.elapsed -= 1e-7 }
-  }
-
-  expect measure(evidence) == :refused(:inconsistent)
-}
+// The tests below tell the rock's speeds from crosstalk.
 
 test "it's crosstalk if one time explains as many paths as the speeds do, wherever in the trace" {
   first = each(280..320)
@@ -109,6 +86,26 @@ test "crosstalk bypasses the delays" {
   expect is_loaded(measure(SurveyEvidence { paths: apart, tolerance: 5e-7 }))
 }
 
+// The tests below check the span of the paths' angles.
+
+test "the agreeing paths' angles have to span 30 degrees" {
+  low = each(0.0, 25.0, 59.0)
+  span = each(29.99, 30.01)
+  paths = List.filled_by(8, index => path_at(low + span * F64(index % 2), 2e-6 * F64(index + 3)))
+  wrong = [0.0, 90.0].map(degrees => SurveyPath { ..path_at(degrees, 1e-5), elapsed: 5e-5 })
+  outcome = measure(SurveyEvidence { paths: paths + wrong, tolerance: 5e-7 })
+  expect if span < 30.0 { outcome == :refused(:ambiguous) } else { is_loaded(outcome) }
+}
+
+test "a ring that isn't quite flat is ambiguous, whatever its jitter suggests" (seed: u64) {
+  var rng = random.new(seed)
+  unevenness = each(1e-17, 1e-4, 2e-3)
+  layout = ring(6, 0.05).map(sensor => sensor + vec3(0.0, 0.0, unevenness * rng.float()))
+  var evidence = exact_survey(layout, loaded)
+  for edit path in evidence.paths { path.elapsed += 1e-7 * rng.normal() }
+  expect measure(evidence) == :refused(:ambiguous)
+}
+
 test "one path off a ring's plane is ambiguous, but two that agree set the speed along the axis" {
   var evidence = exact_survey(ring(4, 0.03), loaded)
   stray = SurveyPath { ..path_at(0.0, 1e-5), elapsed: 2e-5 }
@@ -137,7 +134,18 @@ test "paths are left out one at a time, so a lone one at each end is enough" {
   expect is_loaded(measure(SurveyEvidence { paths, tolerance: 5e-7 }))
 }
 
-test "a survey whose lone path needs an infinite speed keeps its reason" {
+// The tests below have a speed that runs away.
+
+test "paths whose best speed would be infinite are inconsistent" {
+  var evidence = exact_survey(two_rings, Speeds { along: 1e9, across: 4000.0 })
+  for edit path in evidence.paths {
+    if path.offset.z != 0.0 { path.elapsed -= 1e-7 }
+  }
+
+  expect measure(evidence) == :refused(:inconsistent)
+}
+
+test "a lone path that needs an infinite speed is inconsistent, unless the others fit without it" {
   // The whole ring's paths are enough for a fit by themselves, and four aren't.
   (in_ring, reason) = each((4, SurveyRefusal.inconsistent), (12, SurveyRefusal.ambiguous))
   var evidence = exact_survey(ring(4, 0.03), loaded)
@@ -146,6 +154,8 @@ test "a survey whose lone path needs an infinite speed keeps its reason" {
 
   expect measure(evidence) == :refused(reason)
 }
+
+// The tests below have rivals.
 
 test "no sensor that's far too late or early gives an ok survey a wrong speed" (seed: u64) {
   var rng = random.new(seed)

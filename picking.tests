@@ -14,6 +14,16 @@ fn arrival_at(onset: Int, amplitude: F64, seed: u64) -> List<F32> {
   trace
 }
 
+// Joins stretches of a size and a level, whose samples alternate in sign. So the noise's deviation
+// is exactly its level, and a test can stand on either side of a limit.
+fn stretches(parts: [(Size, F64)]) -> List<F32> {
+  parts.flat_map(((size, level)) => {
+    List.filled_by(size, index => F32(if index % 2 == 0 { level } else { -level }))
+  })
+}
+
+// The tests below check where an arrival is picked.
+
 test "without noise, the pick is the first sample that moves" {
   var trace = List.filled(600, F32(each(0.0, 0.1, -2048.0)))
   onset = each(128, 300, 580)
@@ -56,12 +66,6 @@ test "a weak first arrival is picked, and not the strong one behind it" {
   expect is_picked_near(trace, 250, 3)
 }
 
-test "a spike before the arrival is passed over" {
-  var trace = arrival_at(300, 20.0, 1)
-  trace[each(0, 60, 200, 285)] = 5000.0
-  expect is_picked_near(trace, 300, 3)
-}
-
 test "a clipped signal is picked, even where the noise is under one count" {
   trace = arrival_at(300, 1e5, 1).map(sample => (sample * 0.25).round().clamp(-2048.0, 2047.0))
   expect is_picked_near(trace, 300, 1)
@@ -69,6 +73,22 @@ test "a clipped signal is picked, even where the noise is under one count" {
 
 test "an arrival that just intrudes on the noise is still picked" {
   expect is_picked_near(arrival_at(124, 50.0, 1), 124, 3)
+}
+
+// The tests below have no arrival.
+
+test "a dead channel is flat" {
+  expect pick(List.filled(600, F32(each(0.0, 7.5)))) == :absent(:flat)
+}
+
+test "one sample that isn't a number spoils a trace" {
+  var trace = arrival_at(300, 50.0, 1)
+  trace[each(0, 300, 599)] = each(F32.nan(), F32.infinity(), -F32.infinity())
+  expect pick(trace) == :absent(:not_finite)
+}
+
+test "a trace that starts in its signal has no arrival" {
+  expect pick(arrival_at(-10, 50.0, 1)) == :absent(:no_arrival)
 }
 
 test "noise alone has no arrival, even with a spike" (seed: u64, at: u8) {
@@ -93,18 +113,30 @@ test "noise that rings at the signal's frequency seldom gives a pick" {
   expect false_picks <= 10
 }
 
-test "a trace that starts in its signal has no arrival" {
-  expect pick(arrival_at(-10, 50.0, 1)) == :absent(:no_arrival)
+test "on a steady baseline, noise below the signal's frequency seldom gives a pick" {
+  false_picks = seeds(200).count(seed => {
+    var trace = white_noise(2100, seed)
+    for index in 1..trace.size { trace[index] += 0.85 * trace[index - 1] }
+    pick(trace[52..]) is :at(_)
+  })
+
+  expect false_picks <= 8
 }
 
-test "a dead channel is flat" {
-  expect pick(List.filled(600, F32(each(0.0, 7.5)))) == :absent(:flat)
+test "with a long noise_size, at most 1 trace in 50 of noise that wanders gets a pick" {
+  false_picks = seeds(500).count(seed => {
+    var trace = white_noise(3100, seed)
+    for index in 1..trace.size { trace[index] += 0.9 * trace[index - 1] }
+    Picker { noise_size: 1000 }.pick(trace[100..]) is :at(_)
+  })
+
+  expect false_picks <= 10
 }
 
-test "one sample that isn't a number spoils a trace" {
-  var trace = arrival_at(300, 50.0, 1)
-  trace[each(0, 300, 599)] = each(F32.nan(), F32.infinity(), -F32.infinity())
-  expect pick(trace) == :absent(:not_finite)
+// The tests below change the picker's settings.
+
+test "the standard settings are the documented ones" {
+  expect Picker.standard() == Picker { noise_size: 128, window_size: 32, threshold: 3.0 }
 }
 
 test "settings have to leave room for the noise and one window" {
@@ -113,18 +145,6 @@ test "settings have to leave room for the noise and one window" {
   expect not Picker { noise_size: each(1, -1, Int.min_value(), Int.max_value()) }.suits(600)
   expect not Picker { window_size: each(0, Int.max_value()) }.suits(600)
   expect not Picker { threshold: each(1.0, F64.nan(), F64.infinity()) }.suits(600)
-}
-
-// Joins stretches of a size and a level, whose samples alternate in sign. So the noise's deviation
-// is exactly its level, and a test can stand on either side of a limit.
-fn stretches(parts: [(Size, F64)]) -> List<F32> {
-  parts.flat_map(((size, level)) => {
-    List.filled_by(size, index => F32(if index % 2 == 0 { level } else { -level }))
-  })
-}
-
-test "the standard settings are the documented ones" {
-  expect Picker.standard() == Picker { noise_size: 128, window_size: 32, threshold: 3.0 }
 }
 
 test "the least settings are allowed, and work" {
@@ -156,6 +176,29 @@ test "a faint start belongs to the arrival if it has over half of a loud sample'
   (fraction, onset) = each((0.7, 400), (0.72, 300))
   trace = stretches([(300, 1.0), (100, fraction * threshold), (200, 100.0)])
   expect Picker { threshold }.pick(trace) == :at(onset)
+}
+
+test "a threshold whose square overflows doesn't make the pick late" {
+  expect Picker { threshold: 1e200 }.pick(stretches([(300, 0.0), (300, 1.0)])) == :at(300)
+}
+
+test "without noise, every picker that's allowed picks the first sample that moves" (seed: u64) {
+  var rng = random.new(seed)
+  picker = Picker {
+    noise_size: rng.between(2, 300),
+    window_size: rng.between(1, 300),
+    threshold: 1.01 * (10.0).pow(each(1.0, 308.0) * rng.float()),
+  }
+
+  expect picker.pick(stretches([(300, 0.0), (300, each(1e-40, 1.0, 3e38))])) == :at(300)
+}
+
+// The tests below have spikes.
+
+test "a spike before the arrival is passed over" {
+  var trace = arrival_at(300, 20.0, 1)
+  trace[each(0, 60, 200, 285)] = 5000.0
+  expect is_picked_near(trace, 300, 3)
 }
 
 test "a burst is an arrival if it lasts half of the window, and a spike if it's shorter" {
@@ -223,35 +266,7 @@ test "noise that moves by one count in a fifth of its samples isn't taken for sp
   expect pick(trace) == :absent(:no_arrival)
 }
 
-test "a threshold whose square overflows doesn't make the pick late" {
-  expect Picker { threshold: 1e200 }.pick(stretches([(300, 0.0), (300, 1.0)])) == :at(300)
-}
-
-test "without noise, every picker that's allowed picks the first sample that moves" (seed: u64) {
-  var rng = random.new(seed)
-  picker = Picker {
-    noise_size: rng.between(2, 300),
-    window_size: rng.between(1, 300),
-    threshold: 1.01 * (10.0).pow(each(1.0, 308.0) * rng.float()),
-  }
-
-  expect picker.pick(stretches([(300, 0.0), (300, each(1e-40, 1.0, 3e38))])) == :at(300)
-}
-
-test "a drift isn't an arrival, and doesn't hide one" {
-  var trace = alternating(2048)
-  add_drift(edit trace, 30.0)
-  expect_only_first_arrival_is_picked(trace, 500)
-}
-
-test "a hum isn't an arrival, and doesn't hide one, even with spikes on it" {
-  var trace = alternating(2048)
-  add_hum(edit trace, 30.0, 2000.0)
-  expect_only_first_arrival_is_picked(trace, 500)
-  trace[60] = 5000.0
-  trace[300] = 5000.0
-  expect_only_first_arrival_is_picked(trace, 500)
-}
+// The tests below have a drift or a hum.
 
 fn add_spike(edit trace: [F32], height: F64) {
   for edit sample in trace { sample += F32(height) }
@@ -278,6 +293,27 @@ fn expect_only_first_arrival_is_picked(background: [F32], onset: Int, picker: Pi
     add_wave(edit with_waves[start..], amplitude)
     expect is_picked_near(with_waves, onset, 3, picker)
   }
+}
+
+test "a drift isn't an arrival, and doesn't hide one" {
+  var trace = alternating(2048)
+  add_drift(edit trace, 30.0)
+  expect_only_first_arrival_is_picked(trace, 500)
+}
+
+test "a drift that begins after a long steady stretch isn't an arrival" {
+  var trace = white_noise(100_000, 1)
+  add_drift(edit trace[95_000..], 30.0)
+  expect pick(trace) == :absent(:no_arrival)
+}
+
+test "a hum isn't an arrival, and doesn't hide one, even with spikes on it" {
+  var trace = alternating(2048)
+  add_hum(edit trace, 30.0, 2000.0)
+  expect_only_first_arrival_is_picked(trace, 500)
+  trace[60] = 5000.0
+  trace[300] = 5000.0
+  expect_only_first_arrival_is_picked(trace, 500)
 }
 
 test "a hum and a low spike in the noise don't together hide an arrival" {
@@ -380,49 +416,12 @@ test "the figures for a drift or hum hold at each noise_size, with or without a 
   picker.expect_promised_figures(each(Wander.all), each(0.0, 7.0, 14.0, 1e4), 15)
 }
 
-test "a drift that begins after a long steady stretch isn't an arrival" {
-  var trace = white_noise(100_000, 1)
-  add_drift(edit trace[95_000..], 30.0)
-  expect pick(trace) == :absent(:no_arrival)
-}
-
 // The tests below keep the cure for a moving baseline from costing anything on a steady one.
 
 test "on a steady baseline, faint arrivals are picked" {
   (amplitude, least) = each((5.0, 148), (6.0, 196))
   good = seeds(200).count(seed => is_picked_near(arrival_at(300, amplitude, seed), 300, 3))
   expect good >= least
-}
-
-test "a faint arrival that rings slowly isn't taken for a hum, if the window suits it" {
-  period = each(50, 200, 1000)
-  good = seeds(50).count(seed => {
-    var trace = white_noise(300 + 2 * period, seed)
-    add_hum(edit trace[300..], 6.0, F64(period))
-    Picker { window_size: period }.pick(trace) is :at(index) and 300 <= index <= 300 + period / 8
-  })
-
-  expect good >= 48
-}
-
-test "on a steady baseline, noise below the signal's frequency seldom gives a pick" {
-  false_picks = seeds(200).count(seed => {
-    var trace = white_noise(2100, seed)
-    for index in 1..trace.size { trace[index] += 0.85 * trace[index - 1] }
-    pick(trace[52..]) is :at(_)
-  })
-
-  expect false_picks <= 8
-}
-
-test "with a long noise_size, at most 1 trace in 50 of noise that wanders gets a pick" {
-  false_picks = seeds(500).count(seed => {
-    var trace = white_noise(3100, seed)
-    for index in 1..trace.size { trace[index] += 0.9 * trace[index - 1] }
-    Picker { noise_size: 1000 }.pick(trace[100..]) is :at(_)
-  })
-
-  expect false_picks <= 10
 }
 
 test "on a steady baseline, faint arrivals are picked after a long noise_size too" {
@@ -435,4 +434,15 @@ test "on a steady baseline, faint arrivals are picked after a long noise_size to
   })
 
   expect good >= least
+}
+
+test "a faint arrival that rings slowly isn't taken for a hum, if the window suits it" {
+  period = each(50, 200, 1000)
+  good = seeds(50).count(seed => {
+    var trace = white_noise(300 + 2 * period, seed)
+    add_hum(edit trace[300..], 6.0, F64(period))
+    Picker { window_size: period }.pick(trace) is :at(index) and 300 <= index <= 300 + period / 8
+  })
+
+  expect good >= 48
 }

@@ -10,9 +10,19 @@ import ./setup { Setup }
 import ./speed_fitting { SurveyEvidence, SurveyPath }
 import ./fitting { Arrival, EventEvidence, Source }
 
+// The seeds for a test that counts how often something goes right.
+pub fn seeds(count: Size) -> List<u64> { List.filled_by(count, index => u64(index)) }
+
+// The helpers below make traces.
+
 pub fn white_noise(size: Size, seed: u64) -> List<F32> {
   var rng = random.new(seed)
   List.filled_by(size, _ => F32(rng.normal()))
+}
+
+// Noise that's +1 and -1 in turn, so that its deviation is exactly 1.
+pub fn alternating(size: Size) -> List<F32> {
+  List.filled_by(size, index => F32(1 - 2 * (index % 2)))
 }
 
 // Adds a sensor's ringing, which starts at `onset`, has a period of 20 samples, and dies away.
@@ -23,11 +33,6 @@ pub fn add_ringing(edit trace: [F32], onset: F64, amplitude: F64) {
       trace[index] += F32(amplitude * (tau * age / 20.0).sin() * (-age / 150.0).exp())
     }
   }
-}
-
-// Noise that's +1 and -1 in turn, so that its deviation is exactly 1.
-pub fn alternating(size: Size) -> List<F32> {
-  List.filled_by(size, index => F32(1 - 2 * (index % 2)))
 }
 
 // Adds a straight drift, which rises by `rise` in 2,048 samples.
@@ -42,8 +47,20 @@ pub fn add_hum(edit trace: [F32], amplitude: F64, period: F64, turn: F64 = 0.0) 
   }
 }
 
-// The seeds for a test that counts how often something goes right.
-pub fn seeds(count: Size) -> List<u64> { List.filled_by(count, index => u64(index)) }
+// Returns traces of 2,048 samples that are picked at these indexes. An index of -1 gives a flat
+// one.
+pub fn traces_picked_at(indexes: [Int]) -> List<F32> {
+  var traces = List.filled(indexes.size * 2048, F32(0.0))
+  for trace, index in indexes {
+    if index >= 0 {
+      add_ringing(edit traces.chunk(trace, 2048)[..index + 100], F64(index) - 0.5, 60.0)
+    }
+  }
+
+  traces
+}
+
+// The helpers below describe labs and their sensors.
 
 // Each lab has its own sample, recorder and limit on timing errors, which is `slack` samples. Most
 // tests use the usual one, where sound goes half a millimeter from one sample to the next.
@@ -86,25 +103,6 @@ pub fn rings(per_ring: Size) -> List<Vec3<F64>> {
   ring(per_ring, 0.02) + ring(per_ring, 0.05, 0.5 / F64(per_ring)) + ring(per_ring, 0.08)
 }
 
-// Returns a point that's at least 2 mm inside the sample.
-pub fn point_inside(edit rng: random.Rng) -> Vec3<F64> {
-  distance = (radius - 0.002) * rng.float().sqrt()
-  angle = tau * rng.float()
-  vec3(distance * angle.cos(), distance * angle.sin(), 0.002 + (height - 0.004) * rng.float())
-}
-
-pub fn exact_evidence(sensors: [Vec3<F64>], source: Source) -> EventEvidence {
-  arrivals = sensors.map(sensor => {
-    Arrival { sensor, time: source.time + (sensor - source.position).length() }
-  })
-
-  EventEvidence { arrivals, tolerance: 0.005 }
-}
-
-pub fn is_same(a: Source, b: Source) -> Bool {
-  (a.position - b.position).length() < 1e-7 and (a.time - b.time).abs() < 1e-7
-}
-
 pub fn setup_with(sensors: [Vec3<F64>], lab: Lab = :usual) -> Setup {
   Setup {
     radius: lab.radius,
@@ -116,6 +114,26 @@ pub fn setup_with(sensors: [Vec3<F64>], lab: Lab = :usual) -> Setup {
     max_timing_error: F64(lab.slack) * lab.interval,
     picker: Picker {},
   }
+}
+
+// The usual lab with two rings, and traces as long as those of `traces_picked_at`.
+pub fn two_ring_setup() -> Setup { Setup { ..setup_with(two_rings), trace_size: 2048 } }
+
+pub const no_delays = List.filled(8, 0.0)
+pub const upper_ring_delays = List.filled(4, 0.0) + List.filled(4, 1.5e-6)
+
+// Returns delays of up to 2 microseconds either way.
+pub fn random_delays(count: Size, edit rng: random.Rng) -> List<F64> {
+  List.filled_by(count, _ => 4e-6 * (rng.float() - 0.5))
+}
+
+// The helpers below make cracks.
+
+// Returns a point that's at least 2 mm inside the sample.
+pub fn point_inside(edit rng: random.Rng) -> Vec3<F64> {
+  distance = (radius - 0.002) * rng.float().sqrt()
+  angle = tau * rng.float()
+  vec3(distance * angle.cos(), distance * angle.sin(), 0.002 + (height - 0.004) * rng.float())
 }
 
 // The tests' cracks happen at this sample, which in the usual lab is this many seconds in.
@@ -139,6 +157,20 @@ pub fn record(sensors: [Vec3<F64>], crack: Vec3<F64>, seed: u64, lab: Lab = :usu
   event
 }
 
+pub fn exact_evidence(sensors: [Vec3<F64>], source: Source) -> EventEvidence {
+  arrivals = sensors.map(sensor => {
+    Arrival { sensor, time: source.time + (sensor - source.position).length() }
+  })
+
+  EventEvidence { arrivals, tolerance: 0.005 }
+}
+
+pub fn is_same(a: Source, b: Source) -> Bool {
+  (a.position - b.position).length() < 1e-7 and (a.time - b.time).abs() < 1e-7
+}
+
+// The helpers below make speeds and surveys.
+
 // The usual sample's speeds under load.
 pub const loaded = Speeds { along: 5000.0, across: 4000.0 }
 
@@ -158,11 +190,6 @@ pub fn true_travel_time(speeds: Speeds, from: Vec3<F64>, to: Vec3<F64>) -> F64 {
   ((h / speeds.along).powi(2) + (w / speeds.across).powi(2)).sqrt()
 }
 
-// Returns delays of up to 2 microseconds either way.
-pub fn random_delays(count: Size, edit rng: random.Rng) -> List<F64> {
-  List.filled_by(count, _ => 4e-6 * (rng.float() - 0.5))
-}
-
 pub fn survey_at(time: F64, along: F64, across: F64) -> Survey {
   Survey { time, speeds: Speeds { along, across } }
 }
@@ -172,25 +199,6 @@ pub const three_surveys: List<Survey> = [
   survey_at(300.0, 4900.0, 3600.0),
   survey_at(400.0, 4500.0, 3000.0),
 ]
-
-// The usual lab with two rings, and traces as long as those of `traces_picked_at`.
-pub fn two_ring_setup() -> Setup { Setup { ..setup_with(two_rings), trace_size: 2048 } }
-
-pub const no_delays = List.filled(8, 0.0)
-pub const upper_ring_delays = List.filled(4, 0.0) + List.filled(4, 1.5e-6)
-
-// Returns traces of 2,048 samples that are picked at these indexes. An index of -1 gives a flat
-// one.
-pub fn traces_picked_at(indexes: [Int]) -> List<F32> {
-  var traces = List.filled(indexes.size * 2048, F32(0.0))
-  for trace, index in indexes {
-    if index >= 0 {
-      add_ringing(edit traces.chunk(trace, 2048)[..index + 100], F64(index) - 0.5, 60.0)
-    }
-  }
-
-  traces
-}
 
 // Returns a path from each sensor to each other one.
 pub fn exact_survey(sensors: [Vec3<F64>], speeds: Speeds) -> SurveyEvidence {
