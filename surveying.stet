@@ -139,6 +139,7 @@ fn Picked.paths_by_trace(self) -> List<SurveyPath?> {
 
   claim result.size == @picks.size
   claim every trace, path in result { (path is not none) == @is_path(trace) }
+  claim every trace, path in result { identical(path, @path_at(trace)) }
 
   List.filled_by(@picks.size, trace => @path_at(trace))
 }
@@ -164,6 +165,12 @@ fn gather_evidence(setup: Setup, paths: [SurveyPath?]) -> SurveyEvidence {
 fn report_speeds(paths: [SurveyPath?], speeds: Speeds, tolerance: F64) -> SurveyReport {
   claim result.measurement.paths_used
     == paths.filter_map(path => path).count(path => path.agrees(speeds, tolerance))
+  claim result.measurement.status == Status.ok.code()
+  claim identical(result.measurement.speeds, speeds)
+  claim result.timing_errors.size == paths.size
+  claim every trace, path in paths {
+    identical(result.timing_errors[trace], report_timing_error(path, speeds, tolerance))
+  }
 
   timing_errors = paths.map(path => report_timing_error(path, speeds, tolerance))
   used = timing_errors.filter(error => error.is_used == 1)
