@@ -38,7 +38,9 @@ const clear_bend_fraction = 0.8
 // Measures the scatter around a straight line, or if the samples clearly bend, around a baseline
 // that's steered once in `stride` samples. That baseline only looks back, since a curve that was
 // fitted to noise that wanders would make it seem quieter.
-pub fn Noise.measure(samples: [F32], stride: Int) -> Noise {
+//
+// Inlining it saves an instruction for each sample of a bend.
+pub inline fn Noise.measure(samples: [F32], stride: Int) -> Noise {
   require samples.size >= 2, stride > 0
 
   straight = fit_level_and_slope(samples)
