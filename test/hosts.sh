@@ -5,14 +5,24 @@ set -eu
 stet build --lib c cracks.stet -o dist/c
 
 compile() {
-  cc -O2 -Wall -Wextra -Werror -iquote dist/c "hosts/c/$1.c" dist/c/libcracks.a -pthread -lm -o "dist/$1"
+  cc -O2 -Wall -Wextra -Werror -iquote dist/c "$1" dist/c/libcracks.a -pthread -lm -o "$2"
 }
 
 for demo in demo survey_demo; do
-  compile $demo
+  compile hosts/c/$demo.c dist/$demo
   dist/$demo > dist/$demo.txt
   diff hosts/c/$demo.expected dist/$demo.txt
 done
 
-compile test
+# Prints README.md's fenced block in this language.
+readme_block() {
+  sed -n '/^```'"$1"'$/,/^```$/p' README.md | grep -v '^```'
+}
+
+readme_block c > dist/example.c
+compile dist/example.c dist/example
+dist/example > dist/example.txt
+readme_block text | diff - dist/example.txt
+
+compile hosts/c/test.c dist/test
 dist/test 1000
