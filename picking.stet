@@ -6,7 +6,6 @@
 
 must not panic
 
-import hint
 import ./baseline { Baseline }
 import ./noise { Noise }
 
@@ -92,9 +91,6 @@ pub fn Picker.pick(self, trace: [F32]) -> Onset {
 
   // A pick never passes over an earlier arrival, however strong the later one is.
   claim if result is :at(index) { index < trace.size and @hears_nothing_before(trace, index) }
-
-  // Inlined in its one caller, the loop over the samples takes more instructions.
-  hint.no_inline()
 
   // Counting is vectorized, and so is faster than stopping at the first one.
   if trace.count(sample => not sample.is_finite()) > 0 { return :absent(:not_finite) }

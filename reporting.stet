@@ -268,7 +268,9 @@ pub fn pick_traces(setup: Setup, count: Size, waveforms: [F32]) -> List<Pick> {
   find_onsets(setup, count, waveforms).map(report_pick)
 }
 
-fn find_onsets(setup: Setup, count: Size, waveforms: [F32]) -> List<Onset> {
+// Unless this is inlined, the compiler inlines the picker here, and its loop takes more
+// instructions.
+inline fn find_onsets(setup: Setup, count: Size, waveforms: [F32]) -> List<Onset> {
   proved require setup.can_pick()
   require i128(waveforms.size) == i128(count) * i128(setup.trace_size)
 
